@@ -1,0 +1,17 @@
+# Notes
+
+## Open questions
+SPEC.md gives no formats or routes, so these are guesses, to be checked against the real servers.
+
+- **Does the list of restarts say where in the log each one happened?** It has to here. A timestamp alone can't say which startup it counts from.
+- **Can the log server tell a file that grew from one that was replaced?** Any change of a file's version counts as a replacement, so the file that's being written has to keep its version as it grows.
+- **Is "a minute around each stop" 30 seconds on each side?** It is here.
+- **How far can a robot's clock drift?** A startup's records are taken to reach at most 10 minutes past the next restart's time, unless the user says otherwise.
+
+## Rules that must always hold
+1. A complete clip has every record in its window, including all ties at the edges, and no other.
+2. No record is cut in half.
+3. No record is assigned to the wrong startup.
+4. If a file is replaced during a search, nothing that was read from it earlier goes into the clip.
+5. A clip that may be missing records never looks complete.
+6. The slow connection isn't wasted: a large log is probed and not downloaded, and clips that overlap share their downloads.
