@@ -1,0 +1,92 @@
+fn search_text(
+  log: Str,
+  first: Duration,
+  last: Duration,
+  max_probe_bytes: Size = 1 << 20,
+) -> Excerpt {
+  query = Query { log_size: log.size, first, last, max_probe_bytes }
+  excerpt(query, span => copy log.bytes[span.start..span.end])
+}
+
+type Second = Int where 0 <= it <= 12
+
+// Some messages are longer than a probe, and some hold what looks like a timestamp.
+fn message(kind: Message) -> Text {
+  match kind {
+    :empty => "\n"
+    :short => " wheel slip\n"
+    :quoting => " {"[0.0] [99.0] ".repeat(30)}\n"
+    :long => " {"x".repeat(5000)}\n"
+    :trace => " panic\n{"  at drive\n".repeat(60)}"
+  }
+}
+
+type Message = empty | short | quoting | long | trace
+type Pause = Int where 0 <= it <= 2
+type Ties = Int where 1 <= it <= 6
+
+// Records that all have the same timestamp.
+data Burst { pause: Pause, ties: Ties, message: Message }
+
+test "the search agrees with a plain filter" (
+  bursts: List<Burst>,
+  first: Second,
+  length: Pause,
+  is_torn: Bool,
+) {
+  var written = List<(Int, Text)>(), second = 0
+  for burst in bursts {
+    second += burst.pause
+    for _ in 0..burst.ties {
+      written.push((second, "[{second}.0]{message(burst.message)}"))
+    }
+  }
+
+  last = first + length
+  log = written.map(each => each.1).join("") + if is_torn { "[{second}.0] power fai" } else { "" }
+  found = search_text(log, 1s * first, 1s * last)
+
+  expect found.records.map(record => record.text.utf8_lossy())
+    == written.filter(each => first <= each.0 <= last).map(each => each.1)
+  expect found.has_earlier == written.any(each => each.0 < first)
+  expect found.has_later == written.any(each => each.0 > last)
+}
+
+test "long runs of ties at both edges are kept, and a microsecond outside them isn't" {
+  log = ["4.999999", "5.0", "6.0", "6.000001"].map(stamp => "[{stamp}] tie\n".repeat(2000)).join("")
+  found = search_text(log, 5s, 6s).records
+  expect found.map(record => record.mark.uptime) == List.filled(2000, 5s) + List.filled(2000, 6s)
+}
+
+test "a terabyte is searched by reading a few dozen kilobytes" {
+  width = 32
+  var bytes_read = 0
+  query = Query {
+    log_size: 1 << 40,
+    first: 9_000_000_000s,
+    last: 9_000_000_060s,
+    max_probe_bytes: 1 << 20,
+  }
+
+  found = excerpt(query, span => {
+    bytes_read += span.size()
+    var lines = ""
+    for line in span.start / width..=span.end / width {
+      lines += "[{line}.0]".pad_end(width - 1) + "\n"
+    }
+
+    copy lines.bytes[span.start % width..][..span.size()]
+  })
+
+  expect found.records.size == 61 and bytes_read < 32_000
+}
+
+test "timestamps that start again with no restart are refused" {
+  log = "[50.0] first startup\n".repeat(500) + "[1.0] second startup\n".repeat(800)
+  expect search_text(log, 0s, 30s) fails Damage.out_of_order
+}
+
+test "a log in some other format isn't read to its end" {
+  log = "Mar 1 09:00:00 robot: hello\n".repeat(2000)
+  expect search_text(log, 0s, 30s, max_probe_bytes: 10_000) fails Damage.no_record
+}
