@@ -1,0 +1,71 @@
+// What the log server says about one robot: its files, and where in them it restarted.
+//
+// The files, joined end to end, are the robot's log. The search only sees positions in that log, so
+// a rotation may fall anywhere, even inside a record.
+import json { Json }
+import ./search { Span }
+
+// `version` changes whenever the file is replaced.
+pub data LogFile { name: Text, version: Text, size: Size }
+
+// The robot's uptime was zero at `at`, and what it logged from then on begins at `offset` in
+// `file`.
+pub data Restart { at: Moment, file: Text, offset: Size }
+
+// Both lists have the oldest first.
+pub data Manifest is Json { files: List<LogFile>, restarts: List<Restart> }
+
+// The part of the log whose timestamps count from `at`.
+pub data Startup { at: Moment, span: Span }
+
+// A part of one file.
+pub data Piece { file: LogFile, span: Span }
+
+pub table Flaw  | message: LogLine {
+  repeated_file | "it lists a file twice"
+  too_large     | "its files' sizes add up to more than any disk holds"
+  no_restarts   | "it lists no restart"
+  stray_restart | "a restart is outside the files that it lists"
+  out_of_order  | "its restarts aren't in order"
+}
+
+pub fn Manifest.startups(self) -> List<Startup> {
+  if Set.of(@files.map(file => file.name)).size < @files.size { fail Flaw.repeated_file }
+  if @restarts.is_empty() { fail Flaw.no_restarts }
+
+  var startups = List<Startup>()
+  for index, restart in @restarts {
+    next = @restarts.get(index + 1)
+    start = @position_of(restart)
+    end = if next is some(later) { @position_of(later) } else { total_size(@files) }
+    if end < start or (next is some(later) and later.at < restart.at) { fail Flaw.out_of_order }
+    startups.push(Startup { at: restart.at, span: Span { start, end } })
+  }
+
+  startups
+}
+
+fn Manifest.position_of(self, restart: Restart) -> Size {
+  index = @files.find_where(file => file.name == restart.file) else fail Flaw.stray_restart
+  if restart.offset > @files[index].size { fail Flaw.stray_restart }
+  Size.of(total_size(@files[..index]) + restart.offset) else fail Flaw.too_large
+}
+
+fn total_size(files: [LogFile]) -> Size {
+  var total: Size = 0
+  for file in files { total = Size.of(total + file.size) else fail Flaw.too_large }
+  total
+}
+
+// Returns the parts of files that make up a span of the log, in order.
+pub fn Manifest.pieces(self, span: Span) -> List<Piece> {
+  var pieces = List<Piece>(), file_start = 0
+  for file in @files {
+    start = max(span.start - file_start, 0)
+    end = min(span.end - file_start, file.size)
+    if start < end { pieces.push(Piece { file, span: Span { start, end } }) }
+    file_start += file.size
+  }
+
+  pieces
+}
