@@ -1,0 +1,61 @@
+// Keeps what has been downloaded from one robot's files, so that probes and clips share it.
+import ./manifest { LogFile, Piece }
+import ./search { Span }
+
+// Downloads are rounded out to whole blocks. A smaller one would be mostly HTTP headers.
+const block_bytes = 2048
+const max_blocks_at_once = 64
+
+// A broken connection loses no more than this.
+pub const max_download_bytes = block_bytes * max_blocks_at_once
+
+// The version is part of the key, so a block can't be mistaken for part of a replacement.
+data BlockKey { name: Text, version: Text, index: Int }
+
+pub type Cache { blocks: Map<BlockKey, List<u8>> }
+
+pub fn Cache.new() -> Cache { Cache { blocks: Map() } }
+
+// Returns a piece's bytes, and calls `download` for the parts of its file that aren't here yet.
+pub fn Cache.read<E>(edit self, piece: Piece, download: fn(Piece) -> List<u8> fails E) -> List<u8> {
+  Piece { file, span } = piece
+  end_index = span.end.ceil_div(block_bytes)
+  var bytes = List<u8>()
+  for index in span.start / block_bytes..end_index {
+    if not @has(file, index) {
+      missing = Piece { file, span: @missing_run(file, index, end_index) }
+      @store(file, index, download(missing))
+    }
+
+    block = @blocks.get(key(file, index)) else panic("a download fills the blocks that it's for")
+    origin = index * block_bytes
+    bytes.extend(block[max(span.start - origin, 0)..min(span.end - origin, block_bytes)])
+  }
+
+  bytes
+}
+
+fn key(file: LogFile, index: Int) -> BlockKey {
+  BlockKey { name: file.name, version: file.version, index }
+}
+
+// What was the last block is too short once the file has grown.
+fn Cache.has(self, file: LogFile, index: Int) -> Bool {
+  @blocks.get(key(file, index)) is some(block)
+    and block.size >= min(block_bytes, file.size - index * block_bytes)
+}
+
+// Returns the span of the missing blocks from `first` on, as far as one download should go.
+fn Cache.missing_run(self, file: LogFile, first: Int, end_index: Int) -> Span {
+  var end = first + 1
+  while end < min(end_index, first + max_blocks_at_once) and not @has(file, end) { end += 1 }
+  Span { start: first * block_bytes, end: min(end * block_bytes, file.size) }
+}
+
+fn Cache.store(edit self, file: LogFile, first: Int, bytes: [u8]) {
+  var index = first
+  for block in bytes.chunks(block_bytes) {
+    @blocks[key(file, index)] = block
+    index += 1
+  }
+}
