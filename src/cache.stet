@@ -35,6 +35,13 @@ pub fn Cache.read<E>(edit self, piece: Piece, download: fn(Piece) -> List<u8> fa
   bytes
 }
 
+// Drops the blocks of every file that isn't one of these.
+pub fn Cache.discard_replaced(edit self, files: [LogFile]) {
+  @blocks.retain(
+    (held, _) => files.any(file => file.name == held.name and file.version == held.version)
+  )
+}
+
 fn key(file: LogFile, index: Int) -> BlockKey {
   BlockKey { name: file.name, version: file.version, index }
 }

@@ -48,3 +48,14 @@ test "other files and other versions share nothing" {
     expect cache.downloads_for(LogFile { name, version, size: 10 }, 0, 10) == [(0, 10)]
   }
 }
+
+test "only the blocks of replaced files are discarded" {
+  kept = LogFile { name: "a", version: "1", size: 10 }
+  replaced = LogFile { ..kept, name: "b" }
+  var cache = Cache()
+  for file in [kept, replaced] { _ = cache.downloads_for(file, 0, 10) }
+
+  cache.discard_replaced([kept, LogFile { ..replaced, version: "2" }])
+  expect cache.downloads_for(kept, 0, 10) == []
+    and cache.downloads_for(replaced, 0, 10) == [(0, 10)]
+}

@@ -15,10 +15,15 @@ shared type Site {
   stops: List<Text> = [],
   robots: Map<Text, Robot> = Map(),
   downloads: List<Download> = [],
+  calls: Int = 0,
+  // What becomes of r1's files once there have been this many calls.
+  changes: Map<Int, Robot> = Map(),
 }
 
 Site is Peers {
   fn respond(edit self, request: PeerRequest) -> FakeResponse {
+    if @changes.get(@calls) is some(changed) { @robots["r1"] = changed }
+    @calls += 1
     match request.route {
       ["GET", "incidents"] if request.peer == "incidents" => FakeResponse {
         body: "\{\"incidents\":[{@stops.join(",")}]\}",
@@ -60,6 +65,8 @@ fn Site.add_stop(edit self, id: Str, name: Str, second: Int) {
 
 fn Site.set_robot(edit self, name: Str, source: Robot) { @robots[name] = source }
 
+fn Site.change_after(edit self, calls: Int, changed: Robot) { @changes[calls] = changed }
+
 with Peers = Site {}
 
 // ## Running the tool
@@ -87,6 +94,20 @@ fn busy_robot(message: Str = "driving along aisle 12") -> Robot {
   source
 }
 
+fn expect_no_repeated_download() {
+  // The download that reveals a replacement is thrown away, so that one may be made again.
+  var downloads = copy Peers.downloads
+  if downloads.find_where(one => one.version != `"v1"`) is some(index) {
+    _ = downloads.remove(index)
+  }
+
+  for one in downloads {
+    same_file =
+      downloads.filter(other => Download { ..other, start: one.start, end: one.end } == one)
+    expect same_file.count(other => other.start < one.end and one.start < other.end) == 1
+  }
+}
+
 // ## Tests
 
 test "a clip crosses rotations and a restart" {
@@ -110,15 +131,7 @@ test "overlapping clips share their downloads, even when another robot's is list
     expect run_command("--out clips").exit_code == 0
     expect read_file("clips/b.log") == busy_robot("lifting").expected_clip(300)
     expect read_file("clips/c.log") == busy_robot().expected_clip(280)
-
-    downloads = Peers.downloads
-    for one in downloads {
-      expect downloads.count(
-        other => (other.robot, other.file) == (one.robot, one.file)
-          and other.start < one.end
-          and one.start < other.end
-      ) == 1
-    }
+    expect_no_repeated_download()
   })
 }
 
@@ -170,5 +183,79 @@ test "a missing setting or a wrong option is refused" {
     expect run_command("--out clips")
       == CommandResult { exit_code: 2, stderr: "logclips: INCIDENTS_URL isn't set\n" }
     expect run_command("--out clips --max-probe 0").stderr.contains("--max-probe")
+  })
+}
+
+// ## Files that change during a search
+
+// Every file has other contents and another version, and the restart is at another offset.
+fn rewritten_robot(version: Int = 2) -> Robot {
+  var source = busy_robot("redacted")
+  for edit file in source.files { file.version = "\"v{version}\"" }
+  source
+}
+
+// Each file takes the name of the one before it, and a new one takes the newest name.
+fn renamed_robot() -> Robot {
+  var source = busy_robot()
+  source.rotate()
+  for index, edit file in source.files {
+    file.name = "{index - 1}.log"
+    file.version = `"moved"`
+  }
+
+  source.restarts[0].file = "-1.log"
+  source.restarts[1].file = "0.log"
+  source
+}
+
+// The oldest file keeps its size, so only its version gives it away.
+fn robot_with_one_file_replaced() -> Robot {
+  var source = busy_robot()
+  source.files[0].text = source.files[0].text.replace("driving", "DRIVING")
+  source.files[0].version = `"v2"`
+  for edit record in source.written[..290] { record.1 = record.1.replace("driving", "DRIVING") }
+  source
+}
+
+test "whenever files are replaced, the clip is cut from the new ones, and the rest aren't read again" {
+  changed = each(rewritten_robot(), renamed_robot(), robot_with_one_file_replaced())
+  calls = each(1..9)
+  with_site(() => {
+    Peers.set_robot("r1", busy_robot())
+    Peers.add_stop("a", "r1", 300)
+    Peers.change_after(calls, changed)
+
+    expect run_command("--out clips").exit_code == 0 and Peers.calls > calls
+    expect read_file("clips/a.log") == changed.expected_clip(300)
+    expect_no_repeated_download()
+  })
+}
+
+test "a file that grows with every call doesn't hold up the search" {
+  with_site(() => {
+    var source = busy_robot()
+    for calls in 0..30 {
+      source.run_until(source.now + 1)
+      Peers.change_after(calls, source)
+    }
+
+    Peers.add_stop("a", "r1", 660)
+    expect run_command("--out clips").exit_code == 0
+    expect read_file("clips/a.log") == source.expected_clip(660)
+  })
+}
+
+test "if the files keep being replaced, no clip is written" {
+  with_site(() => {
+    for calls in 0..30 { Peers.change_after(calls, rewritten_robot(calls)) }
+    Peers.add_stop("a", "r1", 300)
+
+    expect run_command("--out clips") == CommandResult {
+      exit_code: 1,
+      stderr: "logclips: a: the files of r1 don't match its manifest\n",
+    }
+
+    expect read_file("clips/a.log") is none and read_file("clips/a.log.partial") is none
   })
 }

@@ -69,3 +69,16 @@ pub fn Manifest.pieces(self, span: Span) -> List<Piece> {
 
   pieces
 }
+
+// Whether the log has only been added to since `earlier`, with no new restart.
+pub fn Manifest.continues(self, earlier: Manifest) -> Bool {
+  if @restarts != earlier.restarts or @files.size < earlier.files.size { return false }
+  for index, before in earlier.files {
+    now = @files[index]
+    if now.name != before.name or now.version != before.version or now.size < before.size {
+      return false
+    }
+  }
+
+  true
+}

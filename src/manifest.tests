@@ -42,3 +42,13 @@ test "the pieces of any span hold exactly its bytes" {
     }
   }
 }
+
+test "a log continues if it has only grown" {
+  earlier = Manifest { files: [file("a", 10)], restarts: [restart(1, "a", 0)] }
+  expect Manifest { ..earlier, files: [file("a", 20), file("b", 5)] }.continues(earlier)
+
+  changed = each(file("a", 10, "v2"), file("a", 9), file("b", 10))
+  expect not Manifest { ..earlier, files: [changed] }.continues(earlier)
+  expect not Manifest { ..earlier, files: [] }.continues(earlier)
+  expect not Manifest { ..earlier, restarts: [restart(2, "a", 0)] }.continues(earlier)
+}

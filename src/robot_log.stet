@@ -1,17 +1,35 @@
 // One robot's log on the server, with what has been downloaded from it so far.
+import tasks
 import ./cache { Cache }
 import ./clip { Clip, Tolerance, Window }
-import ./log_server { LogServer }
+import ./log_server { LogServer, Replaced }
+import ./manifest { Manifest }
 
-pub type RobotLog { server: LogServer, robot: Text, cache: Cache }
+const max_attempts = 5
+
+// `confirmed` is the manifest that the last search ended with, for the next one to begin with.
+pub type RobotLog { server: LogServer, robot: Text, cache: Cache, confirmed: Manifest? }
 
 pub fn RobotLog.new(server: LogServer, robot: Str) -> RobotLog {
-  RobotLog { server, robot, cache: Cache() }
+  RobotLog { server, robot, cache: Cache(), confirmed: none }
 }
 
+// Starts again whenever a file is replaced, after a pause for the manifest to catch up.
 pub fn RobotLog.cut(edit self, window: Window, tolerance: Tolerance) -> Clip {
-  listed = @server.manifest(@robot)
-  clip.cut(listed.startups(), window, tolerance, span => {
+  for attempt in 1..max_attempts {
+    return @try_cut(window, tolerance) catch Replaced(_) {
+      _ = tasks.sleep(1s * attempt)
+      continue
+    }
+  }
+
+  @try_cut(window, tolerance)
+}
+
+fn RobotLog.try_cut(edit self, window: Window, tolerance: Tolerance) -> Clip {
+  listed = @confirmed.take() else @server.manifest(@robot)
+  @cache.discard_replaced(listed.files)
+  found = clip.cut(listed.startups(), window, tolerance, span => {
     var bytes = List<u8>()
     for piece in listed.pieces(span) {
       bytes += @cache.read(piece, missing => @server.download(@robot, missing))
@@ -19,4 +37,10 @@ pub fn RobotLog.cut(edit self, window: Window, tolerance: Tolerance) -> Clip {
 
     bytes
   })
+
+  // No download would notice a file that was replaced after it was last read.
+  latest = @server.manifest(@robot)
+  if not latest.continues(listed) { fail Replaced {} }
+  @confirmed = latest
+  found
 }
