@@ -220,7 +220,7 @@ fn robot_with_one_file_replaced() -> Robot {
 
 test "whenever files are replaced, the clip is cut from the new ones, and the rest aren't read again" {
   changed = each(rewritten_robot(), renamed_robot(), robot_with_one_file_replaced())
-  calls = each(1..9)
+  calls = each(1..8)  // An undisturbed run makes eight calls.
   with_site(() => {
     Peers.set_robot("r1", busy_robot())
     Peers.add_stop("a", "r1", 300)

@@ -50,9 +50,6 @@ pub fn excerpt<E>(query: Query, read: fn(Span) -> List<u8> fails E) -> Excerpt {
 
 // Returns a small span in which the log passes `uptime`: records that begin before the span are no
 // later than that, and those that begin after it are later. Each record that it meets joins `seen`.
-//
-// It always halves the span, even when the record that it found would allow a better cut. Searches
-// for nearby times then make the same probes, which are only downloaded once.
 fn narrow<E>(
   query: Query,
   uptime: Duration,
@@ -61,13 +58,23 @@ fn narrow<E>(
 ) -> Span {
   var start: Size = 0, end: Size = query.log_size
   while end - start > narrow_enough {
-    middle = start + (end - start) / 2
+    middle = dividing_point(Span { start, end })
     found = probe(query, middle, read)
     if found is some(mark) { seen.push(mark) }
     if found is some(mark) and mark.uptime <= uptime { start = middle } else { end = middle }
   }
 
   Span { start, end }
+}
+
+// Probes read from a power of two past the span's start, and not from its exact middle. Searches
+// for nearby times then make the same probes even if the log has grown, and can share their
+// downloads.
+fn dividing_point(span: Span) -> Size {
+  origin = byte_before(span.start) + 1
+  var step = 1
+  while origin + 2 * step < span.end { step *= 2 }
+  origin + step
 }
 
 // Finds the first record that begins at or after `from`.

@@ -90,3 +90,18 @@ test "a log in some other format isn't read to its end" {
   log = "Mar 1 09:00:00 robot: hello\n".repeat(2000)
   expect search_text(log, 0s, 30s, max_probe_bytes: 10_000) fails Damage.no_record
 }
+
+test "a search makes the same probes after the log has grown a little" {
+  log = List.filled_by(5000, second => "[{second}.0] driving\n").join("")
+  reads = [log.size - 1000, log.size].map(log_size => {
+    var spans = List<Span>()
+    _ = excerpt(Query { log_size, first: 2000s, last: 2060s, max_probe_bytes: 1000 }, span => {
+      spans.push(span)
+      copy log.bytes[span.start..span.end]
+    })
+
+    spans
+  })
+
+  expect reads[0] == reads[1]
+}
