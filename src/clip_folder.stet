@@ -2,17 +2,35 @@
 import io
 import ./clip { Clip }
 
-pub data ClipFolder { path: Path }
+pub type ClipFolder { path: Path, lock: io.Lock }
+
+pub type Saved = written | kept_earlier
 
 fn ClipFolder.complete_path(self, id: Str) -> Path { "{@path}/{id}.log" }
 fn ClipFolder.partial_path(self, id: Str) -> Path { "{@path}/{id}.log.partial" }
 
+// Waits for any other run that's using the folder, so that the two don't download the same clips.
 pub fn ClipFolder.open(path: Path) -> ClipFolder {
   io.make_folders(path)
-  ClipFolder { path }
+  ClipFolder { path, lock: io.lock("{path}/") }
 }
 
-pub fn ClipFolder.save(self, id: Str, found: Clip) {
-  path = if found.is_complete() { @complete_path(id) } else { @partial_path(id) }
-  io.save(path, found.contents())
+pub fn ClipFolder.has_complete(self, id: Str) -> Bool { io.exists(@complete_path(id)) }
+
+pub fn ClipFolder.remove_partial(self, id: Str) { io.remove(@partial_path(id)) }
+
+pub fn ClipFolder.save(self, id: Str, found: Clip) -> Saved {
+  contents = found.contents()
+  if found.is_complete() {
+    io.save(@complete_path(id), contents)
+    @remove_partial(id)
+    return :written
+  }
+
+  // Once the server has dropped old files, an earlier clip may be the only copy of their records.
+  earlier = io.read(@partial_path(id)) catch io.Error { reason: :missing, .. } { [] }
+  if not found.covers_start and not contents.starts_with(earlier) { return :kept_earlier }
+
+  io.save(@partial_path(id), contents)
+  :written
 }

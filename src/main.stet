@@ -8,7 +8,7 @@ import io
 import printf
 import settings
 import web
-import ./clip { Clip, Tolerance, Window }
+import ./clip { Tolerance, Window }
 import ./clip_folder { ClipFolder }
 import ./incidents { Incident }
 import ./log_server { LogServer }
@@ -55,29 +55,32 @@ fn clip_incident(
   tolerance: Tolerance,
   folder: ClipFolder,
 ) -> Bool {
-  found: Clip = log.cut(Window.around(incident.stopped_at), tolerance) catch e {
-    return report_failure(incident, match e {
-      error.Error(cause) => "{cause}"
+  if folder.has_complete(incident.id) {
+    folder.remove_partial(incident.id)  // An earlier run may have been killed before it did this.
+    report(incident, "already complete")
+    return true
+  }
+
+  found = log.cut(Window.around(incident.stopped_at), tolerance) catch e {
+    fail error.other(match e {
+      error.Error(cause) => "can't read the log of {incident.robot}: {cause}"
       manifest.Flaw(flaw) => "the manifest of {incident.robot} is wrong: {flaw.message}"
       search.Damage(damage) => damage.message
       log_server.Replaced(_) => "the files of {incident.robot} don't match its manifest"
     })
   }
 
-  folder.save(incident.id, found) catch e { return report_failure(incident, "{e}") }
-
   count = found.entries.size.with_noun("record", "records")
-  report(incident, "{count}, {coverage(found.covers_start, found.covers_end)}")
+  report(incident, match folder.save(incident.id, found) {
+    :written => "{count}, {coverage(found.covers_start, found.covers_end)}"
+    :kept_earlier => "kept the earlier partial clip, as the log no longer has all of it"
+  })
+
   found.is_complete()
 }
 
 fn report(incident: Incident, outcome: Str) {
   Console.print("{printf.replace_control_chars(incident.id)}: {outcome}")
-}
-
-fn report_failure(incident: Incident, reason: LogLine) -> Bool {
-  Log.line("logclips: {incident.id}: {reason}")
-  false
 }
 
 // Returns whether every clip is complete. One incident's failure doesn't stop the others.
@@ -93,7 +96,12 @@ fn run(options: Options) -> Bool {
   for robot, stops in listed.group_by(incident => incident.robot) {
     var log = RobotLog(logs, robot)
     for incident in stops {
-      if not clip_incident(incident, edit log, tolerance, folder) { are_all_complete = false }
+      is_complete = clip_incident(incident, edit log, tolerance, folder) catch e {
+        Log.line("logclips: {incident.id}: {e}")
+        false
+      }
+
+      if not is_complete { are_all_complete = false }
     }
   }
 

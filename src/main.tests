@@ -1,7 +1,9 @@
 // These tests run the real main against fakes of the two servers.
 import json
+import tasks
 import server/scenarios {
   CommandResult, FakeResponse, PeerRequest, Peers, peer_address, read_file, run_command, set_peer,
+  write_file,
 }
 import ./robot { Robot, at }
 
@@ -257,5 +259,79 @@ test "if the files keep being replaced, no clip is written" {
     }
 
     expect read_file("clips/a.log") is none and read_file("clips/a.log.partial") is none
+  })
+}
+
+// ## Running again
+
+test "a later run completes a partial clip, and downloads nothing for a complete one" {
+  with_site(() => {
+    var source = busy_robot()
+    Peers.set_robot("r1", source)
+    Peers.add_stop("a", "r1", 690)
+    expect run_command("--out clips").exit_code == 1
+
+    source.run_until(800)
+    Peers.set_robot("r1", source)
+    expect run_command("--out clips") == CommandResult { stdout: "a: 61 records, complete\n" }
+    expect read_file("clips/a.log") == source.expected_clip(690)
+    expect read_file("clips/a.log.partial") is none
+
+    downloads = Peers.downloads.size
+    expect run_command("--out clips") == CommandResult { stdout: "a: already complete\n" }
+    expect Peers.downloads.size == downloads
+  })
+}
+
+test "a partial clip isn't lost when the server drops its records" {
+  with_site(() => {
+    Peers.set_robot("r1", busy_robot())
+    Peers.add_stop("a", "r1", 690)
+    expect run_command("--out clips").exit_code == 1
+
+    var later = Robot { now: 900 }
+    later.run_until(1000)
+    Peers.set_robot("r1", later)
+    outcome = run_command("--out clips")
+    expect outcome.exit_code == 1 and outcome.stdout.contains("kept the earlier partial clip")
+    expect read_file("clips/a.log.partial") == busy_robot().expected_clip(690)
+  })
+}
+
+test "two runs at once take turns" {
+  with_site(() => {
+    Peers.set_robot("r1", busy_robot())
+    Peers.add_stop("a", "r1", 300)
+
+    outputs = simulate(only: [], () => tasks.map_index(2, _ => run_command("--out clips").stdout))
+    expect outputs.sorted() == ["a: 51 records, complete\n", "a: already complete\n"]
+    expect_no_repeated_download()
+  })
+}
+
+test "whatever fails, a clip is right or absent, and the next run finishes it" {
+  source = busy_robot()
+  expected = source.expected_clip(300)
+  with_site(() => {
+    Peers.set_robot("r1", source)
+    Peers.add_stop("a", "r1", 300)
+    write_file("clips/a.log.partial", "")
+
+    outcome = simulate(() => run_command("--out clips"))
+    saved = read_file("clips/a.log")
+    expect saved == expected or (saved is none and outcome.exit_code != 0)
+
+    expect run_command("--out clips").exit_code == 0
+    expect read_file("clips/a.log") == expected and read_file("clips/a.log.partial") is none
+  })
+}
+
+test "a server that takes a minute over each call is waited for" {
+  with_site(() => {
+    Peers.set_robot("r1", busy_robot())
+    Peers.add_stop("a", "r1", 300)
+    set_peer("logs", :slow(1m))
+
+    expect run_command("--out clips") == CommandResult { stdout: "a: 51 records, complete\n" }
   })
 }
