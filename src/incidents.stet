@@ -20,3 +20,14 @@ pub fn fetch(api: web.Client) -> List<Incident> {
 
   listed
 }
+
+// With no ids, this selects every incident.
+pub fn select(listed: [Incident], ids: [Text]) -> List<Incident> {
+  for id in ids {
+    if not listed.any(incident => incident.id == id) {
+      fail error.other("there's no incident {id}")
+    }
+  }
+
+  listed.filter(incident => ids.is_empty() or ids.has(incident.id))
+}

@@ -1,4 +1,4 @@
-// logclips --out FOLDER
+// logclips --out FOLDER [ID...]
 //
 // Writes a minute of logs around each robot stop. INCIDENTS_URL and LOGS_URL say where the two
 // servers are.
@@ -18,15 +18,16 @@ import ./search
 
 // Writes a minute of logs around each robot stop. Set INCIDENTS_URL and LOGS_URL first.
 data Options {
+  ids: List<Text>,  // the incidents to clip, if not all of them
   out: cli.File,  // the folder for the clips
   max_drift: Drift = 10m,  // how far past a restart to look for records of the startup before it
   max_probe: ProbeBytes = 4_194_304,  // give up if this many bytes of a log hold no timestamp
 }
 
-Options is cli.Cli { out as "--out FOLDER" }
+Options is cli.Cli { ids as "ID", out as "--out FOLDER" }
 
 type Drift = Duration where it >= 0s, "can't be negative"
-type ProbeBytes = Size where it > 0
+type ProbeBytes = Size where it > 0, "has to be at least 1"
 
 // The connection is slow, so the timeout allows for the largest download at about 10 kbit/s. Every
 // call only reads, so one that fails can be made again.
@@ -93,7 +94,7 @@ fn run(options: Options) -> Bool {
 
   tolerance = Tolerance { max_drift: options.max_drift, max_probe_bytes: options.max_probe }
   var are_all_complete = true
-  for robot, stops in listed.group_by(incident => incident.robot) {
+  for robot, stops in incidents.select(listed, options.ids).group_by(incident => incident.robot) {
     var log = RobotLog(logs, robot)
     for incident in stops {
       is_complete = clip_incident(incident, edit log, tolerance, folder) catch e {

@@ -166,6 +166,18 @@ test "an unknown robot or an id that leaves the folder only fails its own incide
   })
 }
 
+test "only the incidents that are named are clipped" {
+  with_site(() => {
+    Peers.set_robot("r1", busy_robot())
+    Peers.add_stop("a", "r1", 300)
+    Peers.add_stop("b", "r1", 400)
+
+    expect run_command("--out clips b") == CommandResult { stdout: "b: 61 records, complete\n" }
+    expect run_command("--out clips a c")
+      == CommandResult { exit_code: 2, stderr: "logclips: there's no incident c\n" }
+  })
+}
+
 test "without a usable list of incidents, nothing is done" {
   with_site(() => {
     Peers.add_stop("a", "r1", 300)
@@ -184,7 +196,7 @@ test "a missing setting or a wrong option is refused" {
   scenarios.run(main, autostart: false, () => {
     expect run_command("--out clips")
       == CommandResult { exit_code: 2, stderr: "logclips: INCIDENTS_URL isn't set\n" }
-    expect run_command("--out clips --max-probe 0").stderr.contains("--max-probe")
+    expect run_command("--out clips --max-probe 0").stderr.contains("has to be at least 1")
   })
 }
 
