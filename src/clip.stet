@@ -1,7 +1,7 @@
 // Cuts the minute around a stop out of a robot's log, across all the startups that it touches.
 import time
 import ./manifest { Startup }
-import ./search { Span }
+import ./search { ProbeBytes, Span }
 
 const margin: Duration = 30s
 
@@ -14,7 +14,7 @@ pub fn Window.around(stop: Moment) -> Window {
 
 // A robot's uptime drifts from the wall clock, so a startup's last records can have times after the
 // next restart. `max_drift` is how far after it they're looked for.
-pub data Tolerance { max_drift: Duration, max_probe_bytes: Size }
+pub data Tolerance { max_drift: Duration, max_probe_bytes: ProbeBytes }
 
 // A record, with its timestamp translated to the wall clock.
 pub data Entry { at: Moment, text: List<u8> }
@@ -56,7 +56,7 @@ pub fn cut<E>(
 fn search_startup<E>(
   startup: Startup,
   window: Window,
-  max_probe_bytes: Size,
+  max_probe_bytes: ProbeBytes,
   read: fn(Span) -> List<u8> fails E,
 ) -> search.Excerpt {
   query = search.Query {

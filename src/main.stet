@@ -18,16 +18,16 @@ import ./search
 
 // Writes a minute of logs around each robot stop. Set INCIDENTS_URL and LOGS_URL first.
 data Options {
-  ids: List<Text>,  // the incidents to clip, if not all of them
-  out: cli.File,  // the folder for the clips
+  ids: List<Text>,         // the incidents to clip, if not all of them
+  out: cli.File,           // the folder for the clips
   max_drift: Drift = 10m,  // how far past a restart to look for records of the startup before it
-  max_probe: ProbeBytes = 4_194_304,  // give up if this many bytes of a log hold no timestamp
+  // give up if this many bytes of a log hold no timestamp
+  max_probe: search.ProbeBytes = 4_194_304,
 }
 
 Options is cli.Cli { ids as "ID", out as "--out FOLDER" }
 
 type Drift = Duration where it >= 0s, "can't be negative"
-type ProbeBytes = Size where it > 0, "has to be at least 1"
 
 // The connection is slow, so the timeout allows for the largest download at about 10 kbit/s. Every
 // call only reads, so one that fails can be made again.

@@ -7,12 +7,14 @@ pub data Span { start: Size, end: Size } where start <= end
 
 pub fn Span.size(self) -> Size { @end - @start }
 
+pub type ProbeBytes = Int where it >= 1, "has to be at least 1"
+
 pub data Query {
   log_size: Size,
   first: Duration,
   last: Duration,
   // Without this, a probe into a log in some other format would download all of it.
-  max_probe_bytes: Size,
+  max_probe_bytes: ProbeBytes,
 }
 
 // The records that were asked for, and whether the log has any on either side of them.

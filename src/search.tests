@@ -2,7 +2,7 @@ fn search_text(
   log: Str,
   first: Duration,
   last: Duration,
-  max_probe_bytes: Size = 1 << 20,
+  max_probe_bytes: ProbeBytes = 1 << 20,
 ) -> Excerpt {
   query = Query { log_size: log.size, first, last, max_probe_bytes }
   excerpt(query, span => copy log.bytes[span.start..span.end])
