@@ -12,6 +12,9 @@ const microsecond_digits = 6
 
 // Reads the timestamp at the start of a line. Anything finer than a microsecond is dropped.
 pub fn parse_uptime(line: [u8]) -> Duration? {
+  claim never panics
+  claim terminates
+
   (stamp, some(_)) = (try line.strip_prefix("[")).cut(']') else return none
   (whole, some(fraction)) = stamp.trim_start().cut('.') else return none
   if not fraction.all(byte => byte.is_digit()) { return none }
@@ -22,10 +25,51 @@ pub fn parse_uptime(line: [u8]) -> Duration? {
   Duration.checked_from_micros(try whole_micros.checked_add(micros))
 }
 
+// The timestamp of the record that begins at this position, if one does. The limit on size is that
+// of any list that code can be given.
+pub spec fn uptime_at(log: [u8], at: Int) -> Duration? {
+  if at < 0 or at >= log.size or log.size > 1 << 48 { return none }
+  if at > 0 and log[at - 1] != '\n' { return none }
+  length = log[at..].find('\n') else return none
+  parse_uptime(log[at..at + length])
+}
+
+pub spec fn is_first(log: [u8], from: Int, found: Mark?) -> Bool {
+  (if found is some(mark) { from <= mark.at and uptime_at(log, mark.at) == mark.uptime })
+    and every at in from..(found?.at else log.size) { uptime_at(log, at) is none }
+}
+
+// The record is a run of the log's whole lines, and stops only at the next record or the log's end.
+pub spec fn is_whole(log: [u8], record: Record) -> Bool {
+  start = record.mark.at
+  end = start + record.text.size
+  start < end <= log.size
+    and uptime_at(log, start) == record.mark.uptime
+    and record.text == log[start..end]
+    and log[end - 1] == '\n'
+    and (every at in start + 1..end { uptime_at(log, at) is none })
+    and (uptime_at(log, end) is not none or every at in end..log.size { log[at] != '\n' })
+}
+
+pub spec fn has_record_at(found: [Record], at: Int) -> Bool {
+  any record in found { record.mark.at == at }
+}
+
+// They're in the log's order, with no repeats.
+pub spec fn are_ascending(found: [Record]) -> Bool {
+  every j in 0..found.size {
+    every i in 0..j { found[i].mark.at < found[j].mark.at }
+  }
+}
+
 // Finds the first record that begins at or after `from`. The slice's first byte is taken to begin a
 // line, so a slice from the middle of a log has to include the byte before `from`.
 pub fn first_mark(slice: [u8], from: Size) -> Mark? {
+  claim is_first(slice, from, result)
+
   for at in from..slice.size {
+    invariant every passed in from..at { uptime_at(slice, passed) is none }
+
     if at > 0 and slice[at - 1] != '\n' { continue }
     length = slice[at..].find('\n') else continue
     if parse_uptime(slice[at..at + length]) is some(uptime) { return Mark { at, uptime } }
@@ -37,11 +81,34 @@ pub fn first_mark(slice: [u8], from: Size) -> Mark? {
 // Returns the records that begin at or after `from`, which is as for `first_mark`. The slice has to
 // end where a record begins or where the log ends, or its last record could be missing some lines.
 pub fn split(slice: [u8], from: Size) -> List<Record> {
+  claim every record in result { from <= record.mark.at and is_whole(slice, record) }
+  claim every at in from..slice.size {
+    if uptime_at(slice, at) is not none { has_record_at(result, at) }
+  }
+
+  claim are_ascending(result)
+
   var found = List<Record>(), next = first_mark(slice, from)
   while next is some(mark) {
+    invariant if next is some(ahead) {
+      from <= ahead.at and uptime_at(slice, ahead.at) == ahead.uptime
+    }
+
+    invariant every record in found {
+      from <= record.mark.at < (next?.at else slice.size) and is_whole(slice, record)
+    }
+
+    invariant every at in from..(next?.at else slice.size) {
+      if uptime_at(slice, at) is not none { has_record_at(found, at) }
+    }
+
+    invariant are_ascending(found)
+
     following = first_mark(slice, mark.at + 1)
     end = following?.at else end_of_whole_lines(slice)
-    found.push(Record { mark, text: slice[mark.at..end] })
+    whole = Record { mark, text: slice[mark.at..end] }
+    prove is_whole(slice, whole)
+    found.push(whole)
     next = following
   }
 
@@ -50,4 +117,23 @@ pub fn split(slice: [u8], from: Size) -> List<Record> {
 
 fn end_of_whole_lines(slice: [u8]) -> Size {
   if slice.find_last('\n') is some(newline) { newline + 1 } else { 0 }
+}
+
+// A record that's seen in a slice is a record of the log. One that the log has is seen in the
+// slice, unless its first line runs past the slice's end.
+pub proof fn slice_agrees(log: [u8], start: Int, end: Int, at: Int) {
+  require 0 <= start <= at < end <= log.size <= 1 << 48, start == 0 or start < at
+  claim if end == log.size or log[at..end].has('\n') {
+    uptime_at(log[start..end], at - start) == uptime_at(log, at)
+  } else {
+    uptime_at(log[start..end], at - start) is none
+  }
+
+  prove log[start..end][at - start..] == log[at..end]
+
+  if log[at..end].find('\n') is some(length) {
+    prove log[at..][length] == '\n'
+    prove log[at..].find('\n') == length
+    prove log[start..end][at - start..at - start + length] == log[at..at + length]
+  }
 }
