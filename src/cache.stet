@@ -37,6 +37,10 @@ pub fn Cache.read<E>(edit self, piece: Piece, download: fn(Piece) -> List<u8> fa
 
 // Drops the blocks of every file that isn't one of these.
 pub fn Cache.discard_replaced(edit self, files: [LogFile]) {
+  claim every held, _ in @blocks {
+    any file in files { held == key(file, held.index) }
+  }
+
   @blocks.retain(
     (held, _) => files.any(file => file.name == held.name and file.version == held.version)
   )

@@ -33,6 +33,9 @@ pub fn cut<E>(
   read: fn(Span) -> List<u8> fails E,
 ) -> Clip {
   require not startups.is_empty()
+  claim if succeeds {
+    every entry in result.entries { window.first <= entry.at <= window.last }
+  }
 
   var clip = Clip { entries: [], covers_start: startups[0].at < window.first, covers_end: true }
   for index, startup in startups {

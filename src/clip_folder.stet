@@ -20,6 +20,9 @@ pub fn ClipFolder.has_complete(self, id: Str) -> Bool { io.exists(@complete_path
 pub fn ClipFolder.remove_partial(self, id: Str) { io.remove(@partial_path(id)) }
 
 pub fn ClipFolder.save(self, id: Str, found: Clip) -> Saved {
+  // Only a clip that's covered at both ends is given a complete clip's name.
+  claim before ClipFolder.complete_path(_, _) { found.covers_start and found.covers_end }
+
   contents = found.contents()
   if found.is_complete() {
     io.save(@complete_path(id), contents)

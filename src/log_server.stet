@@ -32,6 +32,10 @@ pub fn LogServer.download(self, robot: Str, piece: Piece) -> List<u8> {
 }
 
 fn checked_body(take response: web.Response, piece: Piece) -> List<u8> {
+  claim if succeeds {
+    version_of(old response) == piece.file.version and result.size == piece.span.size()
+  }
+
   version =
     version_of(response) else fail error.other("the log server sent neither X-Log-Version nor ETag")
   if version != piece.file.version { fail Replaced {} }

@@ -29,12 +29,35 @@ pub table Flaw  | message: LogLine {
   out_of_order  | "its restarts aren't in order"
 }
 
+spec fn is_position_of(files: [LogFile], restart: Restart, position: Int) -> Bool {
+  files.find_where(file => file.name == restart.file) is some(index)
+    and position == files[..index].sum(file => file.size) + restart.offset
+}
+
 pub fn Manifest.startups(self) -> List<Startup> {
+  // Each startup has its own restart's time, and begins where that restart says.
+  claim if succeeds {
+    result.size == @restarts.size and every i in 0..result.size {
+      result[i].at == @restarts[i].at and is_position_of(@files, @restarts[i], result[i].span.start)
+    }
+  }
+
+  // No byte belongs to two startups, and none falls between them.
+  claim if succeeds {
+    every i in 1..result.size { result[i - 1].span.end == result[i].span.start }
+  }
+
   if Set.of(@files.map(file => file.name)).size < @files.size { fail Flaw.repeated_file }
   if @restarts.is_empty() { fail Flaw.no_restarts }
 
   var startups = List<Startup>()
   for index, restart in @restarts {
+    invariant startups.size == index
+    invariant every i in 1..index { startups[i - 1].span.end == startups[i].span.start }
+    invariant if 0 < index < @restarts.size {
+      is_position_of(@files, @restarts[index], startups[index - 1].span.end)
+    }
+
     next = @restarts.get(index + 1)
     start = @position_of(restart)
     end = if next is some(later) { @position_of(later) } else { total_size(@files) }

@@ -1,6 +1,8 @@
 // Finds the records between two uptimes in one startup's log, while reading as little of it as it
 // can. Positions count from the startup's first byte, and `read` returns the bytes of a span.
-import ./records { Mark, Record }
+import ./records { Mark, Record, are_ascending, has_record_at, is_first, is_whole, uptime_at }
+
+part proofs/search
 
 // The bytes from `start` up to, but not including, `end`.
 pub data Span { start: Size, end: Size } where start <= end
@@ -15,7 +17,7 @@ pub data Query {
   last: Duration,
   // Without this, a probe into a log in some other format would download all of it.
   max_probe_bytes: ProbeBytes,
-}
+} where first <= last
 
 // The records that were asked for, and whether the log has any on either side of them.
 pub data Excerpt { records: List<Record>, has_earlier: Bool, has_later: Bool }
@@ -31,7 +33,66 @@ const first_probe_bytes = 256
 // Reading a span this small costs less than another round trip to halve it.
 const narrow_enough = 4096
 
+// Every read so far has given the bytes that this log has there.
+spec fn reads_match(log: [u8]) -> Bool {
+  every read_span(span, _) returned bytes {
+    span.end <= log.size and bytes == log[span.start..span.end]
+  }
+}
+
+spec fn is_searching(log: [u8], query: Query) -> Bool {
+  log.size == query.log_size and reads_match(log)
+}
+
+spec fn is_sorted_by_uptime(log: [u8]) -> Bool {
+  every later in 0..log.size {
+    every earlier in 0..later {
+      if uptime_at(log, earlier) is some(a) and uptime_at(log, later) is some(b) { a <= b }
+    }
+  }
+}
+
 pub fn excerpt<E>(query: Query, read: fn(Span) -> List<u8> fails E) -> Excerpt {
+  // Each record is in the window, and is a whole record of the log. None is repeated or moved.
+  claim if succeeds {
+    every record in result.records { query.first <= record.mark.uptime <= query.last }
+  }
+
+  claim every log: List<u8> {
+    if succeeds and is_searching(log, query) {
+      every record in result.records { is_whole(log, record) }
+    }
+  }
+
+  claim if succeeds { are_ascending(result.records) }
+
+  // No record in the window is missed, however many tie at its edges.
+  claim every log: List<u8> {
+    if succeeds and is_searching(log, query) and is_sorted_by_uptime(log) {
+      every at in 0..log.size {
+        if uptime_at(log, at) is some(uptime) and query.first <= uptime <= query.last {
+          has_record_at(result.records, at)
+        }
+      }
+    }
+  }
+
+  // It only says that the log goes past an edge if it does.
+  claim every log: List<u8> {
+    if succeeds and is_searching(log, query) and result.has_earlier {
+      any at in 0..log.size { uptime_at(log, at) is some(uptime) and uptime < query.first }
+    }
+  }
+
+  claim every log: List<u8> {
+    if succeeds and is_searching(log, query) and result.has_later and is_sorted_by_uptime(log) {
+      any at in 0..log.size { uptime_at(log, at) is some(uptime) and uptime > query.last }
+    }
+  }
+
+  // What lies past this log's end belongs to another startup.
+  claim before read_span(span, _) { span.end <= query.log_size }
+
   var seen = List<Mark>()
   opening = narrow(query, query.first - 1us, edit seen, read)
   closing = narrow(query, query.last, edit seen, read)
@@ -58,8 +119,20 @@ fn narrow<E>(
   edit seen: List<Mark>,
   read: fn(Span) -> List<u8> fails E,
 ) -> Span {
+  claim if succeeds { result.end <= query.log_size }
+  claim every log: List<u8> {
+    if succeeds and is_searching(log, query) {
+      passes_within(log, uptime, result.start, result.end)
+    }
+  }
+
   var start: Size = 0, end: Size = query.log_size
   while end - start > narrow_enough {
+    invariant start <= end <= query.log_size
+    invariant every log: List<u8> {
+      if is_searching(log, query) { passes_within(log, uptime, start, end) }
+    }
+
     middle = dividing_point(Span { start, end })
     found = probe(query, middle, read)
     if found is some(mark) { seen.push(mark) }
@@ -81,14 +154,31 @@ fn dividing_point(span: Span) -> Size {
 
 // Finds the first record that begins at or after `from`.
 fn probe<E>(query: Query, from: Size, read: fn(Span) -> List<u8> fails E) -> Mark? {
+  require from <= query.log_size
+  claim if succeeds and result is some(mark) { mark.at < query.log_size }
+  claim every log: List<u8> {
+    if succeeds and is_searching(log, query) { is_first(log, from, result) }
+  }
+
   start = byte_before(from)
   var length = min(first_probe_bytes, query.max_probe_bytes)
   loop {
     end = min(start + length, query.log_size)
-    if records.first_mark(read(Span { start, end }), from - start) is some(mark) {
-      return Mark { ..mark, at: start + mark.at }
+    slice = read_span(Span { start, end }, read)
+    found = records.first_mark(slice, from - start)
+    prove every log: List<u8> {
+      if is_searching(log, query) {
+        if found is some(mark) {
+          is_first(log, from, Mark { ..mark, at: start + mark.at })
+        } else {
+          end < log.size or is_first(log, from, none)
+        }
+      }
+    } by {
+      first_in_slice(log, start, end, from, found)
     }
 
+    if found is some(mark) { return Mark { ..mark, at: start + mark.at } }
     if end == query.log_size { return none }
     if length == query.max_probe_bytes { fail Damage.no_record }
     length = min(length * 2, query.max_probe_bytes)
@@ -97,9 +187,35 @@ fn probe<E>(query: Query, from: Size, read: fn(Span) -> List<u8> fails E) -> Mar
 
 // Returns the records that begin in a span, which ends where a record begins or the log ends.
 fn read_records<E>(span: Span, read: fn(Span) -> List<u8> fails E) -> List<Record> {
+  claim if succeeds { are_ascending(result) }
+  claim every log: List<u8> {
+    if succeeds and reads_match(log) and is_boundary(log, span.end) {
+      are_all_in(log, span, result)
+    }
+  }
+
   start = byte_before(span.start)
-  records.split(read(Span { start, end: span.end }), span.start - start)
-    .map(record => Record { ..record, mark: Mark { ..record.mark, at: start + record.mark.at } })
+  slice = read_span(Span { start, end: span.end }, read)
+  in_slice = records.split(slice, span.start - start)
+  in_log = in_slice.map(record => Record {
+    ..record,
+    mark: Mark { ..record.mark, at: start + record.mark.at },
+  })
+
+  prove every log: List<u8> {
+    if reads_match(log) and is_boundary(log, span.end) { are_all_in(log, span, in_log) }
+  } by {
+    all_in_slice(log, start, span, in_slice, in_log)
+  }
+
+  in_log
+}
+
+// Every read goes through here, so that the claims can speak of them.
+fn read_span<E>(span: Span, read: fn(Span) -> List<u8> fails E) -> List<u8> {
+  bytes = read(span)
+  if bytes.size != span.size() { panic("a read gives all of its span or fails") }
+  bytes
 }
 
 // Only the byte before a position can tell whether a line begins there.
