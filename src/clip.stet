@@ -44,8 +44,12 @@ pub fn cut<E>(
     if next is some(later) and later.at + tolerance.max_drift < window.first { continue }
 
     found = search_startup(startup, window, tolerance.max_probe_bytes, read)
-    if index == 0 and not found.has_earlier { clip.covers_start = false }
+
+    // Several startups may begin where the log does, if their older files are gone.
+    may_have_lost_start = startup.span.start == startups[0].span.start
+    if may_have_lost_start and not found.has_earlier { clip.covers_start = false }
     if next is none and not found.has_later { clip.covers_end = false }
+
     for record in found.records {
       clip.entries.push(Entry { at: startup.at + record.mark.uptime, text: record.text })
     }

@@ -80,3 +80,15 @@ test "a startup whose clock ran fast is searched as far as the drift allows" {
   expect cut_from(source, 150, max_drift: 20s).entries.size == 122
   expect cut_from(source, 150, max_drift: 19s).entries.size == 61
 }
+
+test "a startup that has been rotated away isn't taken for one that logged nothing" {
+  var source = Robot { now: 1000 }
+  source.restart()
+  source.now = 3000
+  source.restart()
+  source.now = 5000
+  source.run_until(5100)
+
+  expect not cut_from(source, each(2000, 4000, 5010)).covers_start
+  expect cut_from(source, 5050).is_complete()
+}
