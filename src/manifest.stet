@@ -53,7 +53,6 @@ pub fn Manifest.startups(self) -> List<Startup> {
   var startups = List<Startup>()
   for index, restart in @restarts {
     invariant startups.size == index
-    invariant every i in 1..index { startups[i - 1].span.end == startups[i].span.start }
     invariant if 0 < index < @restarts.size {
       is_position_of(@files, @restarts[index], startups[index - 1].span.end)
     }

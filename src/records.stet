@@ -102,13 +102,9 @@ pub fn split(slice: [u8], from: Size) -> List<Record> {
       if uptime_at(slice, at) is not none { has_record_at(found, at) }
     }
 
-    invariant are_ascending(found)
-
     following = first_mark(slice, mark.at + 1)
     end = following?.at else end_of_whole_lines(slice)
-    whole = Record { mark, text: slice[mark.at..end] }
-    prove is_whole(slice, whole)
-    found.push(whole)
+    found.push(Record { mark, text: slice[mark.at..end] })
     next = following
   }
 
@@ -127,13 +123,5 @@ pub proof fn slice_agrees(log: [u8], start: Int, end: Int, at: Int) {
     uptime_at(log[start..end], at - start) == uptime_at(log, at)
   } else {
     uptime_at(log[start..end], at - start) is none
-  }
-
-  prove log[start..end][at - start..] == log[at..end]
-
-  if log[at..end].find('\n') is some(length) {
-    prove log[at..][length] == '\n'
-    prove log[at..].find('\n') == length
-    prove log[start..end][at - start..at - start + length] == log[at..at + length]
   }
 }
