@@ -15,3 +15,15 @@ SPEC.md gives no formats or routes, so these are guesses, to be checked against 
 4. If a file is replaced during a search, nothing that was read from it earlier goes into the clip.
 5. A clip that may be missing records never looks complete.
 6. The slow connection isn't wasted: a large log is probed and not downloaded, and clips that overlap share their downloads.
+
+## Other rules
+- A line that has no newline when its startup ends, as after a power cut, is in no clip. The whole lines before it are kept.
+- Lines before a startup's first timestamp have no time, and are in no clip.
+- Times are compared to the microsecond, and finer digits are dropped.
+- A clip keeps the log's order, even where drift makes two startups' times overlap.
+- A window in which the robot was off gives an empty clip.
+- If the server has dropped records that an earlier partial clip has, that clip is kept.
+- An incident fails, with no clip, if its files change during five searches in a row. One incident's failure doesn't stop the others.
+- A manifest whose restarts are out of order, by time or by position, fails that robot's incidents.
+- A list of incidents that repeats an id, even in another letter case, is refused.
+- A second run on the same folder waits for the first.
