@@ -166,6 +166,29 @@ test "an unknown robot or an id that leaves the folder only fails its own incide
   })
 }
 
+test "the user is told why a clip isn't complete" {
+  with_site(() => {
+    var restarted_unlisted = Robot {}
+    restarted_unlisted.write("[50.0] before\n[1.0] after\n")
+    Peers.set_robot("r1", restarted_unlisted)
+    Peers.set_robot("r2", Robot { restarts: [] })
+    Peers.set_robot("r3", busy_robot())
+    Peers.set_robot("r4", Robot {})
+    for number in 1..=4 { Peers.add_stop("stop{number}", "r{number}", 10) }
+
+    outcome = run_command("--out clips")
+    expect outcome.exit_code == 1
+    expect outcome.stderr.lines() == [
+      "logclips: stop1: the log's timestamps go backward where no restart is listed",
+      "logclips: stop2: the manifest of r2 is wrong: it lists no restart",
+    ]
+    expect outcome.stdout.lines() == [
+      "stop3: 41 records, partial, as the log doesn't go back far enough",
+      "stop4: 0 records, partial, as the log goes past neither end of the window",
+    ]
+  })
+}
+
 test "only the incidents that are named are clipped" {
   with_site(() => {
     Peers.set_robot("r1", busy_robot())
