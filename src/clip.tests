@@ -1,44 +1,102 @@
-import ./robot { Robot, at }
+import ./robot { Robot, at, clip_of }
 
 fn cut_from(source: Robot, stop: Int, max_drift: Duration = 10m) -> Clip {
-  log = source.files.map(file => file.text).join("")
+  listed = source.manifest()
   tolerance = Tolerance { max_drift, max_probe_bytes: 1 << 20 }
-  cut(
-    source.manifest().startups(),
-    Window.around(at(stop)),
-    tolerance,
-    span => copy log.bytes[span.start..span.end],
-  )
+  cut(listed.startups(), Window.around(at(stop)), tolerance, span => {
+    listed.pieces(span).flat_map(piece => {
+      file = source.files.first_where(each => each.name == piece.file.name)
+        else panic("a piece is of a listed file")
+      copy file.text.bytes[piece.span.start..piece.span.end]
+    })
+  })
 }
 
 // Time moves in tens of seconds, so that records and restarts often fall on a window's edge.
-type Event = log | log_trace | wait | restart | lose_power | restart_with_clock_set_back
-type Events = List<Event> where it.size <= 50
-type Tens = Int where -4 <= it <= 12
+type Event =
+  | log
+  | log_trace
+  | wait
+  | run_a_while
+  | restart
+  | lose_power
+  | restart_with_clock_set_back
+  | rotate(Carried)
+  | drop_oldest_file
 
-test "a clip holds what the robot logged within 30 seconds of the stop" (
-  events: Events,
-  tens: Tens,
-) {
+type Carried = Int where 0 <= it <= 40
+type Events = List<Event> where it.size <= 50
+
+fn Robot.undergo(edit self, event: Event) {
+  match event {
+    :log => @log("record {@written.size}")
+    :log_trace => @log("panic{"\n  at drive".repeat(300)}")
+    :wait => @now += 10
+    :run_a_while => for _ in 0..4 {
+      @undergo(:log)
+      @undergo(:wait)
+    }
+    :restart => @restart()
+    :lose_power => {
+      @write("[{@now - @started}.000] power fai")
+      @restart()
+    }
+    :restart_with_clock_set_back => {
+      @now = max(@now - 10, @started)
+      @restart()
+    }
+    :rotate(carried) => @rotate(carried)
+    :drop_oldest_file => @drop_oldest_file()
+  }
+}
+
+fn robot_after(events: [Event]) -> Robot {
   var source = Robot {}
-  for event in events {
-    match event {
-      :log => source.log("record {source.written.size}")
-      :log_trace => source.log("panic{"\n  at drive".repeat(300)}")
-      :wait => source.now += 10
-      :restart => source.restart()
-      :lose_power => {
-        source.write("[{source.now - source.started}.000] power fai")
-        source.restart()
-      }
-      :restart_with_clock_set_back => {
-        source.now = max(source.now - 10, source.started)
-        source.restart()
-      }
+  for event in events { source.undergo(event) }
+  source
+}
+
+// From a window that's before the robot's first startup to one that's after its last record.
+fn stops_around(source: Robot) -> List<Int> {
+  List.filled_by(source.now / 10 + 10, tens => (tens - 4) * 10)
+}
+
+test "a clip holds what the server has from within 30 seconds of the stop" (events: Events) {
+  source = robot_after(events)
+  for stop in stops_around(source) {
+    expect cut_from(source, stop).contents().utf8_lossy() == clip_of(source.kept(), stop)
+  }
+}
+
+test "a complete clip lacks nothing that was dropped, or that's logged later" (events: Events) {
+  source = robot_after(events)
+  var later = copy source
+  later.undergo(:run_a_while)
+
+  for stop in stops_around(source) {
+    clip = cut_from(source, stop)
+    if clip.is_complete() {
+      expect clip.contents().utf8_lossy() == later.expected_clip(stop)
     }
   }
+}
 
-  expect cut_from(source, tens * 10).contents().utf8_lossy() == source.expected_clip(tens * 10)
+test "a clip is complete if the log goes past both ends, whatever happened in between" (
+  events: Events,
+) {
+  var source = Robot {}
+  source.undergo(:run_a_while)
+  source.rotate(carried: 30)
+  source.undergo(:run_a_while)
+  source.drop_oldest_file()
+  for event in events.filter(event => event is not :drop_oldest_file) { source.undergo(event) }
+  source.undergo(:log)
+
+  for stop in stops_around(source) {
+    clip = cut_from(source, stop)
+    expect clip.covers_start == (source.kept()[0].second < stop - 30)
+    expect clip.covers_end == (source.now > stop + 30)
+  }
 }
 
 test "records with the same timestamp get the time of their own startup" {

@@ -251,7 +251,10 @@ fn robot_with_one_file_replaced() -> Robot {
   var source = busy_robot()
   source.files[0].text = source.files[0].text.replace("driving", "DRIVING")
   source.files[0].version = `"v2"`
-  for edit record in source.written[..290] { record.1 = record.1.replace("driving", "DRIVING") }
+  for edit record in source.written[..290] {
+    record.text = record.text.replace("driving", "DRIVING")
+  }
+
   source
 }
 

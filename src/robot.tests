@@ -10,18 +10,24 @@ pub fn at(second: Int) -> Moment {
 
 pub data File { name: Text, version: Text = `"v1"`, text: Text = "" }
 
+// `position` counts every byte that the robot has written, even those in files that are gone.
+pub data Written { second: Int, text: Text, position: Int }
+
 pub data Robot {
   files: List<File> = [File { name: "0.log" }],
   restarts: List<Restart> = [Restart { at: at(0), file: "0.log", offset: 0 }],
   now: Int = 0,
   started: Int = 0,
-  written: List<(Int, Text)> = [],
+  written: List<Written> = [],
+  rotations: Int = 0,
+  dropped_bytes: Int = 0,
 }
 
 pub fn Robot.log(edit self, message: Str) {
   record = "[{@now - @started}.000] {message}\n"
+  position = @dropped_bytes + @files.sum(file => file.text.size)
   @write(record)
-  @written.push((@now, record))
+  @written.push(Written { second: @now, text: record, position })
 }
 
 pub fn Robot.write(edit self, text: Str) { @files[@files.size - 1].text += text }
@@ -36,10 +42,30 @@ pub fn Robot.run_until(edit self, second: Int, message: Str = "driving along ais
 
 // The last `carried` bytes go in the new file, as when a log is split by size.
 pub fn Robot.rotate(edit self, carried: Size = 0) {
-  edit full = @files[@files.size - 1].text
-  text: Text = full.last_bytes(carried)
-  full.truncate(full.size - text.size)
-  @files.push(File { name: "{@files.size}.log", text })
+  @rotations += 1
+  name = "{@rotations}.log"
+  edit full = @files[@files.size - 1]
+  text: Text = full.text.last_bytes(carried)
+  full.text.truncate(full.text.size - text.size)
+  for edit restart in @restarts {
+    if restart.file == full.name and restart.offset > full.text.size {
+      restart = Restart { ..restart, file: name, offset: restart.offset - full.text.size }
+    }
+  }
+
+  @files.push(File { name, text })
+}
+
+// The file that's being written is never dropped.
+pub fn Robot.drop_oldest_file(edit self) {
+  if @files.size == 1 { return }
+  gone = @files.remove(0)
+  @dropped_bytes += gone.text.size
+  for edit restart in @restarts {
+    if restart.file == gone.name {
+      restart = Restart { ..restart, file: @files[0].name, offset: 0 }
+    }
+  }
 }
 
 pub fn Robot.restart(edit self) {
@@ -54,10 +80,20 @@ pub fn Robot.manifest(self) -> Manifest {
   Manifest { files, restarts: @restarts }
 }
 
-pub fn Robot.expected_clip(self, stop: Int) -> Text {
+// What a complete clip holds, whether or not the server still has it.
+pub fn Robot.expected_clip(self, stop: Int) -> Text { clip_of(@written, stop) }
+
+// The records that the server still has the whole of.
+pub fn Robot.kept(self) -> List<Written> {
+  @written.filter(record => record.position >= @dropped_bytes)
+}
+
+pub fn clip_of(records: [Written], stop: Int) -> Text {
   var text = ""
-  for (second, record) in @written {
-    if (second - stop).abs() <= 30 { text += "{at(second)}".replace("Z", "000Z ") + record }
+  for record in records {
+    if (record.second - stop).abs() <= 30 {
+      text += "{at(record.second)}".replace("Z", "000Z ") + record.text
+    }
   }
 
   text
