@@ -7,6 +7,7 @@ SPEC.md gives no formats or routes, so these are guesses, to be checked against 
 - **Can the log server tell a file that grew from one that was replaced?** Any change of a file's version counts as a replacement, so the file that's being written has to keep its version as it grows.
 - **Is "a minute around each stop" 30 seconds on each side?** It is here.
 - **How far can a robot's clock drift?** A startup's records are taken to reach at most 10 minutes past the next restart's time, unless the user says otherwise.
+- **Can the manifest say whether the oldest file begins in the middle of a line?** It can't here, so that file's first line may be the tail of a message that quotes a timestamp. The line never counts toward making a clip complete. If it looks like a record in the window, a partial clip has it.
 
 ## Rules that must always hold
 1. A complete clip has every record in its window, including all ties at the edges, and no other.

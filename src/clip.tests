@@ -86,7 +86,7 @@ test "a clip is complete if the log goes past both ends, whatever happened in be
 ) {
   var source = Robot {}
   source.undergo(:run_a_while)
-  source.rotate(carried: 30)
+  source.rotate(carried: 30)  // The oldest file will begin inside a record.
   source.undergo(:run_a_while)
   source.drop_oldest_file()
   for event in events.filter(event => event is not :drop_oldest_file) { source.undergo(event) }
@@ -114,9 +114,9 @@ test "a clip is only complete if the log goes past both edges" {
   var source = Robot { now: 100 }
   source.run_until(201)
 
-  stop = each(-100, 50, 130, 131, 169, 170, 500)
+  stop = each(-100, 50, 130, 131, 132, 169, 170, 500)
   clip = cut_from(source, stop)
-  expect clip.covers_start == (stop > 130) and clip.covers_end == (stop < 170)
+  expect clip.covers_start == (stop > 131) and clip.covers_end == (stop < 170)
 }
 
 test "a window in which the robot was off is complete and empty" {
@@ -149,4 +149,14 @@ test "a startup that has been rotated away isn't taken for one that logged nothi
 
   expect not cut_from(source, each(2000, 4000, 5010)).covers_start
   expect cut_from(source, 5050).is_complete()
+}
+
+test "a timestamp that a dropped record quoted doesn't make a clip look complete" {
+  var source = Robot { now: 100 }
+  source.log("same fault as [1.000] wheel slip")
+  source.rotate(carried: each(0..=source.files[0].text.size - 1))
+  source.drop_oldest_file()
+  source.run_until(200)
+
+  expect not cut_from(source, 100).is_complete()
 }

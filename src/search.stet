@@ -19,7 +19,9 @@ pub data Query {
   max_probe_bytes: ProbeBytes,
 } where first <= last
 
-// The records that were asked for, and whether the log has any on either side of them.
+// The records that were asked for, and whether the log has any on either side of them. The first
+// line doesn't count as an earlier one: if an older file is gone, it may be the tail of a message
+// that quotes a timestamp.
 pub data Excerpt { records: List<Record>, has_earlier: Bool, has_later: Bool }
 
 pub table Damage | message: LogLine {
@@ -80,7 +82,7 @@ pub fn excerpt<E>(query: Query, read: fn(Span) -> List<u8> fails E) -> Excerpt {
   // It only says that the log goes past an edge if it does.
   claim every log: List<u8> {
     if succeeds and is_searching(log, query) and result.has_earlier {
-      any at in 0..log.size { uptime_at(log, at) is some(uptime) and uptime < query.first }
+      any at in 1..log.size { uptime_at(log, at) is some(uptime) and uptime < query.first }
     }
   }
 
@@ -105,7 +107,8 @@ pub fn excerpt<E>(query: Query, read: fn(Span) -> List<u8> fails E) -> Excerpt {
   if not is_in_order(seen + nearby.map(record => record.mark)) { fail Damage.out_of_order }
 
   Excerpt {
-    has_earlier: opening.start > 0 or nearby.any(record => record.mark.uptime < query.first),
+    has_earlier: opening.start > 0
+      or nearby.any(record => record.mark.at > 0 and record.mark.uptime < query.first),
     has_later: beyond is not none or nearby.any(record => record.mark.uptime > query.last),
     records: nearby.filter(record => query.first <= record.mark.uptime <= query.last),
   }

@@ -2,7 +2,7 @@
 part of search
 
 spec fn passes_within(log: [u8], uptime: Duration, start: Int, end: Int) -> Bool {
-  (start == 0 or any at in 0..log.size { uptime_at(log, at) is some(found) and found <= uptime })
+  (start == 0 or any at in 1..log.size { uptime_at(log, at) is some(found) and found <= uptime })
     and if is_sorted_by_uptime(log) {
       (every at in 0..start {
         if uptime_at(log, at) is some(found) { found <= uptime }
