@@ -20,6 +20,7 @@ SPEC.md gives no formats or routes, so these are guesses, to be checked against 
 ## Other rules
 - A line that has no newline when its startup ends, as after a power cut, is in no clip. The whole lines before it are kept.
 - Lines before a startup's first timestamp have no time, and are in no clip.
+- Bytes before the first listed restart are in no clip, and a clip is partial if they could have drifted into its window.
 - Times are compared to the microsecond, and finer digits are dropped.
 - A clip keeps the log's order, even where drift makes two startups' times overlap.
 - A window in which the robot was off gives an empty clip.

@@ -37,7 +37,11 @@ pub fn cut<E>(
     every entry in result.entries { window.first <= entry.at <= window.last }
   }
 
-  var clip = Clip { entries: [], covers_start: startups[0].at < window.first, covers_end: true }
+  // Any bytes before the first restart belong to a startup that isn't listed, and have no times.
+  unlisted_reach = if startups[0].span.start > 0 { tolerance.max_drift } else { 0s }
+  covers_start = startups[0].at + unlisted_reach < window.first
+
+  var clip = Clip { entries: [], covers_start, covers_end: true }
   for index, startup in startups {
     next = startups.get(index + 1)
     if startup.at > window.last { continue }

@@ -160,3 +160,15 @@ test "a timestamp that a dropped record quoted doesn't make a clip look complete
 
   expect not cut_from(source, 100).is_complete()
 }
+
+test "a clip isn't complete while a startup that isn't listed could have drifted into it" {
+  var source = Robot {}
+  source.run_until(200)
+  source.now = 100
+  source.restart()
+  source.run_until(400)
+  _ = source.restarts.remove(0)
+
+  expect not cut_from(source, 150, max_drift: 20s).is_complete()
+  expect cut_from(source, 151, max_drift: 20s).is_complete()
+}
