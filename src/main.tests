@@ -272,6 +272,59 @@ test "whenever files are replaced, the clip is cut from the new ones, and the re
   })
 }
 
+test "a second clip of the same window takes all of its bytes from the first one's downloads" {
+  with_site(() => {
+    Peers.set_robot("r1", busy_robot())
+    Peers.add_stop("a", "r1", 300)
+    Peers.add_stop("b", "r1", 300)
+
+    // The ninth call is the manifest that confirms b.
+    expect run_command("--out clips").exit_code == 0 and Peers.calls == 9
+    expect read_file("clips/b.log") == busy_robot().expected_clip(300)
+  })
+}
+
+test "a file that's replaced between two incidents is noticed, though nothing had to be downloaded" {
+  changed = each(rewritten_robot(), renamed_robot(), robot_with_one_file_replaced())
+  with_site(() => {
+    Peers.set_robot("r1", busy_robot())
+    Peers.add_stop("a", "r1", 300)
+    Peers.add_stop("b", "r1", 300)
+    Peers.change_after(8, changed)
+
+    expect run_command("--out clips").exit_code == 0
+    expect read_file("clips/a.log") == busy_robot().expected_clip(300)
+    expect read_file("clips/b.log") == changed.expected_clip(300)
+    expect_no_repeated_download()
+  })
+}
+
+type Stop = Int where 250 <= it <= 350
+type Call = Int where 1 <= it <= 16
+
+test "each clip is cut from the files that were there when it was finished" (
+  stops: [Stop; 3],
+  change_calls: [Call; 2],
+) {
+  states = [busy_robot(), robot_with_one_file_replaced(), rewritten_robot(3)]
+  with_site(() => {
+    Peers.set_robot("r1", states[0])
+    for index, stop in stops { Peers.add_stop("stop{index}", "r1", stop) }
+    for index, calls in change_calls.sorted() { Peers.change_after(calls, states[index + 1]) }
+    expect run_command("--out clips").exit_code == 0
+
+    // No clip mixes two states or goes back to an earlier one, and the last clip has the last one.
+    var state = 0
+    for index, stop in stops {
+      saved = read_file("clips/stop{index}.log")
+      while state < states.size and saved != states[state].expected_clip(stop) { state += 1 }
+      expect state < states.size
+    }
+
+    expect read_file("clips/stop2.log") == Peers.robots.get("r1")?.expected_clip(stops[2])
+  })
+}
+
 test "a file that grows with every call doesn't hold up the search" {
   with_site(() => {
     var source = busy_robot()
