@@ -339,6 +339,20 @@ test "a file that grows with every call doesn't hold up the search" {
   })
 }
 
+test "records that reach a rotated file late aren't left out" {
+  var lagging = busy_robot()
+  edit rotated = lagging.files[1].text
+  rotated.truncate(rotated.size - "[9.000] driving along aisle 12\n".size)
+  with_site(() => {
+    Peers.set_robot("r1", lagging)
+    Peers.add_stop("a", "r1", 300)
+    Peers.change_after(each(2..8), busy_robot())
+
+    expect run_command("--out clips") == CommandResult { stdout: "a: 51 records, complete\n" }
+    expect read_file("clips/a.log") == busy_robot().expected_clip(300)
+  })
+}
+
 test "if the files keep being replaced, no clip is written" {
   with_site(() => {
     for calls in 0..30 { Peers.change_after(calls, rewritten_robot(calls)) }

@@ -92,7 +92,7 @@ pub fn Manifest.pieces(self, span: Span) -> List<Piece> {
   pieces
 }
 
-// Whether the log has only been added to since `earlier`, with no new restart.
+// Whether the log has only been added to at its end since `earlier`, with no new restart.
 pub fn Manifest.continues(self, earlier: Manifest) -> Bool {
   if @restarts != earlier.restarts or @files.size < earlier.files.size { return false }
   for index, before in earlier.files {
@@ -100,6 +100,9 @@ pub fn Manifest.continues(self, earlier: Manifest) -> Bool {
     if now.name != before.name or now.version != before.version or now.size < before.size {
       return false
     }
+
+    // A search of `earlier` went straight from this file's old end to the next file.
+    if now.size > before.size and index < earlier.files.size - 1 { return false }
   }
 
   true

@@ -52,3 +52,11 @@ test "a log continues if it has only grown" {
   expect not Manifest { ..earlier, files: [] }.continues(earlier)
   expect not Manifest { ..earlier, restarts: [restart(2, "a", 0)] }.continues(earlier)
 }
+
+test "a log doesn't continue if it has grown in the middle" {
+  earlier = three_files([restart(1, "a", 0)])
+  var later = copy earlier
+  index = each(0..3)
+  later.files[index].size += 1
+  expect later.continues(earlier) == (index == 2)
+}
