@@ -12,9 +12,10 @@ pub const max_download_bytes = block_bytes * max_blocks_at_once
 // The version is part of the key, so a block can't be mistaken for part of a replacement.
 data BlockKey { name: Text, version: Text, index: Int }
 
-pub type Cache { blocks: Map<BlockKey, List<u8>> }
+// `sizes` has each file's size when it was last listed, by name.
+pub type Cache { blocks: Map<BlockKey, List<u8>>, sizes: Map<Text, Size> }
 
-pub fn Cache.new() -> Cache { Cache { blocks: Map() } }
+pub fn Cache.new() -> Cache { Cache { blocks: Map(), sizes: Map() } }
 
 // Returns a piece's bytes, and calls `download` for the parts of its file that aren't here yet.
 pub fn Cache.read<E>(edit self, piece: Piece, download: fn(Piece) -> List<u8> fails E) -> List<u8> {
@@ -35,15 +36,25 @@ pub fn Cache.read<E>(edit self, piece: Piece, download: fn(Piece) -> List<u8> fa
   bytes
 }
 
-// Drops the blocks of every file that isn't one of these.
+// Drops the blocks of every file that isn't one of these, or that has shrunk since it was last
+// listed, which means that it was rewritten whatever its version says.
 pub fn Cache.discard_replaced(edit self, files: [LogFile]) {
   claim every held, _ in @blocks {
     any file in files { held == key(file, held.index) }
   }
 
+  intact = files.filter(file => file.size >= (@sizes.get(file.name) else 0))
   @blocks.retain(
-    (held, _) => files.any(file => file.name == held.name and file.version == held.version)
+    (held, _) => intact.any(file => file.name == held.name and file.version == held.version)
   )
+
+  @sizes = Map.of(files, file => (file.name, file.size))
+}
+
+pub fn Cache.discard_file(edit self, name: Str) {
+  claim every held, _ in @blocks { held.name != name }
+
+  @blocks.retain((held, _) => held.name != name)
 }
 
 fn key(file: LogFile, index: Int) -> BlockKey {

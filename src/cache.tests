@@ -59,3 +59,15 @@ test "only the blocks of replaced files are discarded" {
   expect cache.downloads_for(kept, 0, 10) == []
     and cache.downloads_for(replaced, 0, 10) == [(0, 10)]
 }
+
+test "a file is discarded once it's listed as smaller than it last was" {
+  file = LogFile { name: "a", version: "1", size: 10 }
+  var cache = Cache()
+  cache.discard_replaced([file])
+  _ = cache.downloads_for(file, 0, 10)
+
+  cache.discard_replaced([LogFile { ..file, size: 30 }])
+  expect cache.downloads_for(file, 0, 10) == []
+  cache.discard_replaced([LogFile { ..file, size: 20 }])
+  expect cache.downloads_for(file, 0, 10) == [(0, 10)]
+}

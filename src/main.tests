@@ -299,6 +299,36 @@ test "a file that's replaced between two incidents is noticed, though nothing ha
   })
 }
 
+test "a file that has shrunk is read again, even if it has kept its version" {
+  shorter = rewritten_robot(version: 1)
+  with_site(() => {
+    Peers.set_robot("r1", busy_robot())
+    Peers.add_stop("a", "r1", 300)
+    Peers.change_after(7, shorter)
+
+    expect run_command("--out clips").exit_code == 0
+    expect read_file("clips/a.log") == shorter.expected_clip(300)
+  })
+}
+
+test "a file that was seen to be emptied is read again, even if it's soon as long as before" {
+  var emptied = busy_robot(), refilled = robot_with_one_file_replaced()
+  emptied.files[0].text = ""
+  refilled.files[0].version = emptied.files[0].version
+
+  // Call 3 is the second download from that file, and call 6 is the manifest that should confirm.
+  calls = each(3, 6)
+  with_site(() => {
+    Peers.set_robot("r1", busy_robot())
+    Peers.add_stop("a", "r1", 250)
+    Peers.change_after(calls, emptied)
+    Peers.change_after(calls + 1, refilled)
+
+    expect run_command("--out clips").exit_code == 0
+    expect read_file("clips/a.log") == refilled.expected_clip(250)
+  })
+}
+
 type Stop = Int where 250 <= it <= 350
 type Call = Int where 1 <= it <= 16
 

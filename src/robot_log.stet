@@ -4,6 +4,7 @@ import ./cache { Cache }
 import ./clip { Clip, Tolerance, Window }
 import ./log_server { LogServer, Replaced }
 import ./manifest { Manifest }
+import ./search { Span }
 
 const max_attempts = 5
 
@@ -27,20 +28,31 @@ pub fn RobotLog.cut(edit self, window: Window, tolerance: Tolerance) -> Clip {
 }
 
 fn RobotLog.try_cut(edit self, window: Window, tolerance: Tolerance) -> Clip {
-  listed = @confirmed.take() else @server.manifest(@robot)
-  @cache.discard_replaced(listed.files)
-  found = clip.cut(listed.startups(), window, tolerance, span => {
-    var bytes = List<u8>()
-    for piece in listed.pieces(span) {
-      bytes += @cache.read(piece, missing => @server.download(@robot, missing))
-    }
-
-    bytes
-  })
+  listed = @confirmed.take() else @list()
+  found = clip.cut(listed.startups(), window, tolerance, span => @read(listed, span))
 
   // No download would notice a file that was replaced after it was last read.
-  latest = @server.manifest(@robot)
+  latest = @list()
   if not latest.continues(listed) { fail Replaced {} }
   @confirmed = latest
   found
+}
+
+// The cache is shown every manifest, since a file that shrinks may have grown back by the next one.
+fn RobotLog.list(edit self) -> Manifest {
+  listed = @server.manifest(@robot)
+  @cache.discard_replaced(listed.files)
+  listed
+}
+
+fn RobotLog.read(edit self, listed: Manifest, span: Span) -> List<u8> {
+  var bytes = List<u8>()
+  for piece in listed.pieces(span) {
+    bytes += @cache.read(piece, missing => @server.download(@robot, missing)) catch Replaced(e) {
+      @cache.discard_file(piece.file.name)
+      fail e
+    }
+  }
+
+  bytes
 }
