@@ -10,18 +10,81 @@ pub data Record { mark: Mark, text: List<u8> }
 
 const microsecond_digits = 6
 
+// Where the parts of "[  12.500]" are: its first digit, its dot and its closing bracket.
+spec data Stamp { digits: Int, dot: Int, close: Int }
+
+spec fn has_stamp(line: [u8], stamp: Stamp) -> Bool {
+  Stamp { digits, dot, close } = stamp
+  0 < digits < dot
+    and dot + 1 < close < line.size
+    and line[0] == '['
+    and line[dot] == '.'
+    and line[close] == ']'
+    and (every at in 1..digits { line[at].is_space() })
+    and (every at in digits..dot { '0' <= line[at] <= '9' })
+    and (every at in dot + 1..close { '0' <= line[at] <= '9' })
+}
+
+spec fn fraction_micros(fraction: [u8]) -> Int {
+  place(fraction, 0) * 100_000
+    + place(fraction, 1) * 10_000
+    + place(fraction, 2) * 1000
+    + place(fraction, 3) * 100
+    + place(fraction, 4) * 10
+    + place(fraction, 5)
+}
+
+spec fn place(fraction: [u8], index: Int) -> Int { Int(fraction.get(index) else '0') - '0' }
+
 // Reads the timestamp at the start of a line. Anything finer than a microsecond is dropped.
 pub fn parse_uptime(line: [u8]) -> Duration? {
+  // A timestamp is read as the time that it spells, unless that's over 36,000 years.
+  claim every stamp: Stamp {
+    if has_stamp(line, stamp) {
+      seconds = value_of_digits(line[stamp.digits..stamp.dot], 10)
+      micros = seconds * 1_000_000 + fraction_micros(line[stamp.dot + 1..stamp.close])
+      if result is some(uptime) { uptime.micros() == micros } else { micros > 1 << 60 }
+    }
+  }
+
+  // Nothing else is taken for one.
+  claim if result is not none {
+    any stamp: Stamp { has_stamp(line, stamp) }
+  }
+
   claim never panics
   claim terminates
 
-  (stamp, some(_)) = (try line.strip_prefix("[")).cut(']') else return none
-  (whole, some(fraction)) = stamp.trim_start().cut('.') else return none
+  (inside, some(_)) = (try line.strip_prefix("[")).cut(']') else return none
+  prove every stamp: Stamp {
+    if has_stamp(line, stamp) { inside == line[1..stamp.close] }
+  }
+
+  trimmed = inside.trim_start()
+  prove every stamp: Stamp {
+    if has_stamp(line, stamp) { trimmed == line[stamp.digits..stamp.close] }
+  }
+
+  (whole, some(fraction)) = trimmed.cut('.') else return none
+  spec seen = Stamp {
+    digits: inside.size + 1 - trimmed.size,
+    dot: inside.size - fraction.size,
+    close: inside.size + 1,
+  }
+
+  prove every stamp: Stamp {
+    if has_stamp(line, stamp) { stamp == seen }
+  }
+
+  prove whole == line[seen.digits..seen.dot] and fraction == line[seen.dot + 1..seen.close]
   if not fraction.all(byte => byte.is_digit()) { return none }
 
   digits = fraction.first_items(microsecond_digits)
+  proof fraction_is_scaled(fraction, digits)
   micros = (try digits.parse_digits(10)) * 10.pow(microsecond_digits - digits.size)
+  prove micros == fraction_micros(fraction)
   whole_micros = try (try whole.parse_digits(10)).checked_mul(1_000_000)
+  prove has_stamp(line, seen)
   Duration.checked_from_micros(try whole_micros.checked_add(micros))
 }
 
@@ -124,4 +187,15 @@ pub proof fn slice_agrees(log: [u8], start: Int, end: Int, at: Int) {
   } else {
     uptime_at(log[start..end], at - start) is none
   }
+}
+
+proof fn fraction_is_scaled(fraction: [u8], digits: [u8]) {
+  require every byte in fraction { '0' <= byte <= '9' }
+  require digits == fraction[..min(fraction.size, 6)]
+  claim value_of_digits(digits, 10) * 10.power(6 - digits.size) == fraction_micros(fraction) by {
+    cases digits.size
+    unfold value_of_digits(digits, 10) 7
+  }
+
+  claim value_of_digits(digits, 10) < 1_000_000
 }
