@@ -5,6 +5,8 @@
 import json { Json }
 import ./search { Span }
 
+part proofs/manifest
+
 // `version` changes whenever the file is replaced.
 pub data LogFile { name: Text, version: Text, size: Size }
 
@@ -29,6 +31,37 @@ pub table Flaw  | message: LogLine {
   out_of_order  | "its restarts aren't in order"
 }
 
+// For claims: the bytes of every version of every file, by name and version, once it's done
+// growing.
+pub type Stored = Map<(Text, Text), List<u8>>
+
+pub spec fn contents_of(stored: Stored, name: Text, version: Text) -> [u8] {
+  stored.get((name, version)) else []
+}
+
+pub spec fn are_stored(stored: Stored, files: [LogFile]) -> Bool {
+  every file in files {
+    file.size <= contents_of(stored, file.name, file.version).size
+  }
+}
+
+pub spec fn bytes_between(stored: Stored, file: LogFile, start: Int, end: Int) -> [u8] {
+  contents = contents_of(stored, file.name, file.version)
+  if 0 <= start <= end <= contents.size { contents[start..end] } else { [] }
+}
+
+pub spec fn bytes_in(stored: Stored, piece: Piece) -> [u8] {
+  bytes_between(stored, piece.file, piece.span.start, piece.span.end)
+}
+
+// The robot's log, as far as these files were listed.
+pub spec fn log_of(stored: Stored, files: [LogFile]) -> [u8] {
+  claim if are_stored(stored, files) { result.size == files.sum(file => file.size) }
+
+  newest = files.last() else return []
+  log_of(stored, files[..files.size - 1]) + bytes_between(stored, newest, 0, newest.size)
+}
+
 spec fn is_position_of(files: [LogFile], restart: Restart, position: Int) -> Bool {
   files.find_where(file => file.name == restart.file) is some(index)
     and position == files[..index].sum(file => file.size) + restart.offset
@@ -45,6 +78,20 @@ pub fn Manifest.startups(self) -> List<Startup> {
   // No byte belongs to two startups, and none falls between them.
   claim if succeeds {
     every i in 1..result.size { result[i - 1].span.end == result[i].span.start }
+  }
+
+  // There's at least one, and the last ends where the log does.
+  claim if succeeds {
+    result.last() is some(newest) and newest.span.end == @files.sum(file => file.size)
+  }
+
+  // They're in order of time, and all inside the log.
+  claim if succeeds {
+    every i in 1..result.size { result[i - 1].at <= result[i].at }
+  }
+
+  claim if succeeds {
+    every startup in result { startup.span.end <= @files.sum(file => file.size) }
   }
 
   if Set.of(@files.map(file => file.name)).size < @files.size { fail Flaw.repeated_file }
@@ -81,8 +128,27 @@ fn total_size(files: [LogFile]) -> Size {
 
 // Returns the parts of files that make up a span of the log, in order.
 pub fn Manifest.pieces(self, span: Span) -> List<Piece> {
+  claim every stored: Stored {
+    log = log_of(stored, @files)
+    if are_stored(stored, @files) and span.end <= log.size {
+      result.flat_map(piece => bytes_in(stored, piece)) == log[span.start..span.end]
+    }
+  }
+
+  claim every piece in result {
+    @files.has(piece.file) and piece.span.start < piece.span.end <= piece.file.size
+  }
+
   var pieces = List<Piece>(), file_start = 0
-  for file in @files {
+  for index, file in @files {
+    invariant file_start == @files[..index].sum(each => each.size)
+    invariant every stored: Stored {
+      if are_stored(stored, @files) {
+        pieces.flat_map(piece => bytes_in(stored, piece))
+          == log_of(stored, @files[..index])[min(span.start, file_start)..min(span.end, file_start)]
+      }
+    }
+
     start = max(span.start - file_start, 0)
     end = min(span.end - file_start, file.size)
     if start < end { pieces.push(Piece { file, span: Span { start, end } }) }
@@ -94,8 +160,20 @@ pub fn Manifest.pieces(self, span: Span) -> List<Piece> {
 
 // Whether the log has only been added to at its end since `earlier`, with no new restart.
 pub fn Manifest.continues(self, earlier: Manifest) -> Bool {
+  // Every byte of the earlier log is still there, in the same place and the same startup.
+  claim every stored: Stored {
+    if result and are_stored(stored, @files) {
+      log_of(stored, earlier.files).is_prefix_of(log_of(stored, @files))
+    }
+  }
+
+  claim if result { @restarts == earlier.restarts }
+
   if @restarts != earlier.restarts or @files.size < earlier.files.size { return false }
   for index, before in earlier.files {
+    invariant every i in 0..index { is_grown(earlier.files[i], @files[i]) }
+    invariant every i in 0..min(index, earlier.files.size - 1) { @files[i] == earlier.files[i] }
+
     now = @files[index]
     if now.name != before.name or now.version != before.version or now.size < before.size {
       return false
@@ -103,6 +181,14 @@ pub fn Manifest.continues(self, earlier: Manifest) -> Bool {
 
     // A search of `earlier` went straight from this file's old end to the next file.
     if now.size > before.size and index < earlier.files.size - 1 { return false }
+  }
+
+  prove every stored: Stored {
+    if are_stored(stored, @files) {
+      log_of(stored, earlier.files).is_prefix_of(log_of(stored, @files))
+    }
+  } by {
+    growth_keeps_log(stored, earlier.files, @files)
   }
 
   true
