@@ -1,5 +1,5 @@
 // Keeps what has been downloaded from one robot's files, so that probes and clips share it.
-import ./manifest { LogFile, Piece }
+import ./manifest { LogFile, Piece, Stored, bytes_in, contents_of }
 import ./search { Span }
 
 // Downloads are rounded out to whole blocks. A smaller one would be mostly HTTP headers.
@@ -15,17 +15,50 @@ data BlockKey { name: Text, version: Text, index: Int }
 // `sizes` has each file's size when it was last listed, by name.
 pub type Cache { blocks: Map<BlockKey, List<u8>>, sizes: Map<Text, Size> }
 
-pub fn Cache.new() -> Cache { Cache { blocks: Map(), sizes: Map() } }
+// Every block has the bytes that its version of its file has there.
+pub spec fn Cache.agrees_with(self, stored: Stored) -> Bool {
+  every held, block in @blocks {
+    appears_at(contents_of(stored, held.name, held.version), block, held.index * block_bytes)
+  }
+}
+
+// Every download so far has given the bytes that were asked for.
+pub spec fn downloads_match(stored: Stored) -> Bool {
+  every download_piece(piece, _) returned bytes { bytes == bytes_in(stored, piece) }
+}
+
+pub fn Cache.new() -> Cache {
+  claim every stored: Stored { result.agrees_with(stored) }
+
+  Cache { blocks: Map(), sizes: Map() }
+}
 
 // Returns a piece's bytes, and calls `download` for the parts of its file that aren't here yet.
 pub fn Cache.read<E>(edit self, piece: Piece, download: fn(Piece) -> List<u8> fails E) -> List<u8> {
+  // What was downloaded for other reads, files and versions makes no difference to the bytes.
+  claim every stored: Stored {
+    if (old self).agrees_with(stored) and downloads_match(stored) {
+      @agrees_with(stored) and if succeeds { result == bytes_in(stored, piece) }
+    }
+  }
+
   Piece { file, span } = piece
   end_index = span.end.ceil_div(block_bytes)
   var bytes = List<u8>()
   for index in span.start / block_bytes..end_index {
+    invariant every stored: Stored {
+      if (old self).agrees_with(stored) and downloads_match(stored) {
+        done = min(max(index * block_bytes, span.start), span.end)
+        @agrees_with(stored)
+          and bytes.size == done - span.start
+          and (bytes.is_empty()
+            or appears_at(contents_of(stored, file.name, file.version), bytes, span.start))
+      }
+    }
+
     if not @has(file, index) {
       missing = Piece { file, span: @missing_run(file, index, end_index) }
-      @store(file, index, download(missing))
+      @store(file, index, download_piece(missing, download))
     }
 
     block = @blocks.get(key(file, index)) else panic("a download fills the blocks that it's for")
@@ -36,11 +69,20 @@ pub fn Cache.read<E>(edit self, piece: Piece, download: fn(Piece) -> List<u8> fa
   bytes
 }
 
+// Every download goes through here, so that the claims can speak of them.
+fn download_piece<E>(piece: Piece, download: fn(Piece) -> List<u8> fails E) -> List<u8> {
+  download(piece)
+}
+
 // Drops the blocks of every file that isn't one of these, or that has shrunk since it was last
 // listed, which means that it was rewritten whatever its version says.
 pub fn Cache.discard_replaced(edit self, files: [LogFile]) {
   claim every held, _ in @blocks {
     any file in files { held == key(file, held.index) }
+  }
+
+  claim every stored: Stored {
+    if (old self).agrees_with(stored) { @agrees_with(stored) }
   }
 
   intact = files.filter(file => file.size >= (@sizes.get(file.name) else 0))
@@ -53,6 +95,9 @@ pub fn Cache.discard_replaced(edit self, files: [LogFile]) {
 
 pub fn Cache.discard_file(edit self, name: Str) {
   claim every held, _ in @blocks { held.name != name }
+  claim every stored: Stored {
+    if (old self).agrees_with(stored) { @agrees_with(stored) }
+  }
 
   @blocks.retain((held, _) => held.name != name)
 }
@@ -75,6 +120,14 @@ fn Cache.missing_run(self, file: LogFile, first: Int, end_index: Int) -> Span {
 }
 
 fn Cache.store(edit self, file: LogFile, first: Int, bytes: [u8]) {
+  claim every stored: Stored {
+    contents = contents_of(stored, file.name, file.version)
+    if (old self).agrees_with(stored)
+        and (bytes.is_empty() or appears_at(contents, bytes, first * block_bytes)) {
+      @agrees_with(stored)
+    }
+  }
+
   var index = first
   for block in bytes.chunks(block_bytes) {
     @blocks[key(file, index)] = block

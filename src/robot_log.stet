@@ -1,9 +1,9 @@
 // One robot's log on the server, with what has been downloaded from it so far.
 import tasks
-import ./cache { Cache }
+import ./cache { Cache, downloads_match }
 import ./clip { Clip, Tolerance, Window }
 import ./log_server { LogServer, Replaced }
-import ./manifest { Manifest }
+import ./manifest { Manifest, Stored, are_stored, bytes_in, log_of }
 import ./search { Span }
 
 const max_attempts = 5
@@ -46,8 +46,27 @@ fn RobotLog.list(edit self) -> Manifest {
 }
 
 fn RobotLog.read(edit self, listed: Manifest, span: Span) -> List<u8> {
+  // These are the bytes of the files that are listed, in the versions that are listed.
+  claim every stored: Stored {
+    if (old @cache).agrees_with(stored) and downloads_match(stored) {
+      log = log_of(stored, listed.files)
+      @cache.agrees_with(stored)
+        and if succeeds and are_stored(stored, listed.files) and span.end <= log.size {
+          result == log[span.start..span.end]
+        }
+    }
+  }
+
+  pieces = listed.pieces(span)
   var bytes = List<u8>()
-  for piece in listed.pieces(span) {
+  for index, piece in pieces {
+    invariant every stored: Stored {
+      if (old @cache).agrees_with(stored) and downloads_match(stored) {
+        @cache.agrees_with(stored)
+          and bytes == pieces[..index].flat_map(done => bytes_in(stored, done))
+      }
+    }
+
     bytes += @cache.read(piece, missing => @server.download(@robot, missing)) catch Replaced(e) {
       @cache.discard_file(piece.file.name)
       fail e
