@@ -46,12 +46,21 @@ spec fn is_searching(log: [u8], query: Query) -> Bool {
   log.size == query.log_size and reads_match(log)
 }
 
-spec fn is_sorted_by_uptime(log: [u8]) -> Bool {
+pub spec fn is_sorted_by_uptime(log: [u8]) -> Bool {
   every later in 0..log.size {
     every earlier in 0..later {
       if uptime_at(log, earlier) is some(a) and uptime_at(log, later) is some(b) { a <= b }
     }
   }
+}
+
+// The log's first line is left out, as for an Excerpt.
+pub spec fn has_record_before(log: [u8], first: Duration) -> Bool {
+  any at in 1..log.size { uptime_at(log, at) is some(uptime) and uptime < first }
+}
+
+pub spec fn has_record_after(log: [u8], last: Duration) -> Bool {
+  any at in 0..log.size { uptime_at(log, at) is some(uptime) and uptime > last }
 }
 
 pub fn excerpt<E>(query: Query, read: fn(Span) -> List<u8> fails E) -> Excerpt {
@@ -79,16 +88,17 @@ pub fn excerpt<E>(query: Query, read: fn(Span) -> List<u8> fails E) -> Excerpt {
     }
   }
 
-  // It only says that the log goes past an edge if it does.
+  // It says that the log goes past an edge if it does, and only then.
   claim every log: List<u8> {
-    if succeeds and is_searching(log, query) and result.has_earlier {
-      any at in 1..log.size { uptime_at(log, at) is some(uptime) and uptime < query.first }
+    if succeeds and is_searching(log, query) {
+      if result.has_earlier { has_record_before(log, query.first) }
     }
   }
 
   claim every log: List<u8> {
-    if succeeds and is_searching(log, query) and result.has_later and is_sorted_by_uptime(log) {
-      any at in 0..log.size { uptime_at(log, at) is some(uptime) and uptime > query.last }
+    if succeeds and is_searching(log, query) and is_sorted_by_uptime(log) {
+      result.has_earlier == has_record_before(log, query.first)
+        and result.has_later == has_record_after(log, query.last)
     }
   }
 
