@@ -1,7 +1,10 @@
 // Cuts the minute around a stop out of a robot's log, across all the startups that it touches.
 import time
 import ./manifest { Startup }
-import ./search { ProbeBytes, Span }
+import ./records { Record, are_ascending, has_record_at, is_whole, uptime_at }
+import ./search { ProbeBytes, Span, is_sorted_by_uptime }
+
+part clip_rules
 
 const margin: Duration = 30s
 
@@ -16,8 +19,8 @@ pub fn Window.around(stop: Moment) -> Window {
 // next restart. `max_drift` is how far after it they're looked for.
 pub data Tolerance { max_drift: Duration, max_probe_bytes: ProbeBytes }
 
-// A record, with its timestamp translated to the wall clock.
-pub data Entry { at: Moment, text: List<u8> }
+// A record of the startup that has this index, with its timestamp translated to the wall clock.
+pub data Entry { at: Moment, startup: Size, record: Record }
 
 // A record exactly at an edge doesn't cover that edge, since others that tie with it may have been
 // rotated away, or may not be written yet.
@@ -37,12 +40,69 @@ pub fn cut<E>(
     every entry in result.entries { window.first <= entry.at <= window.last }
   }
 
+  // Each entry is a whole record of one startup, and has that startup's time.
+  claim every log: List<u8> {
+    if succeeds and reads_match(log) and are_inside(log, startups) {
+      every entry in result.entries { is_genuine(log, startups, entry) }
+    }
+  }
+
+  claim if succeeds { are_in_log_order(result.entries) }
+
+  // No startup's record in the window is missed.
+  claim every log: List<u8> {
+    if succeeds and reads_match(log) and are_inside(log, startups) and are_sorted(log, startups) {
+      every i in 0..startups.size {
+        if may_reach(startups, i, window, tolerance) {
+          has_all_of(bytes_of(log, startups[i]), startups[i].at, i, window, result.entries)
+        }
+      }
+    }
+  }
+
+  claim every log: List<u8> {
+    if succeeds and reads_match(log) and are_inside(log, startups) and are_sorted(log, startups) {
+      result.covers_start == goes_before(log, startups, window, tolerance)
+        and result.covers_end == goes_after(log, startups, window)
+    }
+  }
+
   // Any bytes before the first restart belong to a startup that isn't listed, and have no times.
   unlisted_reach = if startups[0].span.start > 0 { tolerance.max_drift } else { 0s }
   covers_start = startups[0].at + unlisted_reach < window.first
 
   var clip = Clip { entries: [], covers_start, covers_end: true }
   for index, startup in startups {
+    invariant every entry in clip.entries {
+      entry.startup < index and window.first <= entry.at <= window.last
+    }
+
+    invariant are_in_log_order(clip.entries)
+    invariant every log: List<u8> {
+      if reads_match(log) and are_inside(log, startups) {
+        every entry in clip.entries { is_genuine(log, startups, entry) }
+      }
+    }
+
+    invariant every log: List<u8> {
+      if reads_match(log) and are_inside(log, startups) and are_sorted(log, startups) {
+        every i in 0..index {
+          if may_reach(startups, i, window, tolerance) {
+            has_all_of(bytes_of(log, startups[i]), startups[i].at, i, window, clip.entries)
+          }
+        }
+      }
+    }
+
+    invariant every log: List<u8> {
+      if reads_match(log) and are_inside(log, startups) and are_sorted(log, startups) {
+        clip.covers_start
+            == (covers_start
+              and every i in 0..index { has_its_start(log, startups, i, window, tolerance) })
+          and clip.covers_end == (index < startups.size or goes_after(log, startups, window))
+      }
+    }
+
     next = startups.get(index + 1)
     if startup.at > window.last { continue }
     if next is some(later) and later.at + tolerance.max_drift < window.first { continue }
@@ -54,9 +114,11 @@ pub fn cut<E>(
     if may_have_lost_start and not found.has_earlier { clip.covers_start = false }
     if next is none and not found.has_later { clip.covers_end = false }
 
-    for record in found.records {
-      clip.entries.push(Entry { at: startup.at + record.mark.uptime, text: record.text })
-    }
+    clip.entries += found.records.map(record => Entry {
+      at: startup.at + record.mark.uptime,
+      startup: index,
+      record,
+    })
   }
 
   clip
@@ -70,6 +132,36 @@ fn search_startup<E>(
   max_probe_bytes: ProbeBytes,
   read: fn(Span) -> List<u8> fails E,
 ) -> search.Excerpt {
+  claim every log: List<u8> {
+    if reads_match(log) and startup.span.end <= log.size {
+      search.reads_match(log[startup.span.start..startup.span.end])
+    }
+  }
+
+  claim if succeeds {
+    are_ascending(result.records)
+      and every record in result.records { is_in(window, startup.at, record.mark.uptime) }
+  }
+
+  claim every log: List<u8> {
+    if succeeds and reads_match(log) and startup.span.end <= log.size {
+      every record in result.records { is_whole(bytes_of(log, startup), record) }
+    }
+  }
+
+  claim every log: List<u8> {
+    own = bytes_of(log, startup)
+    if succeeds and reads_match(log) and startup.span.end <= log.size and is_sorted_by_uptime(own) {
+      (every at in 0..own.size {
+        if uptime_at(own, at) is some(uptime) and is_in(window, startup.at, uptime) {
+          has_record_at(result.records, at)
+        }
+      })
+        and result.has_earlier == search.has_record_before(own, window.first - startup.at)
+        and result.has_later == search.has_record_after(own, window.last - startup.at)
+    }
+  }
+
   query = search.Query {
     log_size: startup.span.size(),
     first: window.first - startup.at,
@@ -78,12 +170,18 @@ fn search_startup<E>(
   }
 
   origin = startup.span.start
-  search.excerpt(query, span => read(Span { start: origin + span.start, end: origin + span.end }))
+  search.excerpt(
+    query,
+    span => read_log(Span { start: origin + span.start, end: origin + span.end }, read),
+  )
 }
+
+// Every read goes through here, so that the claims can speak of them.
+fn read_log<E>(span: Span, read: fn(Span) -> List<u8> fails E) -> List<u8> { read(span) }
 
 // Each record is unchanged, after its time on the wall clock.
 pub fn Clip.contents(self) -> List<u8> {
-  @entries.flat_map(entry => concat(["{with_microseconds(entry.at)} ", entry.text]))
+  @entries.flat_map(entry => concat(["{with_microseconds(entry.at)} ", entry.record.text]))
 }
 
 // `time.format` varies its number of digits, which would leave the messages out of line.

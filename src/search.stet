@@ -36,7 +36,7 @@ const first_probe_bytes = 256
 const narrow_enough = 4096
 
 // Every read so far has given the bytes that this log has there.
-spec fn reads_match(log: [u8]) -> Bool {
+pub spec fn reads_match(log: [u8]) -> Bool {
   every read_span(span, _) returned bytes {
     span.end <= log.size and bytes == log[span.start..span.end]
   }
