@@ -1,10 +1,10 @@
 // Cuts the minute around a stop out of a robot's log, across all the startups that it touches.
 import time
 import ./manifest { Startup }
-import ./records { Record, are_ascending, has_record_at, is_whole, uptime_at }
+import ./records { Record, are_ascending, has_record_at, is_whole, is_whole_at, uptime_at }
 import ./search { ProbeBytes, Span, is_sorted_by_uptime }
 
-part clip_rules
+part clip_rules, proofs/clip
 
 const margin: Duration = 30s
 
@@ -40,30 +40,9 @@ pub fn cut<E>(
     every entry in result.entries { window.first <= entry.at <= window.last }
   }
 
-  // Each entry is a whole record of one startup, and has that startup's time.
   claim every log: List<u8> {
     if succeeds and reads_match(log) and are_inside(log, startups) {
-      every entry in result.entries { is_genuine(log, startups, entry) }
-    }
-  }
-
-  claim if succeeds { are_in_log_order(result.entries) }
-
-  // No startup's record in the window is missed.
-  claim every log: List<u8> {
-    if succeeds and reads_match(log) and are_inside(log, startups) and are_sorted(log, startups) {
-      every i in 0..startups.size {
-        if may_reach(startups, i, window, tolerance) {
-          has_all_of(bytes_of(log, startups[i]), startups[i].at, i, window, result.entries)
-        }
-      }
-    }
-  }
-
-  claim every log: List<u8> {
-    if succeeds and reads_match(log) and are_inside(log, startups) and are_sorted(log, startups) {
-      result.covers_start == goes_before(log, startups, window, tolerance)
-        and result.covers_end == goes_after(log, startups, window)
+      is_cut_from(result, log, startups, window, tolerance)
     }
   }
 
@@ -80,26 +59,7 @@ pub fn cut<E>(
     invariant are_in_log_order(clip.entries)
     invariant every log: List<u8> {
       if reads_match(log) and are_inside(log, startups) {
-        every entry in clip.entries { is_genuine(log, startups, entry) }
-      }
-    }
-
-    invariant every log: List<u8> {
-      if reads_match(log) and are_inside(log, startups) and are_sorted(log, startups) {
-        every i in 0..index {
-          if may_reach(startups, i, window, tolerance) {
-            has_all_of(bytes_of(log, startups[i]), startups[i].at, i, window, clip.entries)
-          }
-        }
-      }
-    }
-
-    invariant every log: List<u8> {
-      if reads_match(log) and are_inside(log, startups) and are_sorted(log, startups) {
-        clip.covers_start
-            == (covers_start
-              and every i in 0..index { has_its_start(log, startups, i, window, tolerance) })
-          and clip.covers_end == (index < startups.size or goes_after(log, startups, window))
+        is_cut_before(index, covers_start, clip, log, startups, window, tolerance)
       }
     }
 

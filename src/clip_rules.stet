@@ -8,11 +8,35 @@ pub spec fn reads_match(log: [u8]) -> Bool {
   }
 }
 
+// Each entry is a whole record in the window, with its own startup's time. If the timestamps are in
+// order, none is missed, and the clip covers each end if the log goes past it, and only then.
+pub spec fn is_cut_from(
+  clip: Clip,
+  log: [u8],
+  startups: [Startup],
+  window: Window,
+  tolerance: Tolerance,
+) -> Bool {
+  (every entry in clip.entries {
+    window.first <= entry.at <= window.last and is_genuine(log, startups, entry)
+  })
+    and are_in_log_order(clip.entries)
+    and if are_sorted(log, startups) {
+      (every i in 0..startups.size {
+        if may_reach(startups, i, window, tolerance) {
+          has_all_of(bytes_of(log, startups[i]), startups[i].at, i, window, clip.entries)
+        }
+      })
+        and clip.covers_start == goes_before(log, startups, window, tolerance)
+        and clip.covers_end == goes_after(log, startups, window)
+    }
+}
+
 spec fn bytes_of(log: [u8], startup: Startup) -> [u8] {
   if startup.span.end <= log.size { log[startup.span.start..startup.span.end] } else { [] }
 }
 
-spec fn are_inside(log: [u8], startups: [Startup]) -> Bool {
+pub spec fn are_inside(log: [u8], startups: [Startup]) -> Bool {
   every startup in startups { startup.span.end <= log.size }
 }
 
@@ -66,6 +90,8 @@ spec fn has_all_of(
   }
 }
 
+// A startup that begins where the log does may have lost older records, which are only known to be
+// before the window if one that's left is.
 spec fn has_its_start(
   log: [u8],
   startups: [Startup],
@@ -89,4 +115,77 @@ spec fn goes_after(log: [u8], startups: [Startup], window: Window) -> Bool {
   startups.last() is some(newest)
     and (newest.at > window.last
       or search.has_record_after(bytes_of(log, newest), window.last - newest.at))
+}
+
+// `written` is all that a startup ever logs. The server may have dropped its first `lost` bytes, if
+// it begins where the log does, and may not have its end yet, if it's the newest.
+spec fn is_all_written(
+  written: [u8],
+  lost: Int,
+  log: [u8],
+  startups: [Startup],
+  index: Int,
+) -> Bool {
+  startups.get(index) is some(startup)
+    and 0 <= lost <= written.size - startup.span.size()
+    and written[lost..lost + startup.span.size()] == bytes_of(log, startup)
+    and (lost == 0 or startup.span.start == startups[0].span.start)
+    and (lost + startup.span.size() == written.size or index == startups.size - 1)
+}
+
+spec fn is_within_drift(
+  startups: [Startup],
+  index: Int,
+  uptime: Duration,
+  tolerance: Tolerance,
+) -> Bool {
+  if startups.get(index) is some(startup) and startups.get(index + 1) is some(next) {
+    startup.at.micros() + uptime.micros() <= next.at.micros() + tolerance.max_drift.micros()
+  }
+}
+
+// A complete clip has the whole of every record that the robot wrote in its window, however much of
+// the log has been dropped or is still to come.
+pub proof fn complete_clip_lacks_nothing(
+  clip: Clip,
+  log: [u8],
+  startups: [Startup],
+  window: Window,
+  tolerance: Tolerance,
+  index: Int,
+  written: [u8],
+  lost: Int,
+  at: Int,
+  uptime: Duration,
+) {
+  require is_cut_from(clip, log, startups, window, tolerance), clip.is_complete()
+  require are_inside(log, startups), are_sorted(log, startups)
+  require is_all_written(written, lost, log, startups, index), is_sorted_by_uptime(written)
+  require uptime_at(written, at) == uptime
+  require 0 <= index < startups.size, is_in(window, startups[index].at, uptime)
+  require is_within_drift(startups, index, uptime, tolerance)
+  claim any entry in clip.entries {
+    entry.startup == index
+      and entry.at.micros() == startups[index].at.micros() + uptime.micros()
+      and is_whole_at(written, at, entry.record.text)
+  }
+
+  startup = startups[index]
+  end = lost + startup.span.size()
+  own = bytes_of(log, startup)
+  first = window.first - startup.at
+  last = window.last - startup.at
+  prove uptime >= 0s
+  prove may_reach(startups, index, window, tolerance)
+  prove has_its_start(log, startups, index, window, tolerance)
+  prove lost == 0 or search.has_record_before(written[lost..end], first)
+  prove end == written.size or search.has_record_after(written[lost..end], last)
+  search.window_is_in_slice(written, lost, end, first, last, at, uptime)
+  prove uptime_at(own, at - lost) == uptime
+  prove has_entry(clip.entries, index, at - lost)
+  prove every entry in clip.entries {
+    if entry.startup == index and entry.record.mark.at == at - lost {
+      is_whole(own, entry.record) and is_whole_at(written, at, entry.record.text)
+    }
+  }
 }

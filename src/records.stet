@@ -102,13 +102,16 @@ pub spec fn is_first(log: [u8], from: Int, found: Mark?) -> Bool {
     and every at in from..(found?.at else log.size) { uptime_at(log, at) is none }
 }
 
-// The record is a run of the log's whole lines, and stops only at the next record or the log's end.
 pub spec fn is_whole(log: [u8], record: Record) -> Bool {
-  start = record.mark.at
-  end = start + record.text.size
-  start < end <= log.size
-    and uptime_at(log, start) == record.mark.uptime
-    and record.text == log[start..end]
+  uptime_at(log, record.mark.at) == record.mark.uptime
+    and is_whole_at(log, record.mark.at, record.text)
+}
+
+// The text is a run of the log's whole lines, and stops only at the next record or the log's end.
+pub spec fn is_whole_at(log: [u8], start: Int, text: [u8]) -> Bool {
+  end = start + text.size
+  0 <= start < end <= log.size
+    and text == log[start..end]
     and log[end - 1] == '\n'
     and (every at in start + 1..end { uptime_at(log, at) is none })
     and (uptime_at(log, end) is not none or every at in end..log.size { log[at] != '\n' })

@@ -1,6 +1,8 @@
 // Finds the records between two uptimes in one startup's log, while reading as little of it as it
 // can. Positions count from the startup's first byte, and `read` returns the bytes of a span.
-import ./records { Mark, Record, are_ascending, has_record_at, is_first, is_whole, uptime_at }
+import ./records {
+  Mark, Record, are_ascending, has_record_at, is_first, is_whole, is_whole_at, uptime_at,
+}
 
 part proofs/search
 

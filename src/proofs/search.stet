@@ -56,3 +56,52 @@ proof fn all_in_slice(log: [u8], start: Int, span: Span, in_slice: [Record], in_
 
   prove every i in 0..in_log.size { is_whole(log, in_log[i]) }
 }
+
+// A slice of a log that goes past both ends of a window has the whole of each record in it.
+pub proof fn window_is_in_slice(
+  log: [u8],
+  start: Int,
+  end: Int,
+  first: Duration,
+  last: Duration,
+  at: Int,
+  uptime: Duration,
+) {
+  require 0 <= start <= end <= log.size,
+    is_sorted_by_uptime(log),
+    is_sorted_by_uptime(log[start..end])
+  require start == 0 or has_record_before(log[start..end], first)
+  require end == log.size or has_record_after(log[start..end], last)
+  require uptime_at(log, at) == uptime, first <= uptime <= last
+  claim uptime_at(log[start..end], at - start) == uptime
+  claim every text: List<u8> {
+    if is_whole_at(log[start..end], at - start, text) { is_whole_at(log, at, text) }
+  }
+
+  slice = log[start..end]
+  prove every p in start..end {
+    if start == 0 or start < p {
+      if end == log.size or log[p..end].has('\n') {
+        uptime_at(slice, p - start) == uptime_at(log, p)
+      } else {
+        uptime_at(slice, p - start) is none
+      }
+    }
+  } by {
+    records.slice_agrees(log, start, end, p)
+  }
+
+  prove start == 0 or start < at
+  prove end == log.size
+    or any p in at + 1..end { uptime_at(slice, p - start) is some(later) and later > last }
+  prove end == log.size or log[at..end].has('\n')
+  prove uptime_at(slice, at - start) == uptime
+  prove every text: List<u8> {
+    if is_whole_at(slice, at - start, text) { is_whole_at(log, at, text) }
+  } by {
+    stop = at + text.size
+    prove text == log[at..stop] and log[stop - 1] == '\n'
+    prove end == log.size or uptime_at(slice, stop - start) is not none
+    prove every p in at + 1..stop { log[p..end].has('\n') and uptime_at(log, p) is none }
+  }
+}
