@@ -92,12 +92,6 @@ fn search_startup<E>(
   max_probe_bytes: ProbeBytes,
   read: fn(Span) -> List<u8> fails E,
 ) -> search.Excerpt {
-  claim every log: List<u8> {
-    if reads_match(log) and startup.span.end <= log.size {
-      search.reads_match(log[startup.span.start..startup.span.end])
-    }
-  }
-
   claim if succeeds {
     are_ascending(result.records)
       and every record in result.records { is_in(window, startup.at, record.mark.uptime) }
@@ -123,21 +117,22 @@ fn search_startup<E>(
   }
 
   query = search.Query {
+    origin: startup.span.start,
     log_size: startup.span.size(),
     first: window.first - startup.at,
     last: window.last - startup.at,
     max_probe_bytes,
   }
 
-  origin = startup.span.start
-  search.excerpt(
-    query,
-    span => read_log(Span { start: origin + span.start, end: origin + span.end }, read),
-  )
-}
+  found = search.excerpt(query, read)
+  prove every log: List<u8> {
+    if reads_match(log) and startup.span.end <= log.size {
+      search.reads_match(bytes_of(log, startup), query.origin)
+    }
+  }
 
-// Every read goes through here, so that the claims can speak of them.
-fn read_log<E>(span: Span, read: fn(Span) -> List<u8> fails E) -> List<u8> { read(span) }
+  found
+}
 
 // Each record is unchanged, after its time on the wall clock.
 pub fn Clip.contents(self) -> List<u8> {

@@ -2,15 +2,11 @@
 part of clip
 
 // Every read so far has given the bytes that this log has there.
-pub spec fn reads_match(log: [u8]) -> Bool {
-  every read_log(span, _) returned bytes {
-    span.end <= log.size and bytes == log[span.start..span.end]
-  }
-}
+spec fn reads_match(log: [u8]) -> Bool { search.reads_match(log, 0) }
 
 // Each entry is a whole record in the window, with its own startup's time. If the timestamps are in
 // order, none is missed, and the clip covers each end if the log goes past it, and only then.
-pub spec fn is_cut_from(
+spec fn is_cut_from(
   clip: Clip,
   log: [u8],
   startups: [Startup],
@@ -36,7 +32,7 @@ spec fn bytes_of(log: [u8], startup: Startup) -> [u8] {
   if startup.span.end <= log.size { log[startup.span.start..startup.span.end] } else { [] }
 }
 
-pub spec fn are_inside(log: [u8], startups: [Startup]) -> Bool {
+spec fn are_inside(log: [u8], startups: [Startup]) -> Bool {
   every startup in startups { startup.span.end <= log.size }
 }
 

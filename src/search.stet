@@ -1,5 +1,6 @@
 // Finds the records between two uptimes in one startup's log, while reading as little of it as it
-// can. Positions count from the startup's first byte, and `read` returns the bytes of a span.
+// can. Positions count from the startup's first byte, except in the spans that `read` is asked for,
+// which are of the whole log.
 import ./records {
   Mark, Record, are_ascending, has_record_at, is_first, is_whole, is_whole_at, uptime_at,
 }
@@ -14,6 +15,7 @@ pub fn Span.size(self) -> Size { @end - @start }
 pub type ProbeBytes = Int where it >= 1, "has to be at least 1"
 
 pub data Query {
+  origin: Size = 0,  // where the startup begins in the whole log
   log_size: Size,
   first: Duration,
   last: Duration,
@@ -37,15 +39,17 @@ const first_probe_bytes = 256
 // Reading a span this small costs less than another round trip to halve it.
 const narrow_enough = 4096
 
-// Every read so far has given the bytes that this log has there.
-pub spec fn reads_match(log: [u8]) -> Bool {
+// These bytes are at `origin` in the whole log, going by every read among them so far.
+pub spec fn reads_match(log: [u8], origin: Int) -> Bool {
   every read_span(span, _) returned bytes {
-    span.end <= log.size and bytes == log[span.start..span.end]
+    if origin <= span.start and span.end <= origin + log.size {
+      bytes == log[span.start - origin..span.end - origin]
+    }
   }
 }
 
 spec fn is_searching(log: [u8], query: Query) -> Bool {
-  log.size == query.log_size and reads_match(log)
+  log.size == query.log_size and reads_match(log, query.origin)
 }
 
 pub spec fn is_sorted_by_uptime(log: [u8]) -> Bool {
@@ -104,8 +108,10 @@ pub fn excerpt<E>(query: Query, read: fn(Span) -> List<u8> fails E) -> Excerpt {
     }
   }
 
-  // What lies past this log's end belongs to another startup.
-  claim before read_span(span, _) { span.end <= query.log_size }
+  // What lies outside this log belongs to other startups.
+  claim before read_span(span, _) {
+    query.origin <= span.start and span.end <= query.origin + query.log_size
+  }
 
   var seen = List<Mark>()
   opening = narrow(query, query.first - 1us, edit seen, read)
@@ -114,7 +120,8 @@ pub fn excerpt<E>(query: Query, read: fn(Span) -> List<u8> fails E) -> Excerpt {
   // The last record that's wanted may go on past `closing`, so read up to the next one.
   beyond = probe(query, closing.end, read)
   if beyond is some(mark) { seen.push(mark) }
-  nearby = read_records(Span { start: opening.start, end: beyond?.at else query.log_size }, read)
+  nearby =
+    read_records(query, Span { start: opening.start, end: beyond?.at else query.log_size }, read)
 
   if not is_in_order(seen + nearby.map(record => record.mark)) { fail Damage.out_of_order }
 
@@ -179,7 +186,7 @@ fn probe<E>(query: Query, from: Size, read: fn(Span) -> List<u8> fails E) -> Mar
   var length = min(first_probe_bytes, query.max_probe_bytes)
   loop {
     end = min(start + length, query.log_size)
-    slice = read_span(Span { start, end }, read)
+    slice = read_span(query.in_whole_log(start, end), read)
     found = records.first_mark(slice, from - start)
     prove every log: List<u8> {
       if is_searching(log, query) {
@@ -201,16 +208,16 @@ fn probe<E>(query: Query, from: Size, read: fn(Span) -> List<u8> fails E) -> Mar
 }
 
 // Returns the records that begin in a span, which ends where a record begins or the log ends.
-fn read_records<E>(span: Span, read: fn(Span) -> List<u8> fails E) -> List<Record> {
+fn read_records<E>(query: Query, span: Span, read: fn(Span) -> List<u8> fails E) -> List<Record> {
   claim if succeeds { are_ascending(result) }
   claim every log: List<u8> {
-    if succeeds and reads_match(log) and is_boundary(log, span.end) {
+    if succeeds and is_searching(log, query) and is_boundary(log, span.end) {
       are_all_in(log, span, result)
     }
   }
 
   start = byte_before(span.start)
-  slice = read_span(Span { start, end: span.end }, read)
+  slice = read_span(query.in_whole_log(start, span.end), read)
   in_slice = records.split(slice, span.start - start)
   in_log = in_slice.map(record => Record {
     ..record,
@@ -218,12 +225,16 @@ fn read_records<E>(span: Span, read: fn(Span) -> List<u8> fails E) -> List<Recor
   })
 
   prove every log: List<u8> {
-    if reads_match(log) and is_boundary(log, span.end) { are_all_in(log, span, in_log) }
+    if is_searching(log, query) and is_boundary(log, span.end) { are_all_in(log, span, in_log) }
   } by {
     all_in_slice(log, start, span, in_slice, in_log)
   }
 
   in_log
+}
+
+fn Query.in_whole_log(self, start: Size, end: Size) -> Span {
+  Span { start: @origin + start, end: @origin + end }
 }
 
 // Every read goes through here, so that the claims can speak of them.
