@@ -17,6 +17,9 @@ pub fn RobotLog.new(server: LogServer, robot: Str) -> RobotLog {
 
 // Starts again whenever a file is replaced, after a pause for the manifest to catch up.
 pub fn RobotLog.cut(edit self, window: Window, tolerance: Tolerance) -> Clip {
+  // A clip comes from one search, and has nothing from those that were given up.
+  claim if succeeds { last RobotLog.try_cut returned found and found == result }
+
   for attempt in 1..max_attempts {
     return @try_cut(window, tolerance) catch Replaced(_) {
       _ = tasks.sleep(1s * attempt)
@@ -28,14 +31,31 @@ pub fn RobotLog.cut(edit self, window: Window, tolerance: Tolerance) -> Clip {
 }
 
 fn RobotLog.try_cut(edit self, window: Window, tolerance: Tolerance) -> Clip {
+  // A clip is only given out if, after it was cut, the server still listed the log that it's from.
+  claim if succeeds {
+    any RobotLog.cut_listed(_, listed, _, _) returned found {
+      found == result and last LogServer.manifest returned latest and latest.continues(listed)
+    }
+  }
+
+  claim if succeeds {
+    after RobotLog.cut_listed returned _ { LogServer.manifest returned _ }
+  }
+
+  claim never uses LogServer.download except [RobotLog.cut_listed]
+
   listed = @confirmed.take() else @list()
-  found = clip.cut(listed.startups(), window, tolerance, span => @read(listed, span))
+  found = @cut_listed(listed, window, tolerance)
 
   // No download would notice a file that was replaced after it was last read.
   latest = @list()
   if not latest.continues(listed) { fail Replaced {} }
   @confirmed = latest
   found
+}
+
+fn RobotLog.cut_listed(edit self, listed: Manifest, window: Window, tolerance: Tolerance) -> Clip {
+  clip.cut(listed.startups(), window, tolerance, span => @read(listed, span))
 }
 
 // The cache is shown every manifest, since a file that shrinks may have grown back by the next one.
