@@ -23,6 +23,11 @@ pub fn ClipFolder.save(self, id: Str, found: Clip) -> Saved {
   // Only a clip that's covered at both ends is given a complete clip's name.
   claim before ClipFolder.complete_path(_, _) { found.covers_start and found.covers_end }
 
+  claim before io.save(_, bytes, _) { bytes == found.contents() }
+
+  // A crash can't leave neither clip.
+  claim before io.remove(_, _) { found.is_complete() and io.save returned _ }
+
   contents = found.contents()
   if found.is_complete() {
     io.save(@complete_path(id), contents)

@@ -433,6 +433,49 @@ test "a partial clip isn't lost when the server drops its records" {
   })
 }
 
+test "a partial clip isn't given up for a longer one that lacks some of its records" {
+  with_site(() => {
+    var source = Robot {}
+    source.run_until(100)
+    source.rotate()
+    source.run_until(105)
+    Peers.set_robot("r1", source)
+    Peers.add_stop("a", "r1", 120)
+    expect run_command("--out clips").exit_code == 1
+    earlier = source.expected_clip(120)
+
+    source.run_until(200)
+    source.drop_oldest_file()
+    Peers.set_robot("r1", source)
+    expect run_command("--out clips").stdout.contains("kept the earlier partial clip")
+    expect read_file("clips/a.log.partial") == earlier and read_file("clips/a.log") is none
+  })
+}
+
+test "a partial clip is replaced by one that has only gained records" {
+  with_site(() => {
+    var source = Robot {}
+    Peers.add_stop("a", "r1", 10)
+    for second in [20, 100] {
+      source.run_until(second)
+      Peers.set_robot("r1", source)
+      expect run_command("--out clips").exit_code == 1
+      expect read_file("clips/a.log.partial") == source.expected_clip(10)
+    }
+  })
+}
+
+test "a partial clip is replaced if its files were, and nothing has been dropped" {
+  with_site(() => {
+    Peers.add_stop("a", "r1", 690)
+    for source in [busy_robot(), rewritten_robot()] {
+      Peers.set_robot("r1", source)
+      expect run_command("--out clips").exit_code == 1
+      expect read_file("clips/a.log.partial") == source.expected_clip(690)
+    }
+  })
+}
+
 test "two runs at once take turns" {
   with_site(() => {
     Peers.set_robot("r1", busy_robot())
