@@ -172,3 +172,11 @@ test "a clip isn't complete while a startup that isn't listed could have drifted
   expect not cut_from(source, 150, max_drift: 20s).is_complete()
   expect cut_from(source, 151, max_drift: 20s).is_complete()
 }
+
+type Micros = Int where -(1 << 55) <= it <= 1 << 57  // years of four digits, on both sides of 1970
+
+test "a clip's times read back to the microsecond, and line up" (micros: Micros) {
+  moment = Moment.epoch() + 1us * micros
+  text = with_microseconds(moment)
+  expect time.parse(text) == moment and text.size == "2027-03-01T08:00:00.000000Z".size
+}

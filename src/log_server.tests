@@ -34,7 +34,7 @@ test "a file that has only grown isn't taken for a replacement" {
 
 test "a file that has another version, is gone or has shrunk was replaced" {
   expect download_with(
-    each(partial("234", etag: "v2"), web.reply(404), web.reply(416))
+    each(partial("234", etag: "v2"), web.reply(404), web.reply(410), web.reply(416))
   ) fails Replaced {}
 }
 
@@ -50,6 +50,7 @@ test "other bytes than were asked for are refused" {
 
 test "a server that ignores ranges or gives no version is refused" {
   expect complaint(web.reply(200, "012", [("etag", "v1")])).contains("doesn't serve byte ranges")
+  expect complaint(web.reply(200, "x".repeat(1 << 20))).contains("doesn't serve byte ranges")
   expect complaint(:too_large(200, :body)).contains("doesn't serve byte ranges")
   expect complaint(web.reply(206, "234", [("content-range", "bytes 2-4/10")])).contains("ETag")
 }

@@ -26,6 +26,10 @@ Site is Peers {
   fn respond(edit self, request: PeerRequest) -> FakeResponse {
     if @changes.get(@calls) is some(changed) { @robots["r1"] = changed }
     @calls += 1
+    if request.peer == "logs" and request.header("cache-control") != "no-cache" {
+      panic("a proxy's copy could hide a replacement")
+    }
+
     match request.route {
       ["GET", "incidents"] if request.peer == "incidents" => FakeResponse {
         body: "\{\"incidents\":[{@stops.join(",")}]\}",
@@ -223,6 +227,35 @@ test "a missing setting or a wrong option is refused" {
   })
 }
 
+test "records are looked for ten minutes past a restart, or as far as --max-drift says" {
+  var source = Robot {}
+  source.run_until(800)
+  source.now = 100
+  source.restart()
+  source.run_until(800)
+  with_site(() => {
+    Peers.set_robot("r1", source)
+    Peers.add_stop("a", "r1", 730)
+    Peers.add_stop("b", "r1", 731)
+
+    expect run_command("--out clips").stdout.lines()
+      == ["a: 122 records, complete", "b: 61 records, complete"]
+    expect run_command("--out wider --max-drift 601s b").stdout == "b: 122 records, complete\n"
+  })
+}
+
+test "a probe gives up where --max-probe says" {
+  with_site(() => {
+    Peers.set_robot("r1", busy_robot())
+    Peers.add_stop("a", "r1", 300)
+
+    expect run_command("--out clips --max-probe 10") == CommandResult {
+      exit_code: 1,
+      stderr: "logclips: a: a probe read as much as --max-probe allows, and found no timestamp\n",
+    }
+  })
+}
+
 // ## Files that change during a search
 
 // Every file has other contents and another version, and the restart is at another offset.
@@ -394,6 +427,18 @@ test "if the files keep being replaced, no clip is written" {
     }
 
     expect read_file("clips/a.log") is none and read_file("clips/a.log.partial") is none
+  })
+}
+
+test "an incident gets five searches" {
+  replacements = each(4, 5)
+  with_site(() => {
+    Peers.set_robot("r1", busy_robot())
+    Peers.add_stop("a", "r1", 300)
+
+    // Each search gets a manifest, and then finds the replacement with its first download.
+    for search in 1..=replacements { Peers.change_after(2 * search, rewritten_robot(search + 1)) }
+    expect run_command("--out clips").exit_code == if replacements < 5 { 0 } else { 1 }
   })
 }
 
