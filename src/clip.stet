@@ -124,14 +124,7 @@ fn search_startup<E>(
     max_probe_bytes,
   }
 
-  found = search.excerpt(query, read)
-  prove every log: List<u8> {
-    if reads_match(log) and startup.span.end <= log.size {
-      search.reads_match(bytes_of(log, startup), query.origin)
-    }
-  }
-
-  found
+  search.excerpt(query, read)
 }
 
 // Each record is unchanged, after its time on the wall clock.

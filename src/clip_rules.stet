@@ -168,20 +168,8 @@ pub proof fn complete_clip_lacks_nothing(
 
   startup = startups[index]
   end = lost + startup.span.size()
-  own = bytes_of(log, startup)
   first = window.first - startup.at
   last = window.last - startup.at
-  prove uptime >= 0s
-  prove may_reach(startups, index, window, tolerance)
-  prove has_its_start(log, startups, index, window, tolerance)
-  prove lost == 0 or search.has_record_before(written[lost..end], first)
-  prove end == written.size or search.has_record_after(written[lost..end], last)
   search.window_is_in_slice(written, lost, end, first, last, at, uptime)
-  prove uptime_at(own, at - lost) == uptime
   prove has_entry(clip.entries, index, at - lost)
-  prove every entry in clip.entries {
-    if entry.startup == index and entry.record.mark.at == at - lost {
-      is_whole(own, entry.record) and is_whole_at(written, at, entry.record.text)
-    }
-  }
 }

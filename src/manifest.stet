@@ -171,7 +171,6 @@ pub fn Manifest.continues(self, earlier: Manifest) -> Bool {
 
   if @restarts != earlier.restarts or @files.size < earlier.files.size { return false }
   for index, before in earlier.files {
-    invariant every i in 0..index { is_grown(earlier.files[i], @files[i]) }
     invariant every i in 0..min(index, earlier.files.size - 1) { @files[i] == earlier.files[i] }
 
     now = @files[index]

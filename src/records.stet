@@ -72,6 +72,7 @@ pub fn parse_uptime(line: [u8]) -> Duration? {
     close: inside.size + 1,
   }
 
+  // A line can only be read as a timestamp in one way.
   prove every stamp: Stamp {
     if has_stamp(line, stamp) { stamp == seen }
   }
@@ -82,7 +83,6 @@ pub fn parse_uptime(line: [u8]) -> Duration? {
   digits = fraction.first_items(microsecond_digits)
   proof fraction_is_scaled(fraction, digits)
   micros = (try digits.parse_digits(10)) * 10.pow(microsecond_digits - digits.size)
-  prove micros == fraction_micros(fraction)
   whole_micros = try (try whole.parse_digits(10)).checked_mul(1_000_000)
   prove has_stamp(line, seen)
   Duration.checked_from_micros(try whole_micros.checked_add(micros))
@@ -195,10 +195,7 @@ pub proof fn slice_agrees(log: [u8], start: Int, end: Int, at: Int) {
 proof fn fraction_is_scaled(fraction: [u8], digits: [u8]) {
   require every byte in fraction { '0' <= byte <= '9' }
   require digits == fraction[..min(fraction.size, 6)]
-  claim value_of_digits(digits, 10) * 10.power(6 - digits.size) == fraction_micros(fraction) by {
-    cases digits.size
-    unfold value_of_digits(digits, 10) 7
-  }
+  claim value_of_digits(digits, 10) * 10.power(6 - digits.size) == fraction_micros(fraction)
 
   claim value_of_digits(digits, 10) < 1_000_000
 }

@@ -23,6 +23,5 @@ proof fn growth_keeps_log(stored: Stored, earlier: [LogFile], later: [LogFile]) 
   older_files_come_first(stored, later, earlier.size)
   if earlier.size > 0 {
     prove identical(later[..earlier.size - 1], earlier[..earlier.size - 1])
-    prove log_of(stored, earlier).is_prefix_of(log_of(stored, later[..earlier.size]))
   }
 }

@@ -87,21 +87,5 @@ pub proof fn window_is_in_slice(
         uptime_at(slice, p - start) is none
       }
     }
-  } by {
-    records.slice_agrees(log, start, end, p)
-  }
-
-  prove start == 0 or start < at
-  prove end == log.size
-    or any p in at + 1..end { uptime_at(slice, p - start) is some(later) and later > last }
-  prove end == log.size or log[at..end].has('\n')
-  prove uptime_at(slice, at - start) == uptime
-  prove every text: List<u8> {
-    if is_whole_at(slice, at - start, text) { is_whole_at(log, at, text) }
-  } by {
-    stop = at + text.size
-    prove text == log[at..stop] and log[stop - 1] == '\n'
-    prove end == log.size or uptime_at(slice, stop - start) is not none
-    prove every p in at + 1..stop { log[p..end].has('\n') and uptime_at(log, p) is none }
   }
 }
