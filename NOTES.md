@@ -7,6 +7,7 @@ SPEC.md gives no formats or routes, so these are guesses, to be checked against 
 - **Can the log server tell a file that grew from one that was replaced?** Any change of a file's version counts as a replacement, so the file that's being written has to keep its version as it grows.
 - **Is "a minute around each stop" 30 seconds on each side?** It is here.
 - **How far can a robot's clock drift?** A startup's records are taken to reach at most 10 minutes past the next restart's time, unless the user says otherwise.
+- **Can a restart that hasn't happened yet fall inside a window that the log has gone past?** It can if the robot's clock runs fast and the tool is run within seconds of the stop. Here the clip is complete as soon as the log goes past the window, since waiting out the drift would hold up every clip.
 - **Can the manifest say whether the oldest file begins in the middle of a line?** It can't here, so that file's first line may be the tail of a message that quotes a timestamp. The line never counts toward making a clip complete. If it looks like a record in the window, a partial clip has it.
 
 ## Rules that must always hold
@@ -18,9 +19,10 @@ SPEC.md gives no formats or routes, so these are guesses, to be checked against 
 6. The slow connection isn't wasted: a large log is probed and not downloaded, and clips that overlap share their downloads.
 
 ## Other rules
+- The log goes past a window's start if the first restart is before the window, and so is a record, other than the log's first line, of each startup that begins where the log does and could reach the window. It goes past the end if the newest restart is after the window, or a record since that restart is.
 - A line that has no newline when its startup ends, as after a power cut, is in no clip. The whole lines before it are kept.
 - Lines before a startup's first timestamp have no time, and are in no clip.
-- Bytes before the first listed restart are in no clip, and a clip is partial if they could have drifted into its window.
+- Bytes before the first listed restart are in no clip, and the log doesn't go past a window's start if they could have drifted into it.
 - Times are compared to the microsecond, and finer digits are dropped.
 - A clip keeps the log's order, even where drift makes two startups' times overlap.
 - A window in which the robot was off gives an empty clip.

@@ -25,7 +25,7 @@ pub fn ClipFolder.save(self, id: Str, found: Clip) -> Saved {
 
   claim before io.save(_, bytes, _) { bytes == found.contents() }
 
-  // A crash can't leave neither clip.
+  // The partial clip stays until the complete one is saved.
   claim before io.remove(_, _) { found.is_complete() and io.save returned _ }
 
   contents = found.contents()

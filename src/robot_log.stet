@@ -17,7 +17,7 @@ pub fn RobotLog.new(server: LogServer, robot: Str) -> RobotLog {
 
 // Starts again whenever a file is replaced, after a pause for the manifest to catch up.
 pub fn RobotLog.cut(edit self, window: Window, tolerance: Tolerance) -> Clip {
-  // A clip comes from one search, and has nothing from those that were given up.
+  // A clip is the last search's, and never one that was given up.
   claim if succeeds { last RobotLog.try_cut returned found and found == result }
 
   for attempt in 1..max_attempts {
