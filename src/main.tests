@@ -2,8 +2,8 @@
 import json
 import tasks
 import server/scenarios {
-  CommandResult, FakeResponse, PeerRequest, Peers, peer_address, read_file, run_command, set_peer,
-  write_file,
+  CommandResult, FakeResponse, PeerRequest, Peers, main_host, peer_address, read_file, run_command,
+  set_peer, write_file,
 }
 import ./robot { Robot, at }
 
@@ -98,6 +98,13 @@ fn busy_robot(message: Str = "driving along aisle 12") -> Robot {
   source.rotate()
   source.run_until(700, message)
   source
+}
+
+// The text of every file in the folder, whatever its name.
+fn saved_clips() -> List<Text> {
+  main_host().edit_disk(disk => disk.files.filter_map((path, bytes) => {
+    if path.starts_with("clips/") { bytes.utf8_lossy() } else { none }
+  }))
 }
 
 fn expect_no_repeated_download() {
@@ -518,6 +525,44 @@ test "a partial clip is replaced if its files were, and nothing has been dropped
       expect run_command("--out clips").exit_code == 1
       expect read_file("clips/a.log.partial") == source.expected_clip(690)
     }
+  })
+}
+
+test "a partial clip isn't lost when the robot overwrites its newest file" {
+  has_restarted = each(false, true)
+  with_site(() => {
+    var source = Robot {}
+    source.run_until(100)
+    source.rotate()
+    source.run_until(125)
+    Peers.set_robot("r1", source)
+    Peers.add_stop("a", "r1", 120)
+    expect run_command("--out clips").exit_code == 1
+
+    source.files[1] = robot.File { name: "1.log", version: `"v2"` }
+    source.now = 200
+    if has_restarted { source.restart() }
+    Peers.set_robot("r1", source)
+    _ = run_command("--out clips")
+    expect saved_clips().has(source.expected_clip(120))
+  })
+}
+
+test "the stop itself is saved, though an earlier partial clip has records that are now gone" {
+  with_site(() => {
+    var source = Robot {}
+    source.run_until(100)
+    source.rotate()
+    Peers.set_robot("r1", source)
+    Peers.add_stop("a", "r1", 120)
+    expect run_command("--out clips").exit_code == 1
+
+    source.run_until(120)
+    source.log("left wheel stalled")
+    source.drop_oldest_file()
+    Peers.set_robot("r1", source)
+    expect run_command("--out clips").exit_code == 1
+    expect saved_clips().any(text => text.contains("left wheel stalled"))
   })
 }
 
