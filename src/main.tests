@@ -539,7 +539,7 @@ test "a partial clip isn't lost when the robot overwrites its newest file" {
     Peers.add_stop("a", "r1", 120)
     expect run_command("--out clips").exit_code == 1
 
-    source.files[1] = robot.File { name: "1.log", version: `"v2"` }
+    source.empty_newest_file()
     source.now = 200
     if has_restarted { source.restart() }
     Peers.set_robot("r1", source)
@@ -563,6 +563,34 @@ test "the stop itself is saved, though an earlier partial clip has records that 
     Peers.set_robot("r1", source)
     expect run_command("--out clips").exit_code == 1
     expect saved_clips().any(text => text.contains("left wheel stalled"))
+  })
+}
+
+// What happens to a robot between two runs, besides 15 seconds of logging.
+data Interlude { empties_newest: Bool, rotates: Bool, restarts: Bool, drops_oldest: Bool }
+
+test "the folder has every record that any run has found" (interludes: [Interlude; 4]) {
+  with_site(() => {
+    var source = Robot {}, found = Set<Text>()
+    source.run_until(95)
+    Peers.add_stop("a", "r1", 120)
+    for index, interlude in interludes {
+      if interlude.empties_newest { source.empty_newest_file() }
+      if interlude.rotates { source.rotate() }
+      if interlude.restarts { source.restart() }
+      if interlude.drops_oldest { source.drop_oldest_file() }
+      source.run_until(source.now + 15)
+      Peers.set_robot("r1", source)
+
+      // A run on an empty folder shows what there is to find.
+      expect run_command("--out clips").exit_code == run_command("--out {index}").exit_code
+      fresh = read_file("{index}/a.log")
+        else read_file("{index}/a.log.partial")
+        else panic("a run saves a clip")
+      for line in fresh.lines() { found.add(line) }
+      saved = saved_clips().join("")
+      expect found.all(line => saved.contains(line))
+    }
   })
 }
 

@@ -68,6 +68,16 @@ pub fn Robot.drop_oldest_file(edit self) {
   }
 }
 
+// `written` and `kept` still have the records that this loses.
+pub fn Robot.empty_newest_file(edit self) {
+  edit newest = @files[@files.size - 1]
+  newest.text = ""
+  newest.version += "+"
+  for edit restart in @restarts {
+    if restart.file == newest.name { restart.offset = 0 }
+  }
+}
+
 pub fn Robot.restart(edit self) {
   newest = @files[@files.size - 1]
   @restarts.push(Restart { at: at(@now), file: newest.name, offset: newest.text.size })
