@@ -17,6 +17,7 @@ SPEC.md gives no formats or routes, so these are guesses, to be checked against 
 4. If a file is replaced during a search, nothing that was read from it earlier goes into the clip.
 5. A clip that may be missing records never looks complete.
 6. The slow connection isn't wasted: a large log is probed and not downloaded, and clips that overlap share their downloads.
+7. Running again never loses a record that an earlier run saved, and saves any new ones that it finds.
 
 ## Other rules
 - The log goes past a window's start if the first restart is before the window, and so is a record, other than the log's first line, of each startup that begins where the log does and could reach the window. It goes past the end if the newest restart is after the window, or a record since that restart is.
@@ -26,7 +27,7 @@ SPEC.md gives no formats or routes, so these are guesses, to be checked against 
 - Times are compared to the microsecond, and finer digits are dropped.
 - A clip keeps the log's order, even where drift makes two startups' times overlap.
 - A window in which the robot was off gives an empty clip.
-- If the server has dropped records that an earlier partial clip has, that clip is kept.
+- A partial clip stays as it is if a later partial one would only be a part of it.
 - A file that's seen to shrink counts as replaced, even if its version is the same.
 - A search starts again if a restart is added, or if any file but the newest grows. It keeps its downloads.
 - An incident fails, with no clip, if its files change during five searches in a row. One incident's failure doesn't stop the others.

@@ -72,8 +72,10 @@ fn clip_incident(
   }
 
   count = found.entries.size.with_noun("record", "records")
+  summary = "{count}, {coverage(found.covers_start, found.covers_end)}"
   report(incident, match folder.save(incident.id, found) {
-    :written => "{count}, {coverage(found.covers_start, found.covers_end)}"
+    :written => summary
+    :written_beside_earlier => "{summary}; also kept the earlier clip, which has other records"
     :kept_earlier => "kept the earlier partial clip, as the log no longer has all of it"
   })
 

@@ -499,8 +499,9 @@ test "a partial clip isn't given up for a longer one that lacks some of its reco
     source.run_until(200)
     source.drop_oldest_file()
     Peers.set_robot("r1", source)
-    expect run_command("--out clips").stdout.contains("kept the earlier partial clip")
-    expect read_file("clips/a.log.partial") == earlier and read_file("clips/a.log") is none
+    expect run_command("--out clips").stdout.contains("also kept the earlier clip")
+    expect read_file("clips/a.log.earlier-1") == earlier and read_file("clips/a.log") is none
+    expect read_file("clips/a.log.partial") == robot.clip_of(source.kept(), 120)
   })
 }
 
@@ -619,6 +620,22 @@ test "whatever fails, a clip is right or absent, and the next run finishes it" {
 
     expect run_command("--out clips").exit_code == 0
     expect read_file("clips/a.log") == expected and read_file("clips/a.log.partial") is none
+  })
+}
+
+test "whatever fails, earlier clips with other records are kept" {
+  source = busy_robot()
+  with_site(() => {
+    Peers.set_robot("r1", source)
+    Peers.add_stop("a", "r1", 300)
+    write_file("clips/a.log.earlier-1", "from the first run\n")
+    write_file("clips/a.log.partial", "from the second run\n")
+
+    _ = simulate(() => run_command("--out clips"))
+    expect run_command("--out clips").exit_code == 0
+    expect read_file("clips/a.log") == source.expected_clip(300)
+    expect read_file("clips/a.log.earlier-1") == "from the first run\n"
+    expect read_file("clips/a.log.earlier-2") == "from the second run\n"
   })
 }
 
