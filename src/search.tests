@@ -86,6 +86,12 @@ test "timestamps that start again with no restart are refused" {
   expect search_text(log, 0s, 30s) fails Damage.out_of_order
 }
 
+test "a probe that lands on a message's second line isn't sent past the window" {
+  var log = List.filled_by(1000, second => "[{second}.0] driving".pad_end(31) + "\n").join("")
+  log.insert(16_384, "[511.5] the wheel's gain is\n[0.5]\n")
+  expect search_text(log, 270s, 330s) fails Damage.out_of_order
+}
+
 test "a log in some other format isn't read to its end" {
   log = "Mar 1 09:00:00 robot: hello\n".repeat(2000)
   expect search_text(log, 0s, 30s, max_probe_bytes: 10_000) fails Damage.no_record
