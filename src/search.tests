@@ -92,6 +92,20 @@ test "a probe that lands on a message's second line isn't sent past the window" 
   expect search_text(log, 270s, 330s) fails Damage.out_of_order
 }
 
+// The stray one is never the last, as nothing could tell a late one there from a true record.
+test "wherever one timestamp is out of place, the search misses no other record, or else it fails" (
+  kind: Message,
+  stray: Second,
+  first: Second,
+) {
+  written = List.filled_by(39, index => "[{index / 3}.0]{message(kind)}")
+  for index in 0..written.size {
+    log = written[..index].join("") + "[{stray}.5]\n" + written[index..].join("")
+    found = search_text(log, 1s * first, 1s * first) catch :out_of_order { continue }
+    expect found.records.map(record => record.text.utf8_lossy()) == written[first * 3..][..3]
+  }
+}
+
 test "a log in some other format isn't read to its end" {
   log = "Mar 1 09:00:00 robot: hello\n".repeat(2000)
   expect search_text(log, 0s, 30s, max_probe_bytes: 10_000) fails Damage.no_record
