@@ -265,6 +265,9 @@ test "a probe gives up where --max-probe says" {
 
 // ## Files that change during a search
 
+// How many calls a run makes for the busy robot's stop at 300 s. The last one confirms the clip.
+const undisturbed_calls = 9
+
 // Every file has other contents and another version, and the restart is at another offset.
 fn rewritten_robot(version: Int = 2) -> Robot {
   var source = busy_robot("redacted")
@@ -300,7 +303,7 @@ fn robot_with_one_file_replaced() -> Robot {
 
 test "whenever files are replaced, the clip is cut from the new ones, and the rest aren't read again" {
   changed = each(rewritten_robot(), renamed_robot(), robot_with_one_file_replaced())
-  calls = each(1..8)  // An undisturbed run makes eight calls.
+  calls = each(1..undisturbed_calls)
   with_site(() => {
     Peers.set_robot("r1", busy_robot())
     Peers.add_stop("a", "r1", 300)
@@ -318,8 +321,8 @@ test "a second clip of the same window takes all of its bytes from the first one
     Peers.add_stop("a", "r1", 300)
     Peers.add_stop("b", "r1", 300)
 
-    // The ninth call is the manifest that confirms b.
-    expect run_command("--out clips").exit_code == 0 and Peers.calls == 9
+    // The extra call is the manifest that confirms b.
+    expect run_command("--out clips").exit_code == 0 and Peers.calls == undisturbed_calls + 1
     expect read_file("clips/b.log") == busy_robot().expected_clip(300)
   })
 }
@@ -330,7 +333,7 @@ test "a file that's replaced between two incidents is noticed, though nothing ha
     Peers.set_robot("r1", busy_robot())
     Peers.add_stop("a", "r1", 300)
     Peers.add_stop("b", "r1", 300)
-    Peers.change_after(8, changed)
+    Peers.change_after(undisturbed_calls, changed)
 
     expect run_command("--out clips").exit_code == 0
     expect read_file("clips/a.log") == busy_robot().expected_clip(300)
@@ -344,7 +347,7 @@ test "a file that has shrunk is read again, even if it has kept its version" {
   with_site(() => {
     Peers.set_robot("r1", busy_robot())
     Peers.add_stop("a", "r1", 300)
-    Peers.change_after(7, shorter)
+    Peers.change_after(undisturbed_calls - 1, shorter)
 
     expect run_command("--out clips").exit_code == 0
     expect read_file("clips/a.log") == shorter.expected_clip(300)
@@ -356,8 +359,8 @@ test "a file that was seen to be emptied is read again, even if it's soon as lon
   emptied.files[0].text = ""
   refilled.files[0].version = emptied.files[0].version
 
-  // Call 3 is the second download from that file, and call 6 is the manifest that should confirm.
-  calls = each(3, 6)
+  // Call 3 is the second download from that file, and call 7 is the manifest that should confirm.
+  calls = each(3, 7)
   with_site(() => {
     Peers.set_robot("r1", busy_robot())
     Peers.add_stop("a", "r1", 250)
@@ -416,7 +419,7 @@ test "records that reach a rotated file late aren't left out" {
   with_site(() => {
     Peers.set_robot("r1", lagging)
     Peers.add_stop("a", "r1", 300)
-    Peers.change_after(each(2..8), busy_robot())
+    Peers.change_after(each(2..undisturbed_calls), busy_robot())
 
     expect run_command("--out clips") == CommandResult { stdout: "a: 51 records, complete\n" }
     expect read_file("clips/a.log") == busy_robot().expected_clip(300)

@@ -119,10 +119,16 @@ pub fn excerpt<E>(query: Query, read: fn(Span) -> List<u8> fails E) -> Excerpt {
 
   // The last record that's wanted may go on past `closing`, so read up to the next one.
   beyond = probe(query, closing.end, read)
-  if beyond is some(mark) { seen.push(mark) }
-  nearby =
-    read_records(query, Span { start: opening.start, end: beyond?.at else query.log_size }, read)
 
+  // A stray timestamp that misled the search is at one end of what it found, and only looks out of
+  // order beside the record on its far side. So look at one more record at each end.
+  if beyond is some(mark) {
+    seen.push(mark)
+    if probe(query, mark.at + 1, read) is some(following) { seen.push(following) }
+  }
+
+  start = step_back(query, opening.start, read)
+  nearby = read_records(query, Span { start, end: beyond?.at else query.log_size }, read)
   if not is_in_order(seen + nearby.map(record => record.mark)) { fail Damage.out_of_order }
 
   Excerpt {
@@ -205,6 +211,21 @@ fn probe<E>(query: Query, from: Size, read: fn(Span) -> List<u8> fails E) -> Mar
     if length == query.max_probe_bytes { fail Damage.no_record }
     length = min(length * 2, query.max_probe_bytes)
   }
+}
+
+// Returns where a record begins shortly before `position`, or 0 if none does.
+fn step_back<E>(query: Query, position: Size, read: fn(Span) -> List<u8> fails E) -> Size {
+  require position <= query.log_size
+  claim if succeeds { result <= position }
+
+  var distance = first_probe_bytes
+  while distance < position {
+    found = probe(query, position - distance, read)
+    if found is some(mark) and mark.at < position { return mark.at }
+    distance *= 2
+  }
+
+  0
 }
 
 // Returns the records that begin in a span, which ends where a record begins or the log ends.
