@@ -372,6 +372,24 @@ test "a file that was seen to be emptied is read again, even if it's soon as lon
   })
 }
 
+test "a file is read again if only a download shows that it has shrunk" {
+  var refilled = robot_with_one_file_replaced()
+  refilled.files[0].version = busy_robot().files[0].version
+  var refilling = copy refilled
+  refilling.files[0].text.truncate(9000)
+
+  // Call 6 is the last download from that file.
+  with_site(() => {
+    Peers.set_robot("r1", busy_robot())
+    Peers.add_stop("a", "r1", 250)
+    Peers.change_after(6, refilling)
+    Peers.change_after(7, refilled)
+
+    expect run_command("--out clips").exit_code == 0
+    expect read_file("clips/a.log") == refilled.expected_clip(250)
+  })
+}
+
 type Stop = Int where 250 <= it <= 350
 type Call = Int where 1 <= it <= 16
 
