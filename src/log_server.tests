@@ -38,6 +38,28 @@ test "a file that has another version, is gone or has shrunk was replaced" {
   ) fails Replaced {}
 }
 
+test "whatever span is asked for, a file was replaced if it's now shorter, and only then" {
+  contents: Text = "0123456789ab"[..each(1..=12)]
+  for start in 0..min(contents.size, 10) {
+    for end in start + 1..=10 {
+      sent_end = min(end, contents.size)
+      range = "bytes {start}-{sent_end - 1}/{contents.size}"
+      var replies: List<web.SendResult> = [partial(contents[start..sent_end], range)]
+      if sent_end - start == contents.size {
+        replies.push(web.reply(200, contents, [("etag", "v1")]))
+      }
+
+      for reply in replies {
+        if contents.size < 10 {
+          expect download_with(reply, Span { start, end }) fails Replaced {}
+        } else {
+          expect download_with(reply, Span { start, end }) == contents[start..end]
+        }
+      }
+    }
+  }
+}
+
 test "other bytes than were asked for are refused" {
   reply = each(
     partial("23"),
