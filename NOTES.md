@@ -28,7 +28,7 @@ SPEC.md gives no formats or routes, so these are guesses, to be checked against 
 - A clip keeps the log's order, even where drift makes two startups' times overlap.
 - A window in which the robot was off gives an empty clip.
 - A partial clip stays as it is if a later partial one would only be a part of it.
-- A file that's seen to shrink counts as replaced, even if its version is the same.
+- A file that's seen to shrink, in a manifest or a download, counts as replaced, even if its version is the same.
 - A search starts again if a restart is added, or if any file but the newest grows. It keeps its downloads.
 - An incident fails, with no clip, if its files change during five searches in a row. One incident's failure doesn't stop the others.
 - A manifest whose restarts are out of order, by time or by position, fails that robot's incidents.

@@ -39,6 +39,7 @@ fn checked_body(take response: web.Response, piece: Piece) -> List<u8> {
   version =
     version_of(response) else fail error.other("the log server sent neither X-Log-Version nor ETag")
   if version != piece.file.version { fail Replaced {} }
+  if file_size(response, piece) is some(size) and size < piece.file.size { fail Replaced {} }
 
   // A server may answer a range that covers the whole file as if none had been asked for.
   is_whole_file = response.status == 200 and piece.span.size() == piece.file.size
@@ -58,6 +59,13 @@ fn checked_body(take response: web.Response, piece: Piece) -> List<u8> {
 // other header.
 fn version_of(response: web.Response) -> Str? {
   response.header("x-log-version") else response.header("etag")
+}
+
+// The size of the whole file now, if the response to a request for this piece tells it.
+fn file_size(response: web.Response, piece: Piece) -> Int? {
+  if response.status == 200 and piece.span.start == 0 { return response.body.size }
+  (_, total) = (try response.header("content-range")).cut('/')
+  (try total).to_int()
 }
 
 // HTTP's ranges include their last byte.
