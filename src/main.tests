@@ -444,6 +444,23 @@ test "records that reach a rotated file late aren't left out" {
   })
 }
 
+test "a restart that's only listed once the search has begun doesn't fail the incident" {
+  var source = Robot {}
+  source.run_until(60)
+  source.restart()
+  source.run_until(100)
+  var lagging = copy source
+  _ = lagging.restarts.pop()
+  with_site(() => {
+    Peers.set_robot("r1", lagging)
+    Peers.add_stop("a", "r1", 60)
+    Peers.change_after(2, source)
+
+    expect run_command("--out clips") == CommandResult { stdout: "a: 61 records, complete\n" }
+    expect read_file("clips/a.log") == source.expected_clip(60)
+  })
+}
+
 test "if the files keep being replaced, no clip is written" {
   with_site(() => {
     for calls in 0..30 { Peers.change_after(calls, rewritten_robot(calls)) }
