@@ -461,6 +461,25 @@ test "a restart that's only listed once the search has begun doesn't fail the in
   })
 }
 
+test "whenever a damaged log is replaced during its search, the new one is clipped" {
+  var damaged = Robot {}
+  damaged.write(each("[500.0] late\n[1.0] early\n", "no timestamp\n").repeat(500))
+  with_site(() => {
+    Peers.set_robot("r1", damaged)
+    Peers.add_stop("a", "r1", 300)
+    expect run_command("--out clips --max-probe 1000").exit_code == 1
+
+    // The incidents and the manifest are fetched first.
+    search_downloads = Peers.downloads.size
+    for downloads in 0..=search_downloads {
+      Peers.set_robot("r1", damaged)
+      Peers.change_after(Peers.calls + 2 + downloads, rewritten_robot())
+      expect run_command("--out {downloads} --max-probe 1000").exit_code == 0
+      expect read_file("{downloads}/a.log") == rewritten_robot().expected_clip(300)
+    }
+  })
+}
+
 test "if the files keep being replaced, no clip is written" {
   with_site(() => {
     for calls in 0..30 { Peers.change_after(calls, rewritten_robot(calls)) }
