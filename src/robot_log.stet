@@ -45,13 +45,20 @@ fn RobotLog.try_cut(edit self, window: Window, tolerance: Tolerance) -> Clip {
   claim never uses LogServer.download except [RobotLog.cut_listed]
 
   listed = @confirmed.take() else @list()
-  found = @cut_listed(listed, window, tolerance)
+  found = @cut_listed(listed, window, tolerance) catch search.Damage(damage) {
+    @confirm(listed)  // A log that changed during the search may only have looked damaged.
+    fail damage
+  }
 
-  // No download would notice a file that was replaced after it was last read.
+  @confirm(listed)
+  found
+}
+
+// No download would notice a file that was replaced after it was last read.
+fn RobotLog.confirm(edit self, listed: Manifest) {
   latest = @list()
   if not latest.continues(listed) { fail Replaced {} }
   @confirmed = latest
-  found
 }
 
 fn RobotLog.cut_listed(edit self, listed: Manifest, window: Window, tolerance: Tolerance) -> Clip {
