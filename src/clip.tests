@@ -161,6 +161,18 @@ test "a timestamp that a dropped record quoted doesn't make a clip look complete
   expect not cut_from(source, 100).is_complete()
 }
 
+test "the tail of a dropped record is in no clip, and fails none" {
+  var source = Robot { now: 100 }
+  tail = "[{each(95, 900)}.000] wheel slip"
+  source.log("same fault as {tail}")
+  source.rotate(carried: tail.size + 1)
+  source.drop_oldest_file()
+  source.run_until(200)
+
+  expect cut_from(source, 100).contents().utf8_lossy() == clip_of(source.kept(), 100)
+  expect cut_from(source, 150).is_complete()
+}
+
 test "a clip isn't complete while a startup that isn't listed could have drifted into it" {
   var source = Robot {}
   source.run_until(200)
