@@ -16,6 +16,7 @@ fn cut_from(source: Robot, stop: Int, max_drift: Duration = 10m) -> Clip {
 type Event =
   | log
   | log_trace
+  | log_quotes
   | wait
   | run_a_while
   | restart
@@ -31,6 +32,7 @@ fn Robot.undergo(edit self, event: Event) {
   match event {
     :log => @log("record {@written.size}")
     :log_trace => @log("panic{"\n  at drive".repeat(300)}")
+    :log_quotes => @log("[{@now - @started}.0]".repeat(8))
     :wait => @now += 10
     :run_a_while => for _ in 0..4 {
       @undergo(:log)
@@ -65,6 +67,21 @@ test "a clip holds what the server has from within 30 seconds of the stop" (even
   source = robot_after(events)
   for stop in stops_around(source) {
     expect cut_from(source, stop).contents().utf8_lossy() == clip_of(source.kept(), stop)
+  }
+}
+
+test "wherever the oldest file begins, a clip only has records that the robot wrote" (
+  events: [Event; 4],
+) {
+  for carried in 0..=40 {
+    var source = robot_after(events)
+    source.rotate(carried)
+    while source.files.size > 1 { source.drop_oldest_file() }
+    for entry in cut_from(source, source.now).entries {
+      expect source.written.any(
+        record => at(record.second) == entry.at and record.text.bytes == entry.record.text
+      )
+    }
   }
 }
 
