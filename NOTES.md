@@ -8,7 +8,7 @@ SPEC.md gives no formats or routes, so these are guesses, to be checked against 
 - **Is "a minute around each stop" 30 seconds on each side?** It is here.
 - **How far can a robot's clock drift?** A startup's records are taken to reach at most 10 minutes past the next restart's time, unless the user says otherwise.
 - **Can a restart that hasn't happened yet fall inside a window that the log has gone past?** It can if the robot's clock runs fast and the tool is run within seconds of the stop. Here the clip is complete as soon as the log goes past the window, since waiting out the drift would hold up every clip.
-- **Can the manifest say whether the oldest file begins in the middle of a line?** It can't here, so that file's first line may be the tail of a message that quotes a timestamp. The line never counts toward making a clip complete. If it looks like a record in the window, a partial clip has it.
+- **Can the manifest say whether the oldest file begins in the middle of a line?** It can't here, so that file's first line may be the tail of a message that quotes a timestamp. So that no record is cut in half, the line is in no clip, even if it's the first that the robot ever wrote. A partial clip may lack one true record for that, and a complete one never does.
 
 ## Rules that must always hold
 1. A complete clip has every record in its window, including all ties at the edges, and no other.
@@ -20,7 +20,7 @@ SPEC.md gives no formats or routes, so these are guesses, to be checked against 
 7. Running again never loses a record that an earlier run saved, and saves any new ones that it finds.
 
 ## Other rules
-- The log goes past a window's start if the first restart is before the window, and so is a record, other than the log's first line, of each startup that begins where the log does and could reach the window. It goes past the end if the newest restart is after the window, or a record since that restart is.
+- The log goes past a window's start if the first restart is before the window, and so is a record, other than its first line, of each startup that begins where the log does and could reach the window. It goes past the end if the newest restart is after the window, or a record since that restart is.
 - A line that has no newline when its startup ends, as after a power cut, is in no clip. The whole lines before it are kept.
 - Lines before a startup's first timestamp have no time, and are in no clip.
 - Bytes before the first listed restart are in no clip, and the log doesn't go past a window's start if they could have drifted into it.

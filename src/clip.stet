@@ -93,8 +93,9 @@ fn search_startup<E>(
   read: fn(Span) -> List<u8> fails E,
 ) -> search.Excerpt {
   claim if succeeds {
-    are_ascending(result.records)
-      and every record in result.records { is_in(window, startup.at, record.mark.uptime) }
+    are_ascending(result.records) and every record in result.records {
+      startup.span.start + record.mark.at > 0 and is_in(window, startup.at, record.mark.uptime)
+    }
   }
 
   claim every log: List<u8> {
@@ -108,11 +109,12 @@ fn search_startup<E>(
     if succeeds and reads_match(log) and startup.span.end <= log.size and is_sorted_by_uptime(own) {
       (every at in 0..own.size {
         if uptime_at(own, at) is some(uptime) and is_in(window, startup.at, uptime) {
-          has_record_at(result.records, at)
+          startup.span.start + at == 0 or has_record_at(result.records, at)
         }
       })
         and result.has_earlier == search.has_record_before(own, window.first - startup.at)
-        and result.has_later == search.has_record_after(own, window.last - startup.at)
+        and result.has_later
+          == search.has_record_after(own, startup.span.start, window.last - startup.at)
     }
   }
 

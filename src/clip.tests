@@ -118,7 +118,7 @@ test "a clip is complete if the log goes past both ends, whatever happened in be
 
 test "records with the same timestamp get the time of their own startup" {
   var source = Robot {}
-  source.write("[5.25] first\n[6.0] power fai")
+  source.write("[0.0] starting up\n[5.25] first\n[6.0] power fai")
   source.now = 20
   source.restart()
   source.write("[5.250001] second\n")

@@ -20,7 +20,7 @@ spec fn is_cut_from(
     and if are_sorted(log, startups) {
       (every i in 0..startups.size {
         if may_reach(startups, i, window, tolerance) {
-          has_all_of(bytes_of(log, startups[i]), startups[i].at, i, window, clip.entries)
+          has_all_of(bytes_of(log, startups[i]), startups[i], i, window, clip.entries)
         }
       })
         and clip.covers_start == goes_before(log, startups, window, tolerance)
@@ -44,8 +44,10 @@ spec fn is_in(window: Window, started: Moment, uptime: Duration) -> Bool {
   window.first.micros() <= started.micros() + uptime.micros() <= window.last.micros()
 }
 
+// The log's first line is never taken for a record, since its beginning may have been dropped.
 spec fn is_genuine(log: [u8], startups: [Startup], entry: Entry) -> Bool {
   startups.get(entry.startup) is some(startup)
+    and startup.span.start + entry.record.mark.at > 0
     and is_whole(bytes_of(log, startup), entry.record)
     and entry.at.micros() == startup.at.micros() + entry.record.mark.uptime.micros()
 }
@@ -74,14 +76,14 @@ spec fn has_entry(entries: [Entry], index: Int, at: Int) -> Bool {
 
 spec fn has_all_of(
   own: [u8],
-  started: Moment,
+  startup: Startup,
   index: Int,
   window: Window,
   entries: [Entry],
 ) -> Bool {
   every at in 0..own.size {
-    if uptime_at(own, at) is some(uptime) and is_in(window, started, uptime) {
-      has_entry(entries, index, at)
+    if uptime_at(own, at) is some(uptime) and is_in(window, startup.at, uptime) {
+      startup.span.start + at == 0 or has_entry(entries, index, at)
     }
   }
 }
@@ -110,7 +112,7 @@ spec fn goes_before(log: [u8], startups: [Startup], window: Window, tolerance: T
 spec fn goes_after(log: [u8], startups: [Startup], window: Window) -> Bool {
   startups.last() is some(newest)
     and (newest.at > window.last
-      or search.has_record_after(bytes_of(log, newest), window.last - newest.at))
+      or search.has_record_after(bytes_of(log, newest), newest.span.start, window.last - newest.at))
 }
 
 // `written` is all that a startup ever logs. The server may have dropped its first `lost` bytes, if
@@ -159,6 +161,7 @@ pub proof fn complete_clip_lacks_nothing(
   require is_all_written(written, lost, log, startups, index), is_sorted_by_uptime(written)
   require uptime_at(written, at) == uptime
   require 0 <= index < startups.size, is_in(window, startups[index].at, uptime)
+  require startups[0].span.start <= startups[index].span.start
   require is_within_drift(startups, index, uptime, tolerance)
   claim any entry in clip.entries {
     entry.startup == index
@@ -170,6 +173,6 @@ pub proof fn complete_clip_lacks_nothing(
   end = lost + startup.span.size()
   first = window.first - startup.at
   last = window.last - startup.at
-  search.window_is_in_slice(written, lost, end, first, last, at, uptime)
+  search.window_is_in_slice(written, lost, end, startup.span.start, first, last, at, uptime)
   prove has_entry(clip.entries, index, at - lost)
 }

@@ -5,7 +5,7 @@ import server/scenarios {
   CommandResult, FakeResponse, PeerRequest, Peers, main_host, peer_address, read_file, run_command,
   set_peer, write_file,
 }
-import ./robot { Robot, at }
+import ./robot { Robot, at, clip_of }
 
 with scenarios
 
@@ -180,7 +180,7 @@ test "an unknown robot or an id that leaves the folder only fails its own incide
 test "the user is told why a clip isn't complete" {
   with_site(() => {
     var restarted_unlisted = Robot {}
-    restarted_unlisted.write("[50.0] before\n[1.0] after\n")
+    restarted_unlisted.write("[0.0] starting up\n[50.0] before\n[1.0] after\n")
     Peers.set_robot("r1", restarted_unlisted)
     Peers.set_robot("r2", Robot { restarts: [] })
     Peers.set_robot("r3", busy_robot())
@@ -194,7 +194,7 @@ test "the user is told why a clip isn't complete" {
       "logclips: stop2: the manifest of r2 is wrong: it lists no restart",
     ]
     expect outcome.stdout.lines() == [
-      "stop3: 41 records, partial, as the log doesn't go back far enough",
+      "stop3: 40 records, partial, as the log doesn't go back far enough",
       "stop4: 0 records, partial, as the log goes past neither end of the window",
     ]
   })
@@ -558,7 +558,7 @@ test "a partial clip isn't given up for a longer one that lacks some of its reco
     Peers.set_robot("r1", source)
     expect run_command("--out clips").stdout.contains("also kept the earlier clip")
     expect read_file("clips/a.log.earlier-1") == earlier and read_file("clips/a.log") is none
-    expect read_file("clips/a.log.partial") == robot.clip_of(source.kept(), 120)
+    expect read_file("clips/a.log.partial") == clip_of(source.kept(), 120)
   })
 }
 
@@ -570,7 +570,7 @@ test "a partial clip is replaced by one that has only gained records" {
       source.run_until(second)
       Peers.set_robot("r1", source)
       expect run_command("--out clips").exit_code == 1
-      expect read_file("clips/a.log.partial") == source.expected_clip(10)
+      expect read_file("clips/a.log.partial") == clip_of(source.kept(), 10)
     }
   })
 }

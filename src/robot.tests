@@ -93,9 +93,9 @@ pub fn Robot.manifest(self) -> Manifest {
 // What a complete clip holds, whether or not the server still has it.
 pub fn Robot.expected_clip(self, stop: Int) -> Text { clip_of(@written, stop) }
 
-// The records that the server still has the whole of.
+// The records that the server still has the whole of, along with the byte before each.
 pub fn Robot.kept(self) -> List<Written> {
-  @written.filter(record => record.position >= @dropped_bytes)
+  @written.filter(record => record.position > @dropped_bytes)
 }
 
 pub fn clip_of(records: [Written], stop: Int) -> Text {

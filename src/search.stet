@@ -23,9 +23,9 @@ pub data Query {
   max_probe_bytes: ProbeBytes,
 } where first <= last
 
-// The records that were asked for, and whether the log has any on either side of them. The first
-// line doesn't count as an earlier one: if an older file is gone, it may be the tail of a message
-// that quotes a timestamp.
+// The records that were asked for, and whether the log has any on either side of them. If an older
+// file is gone, the whole log's first line may be the tail of a message that quotes a timestamp. So
+// it's never among the records, and no startup's first line counts as an earlier one.
 pub data Excerpt { records: List<Record>, has_earlier: Bool, has_later: Bool }
 
 pub table Damage | message: LogLine {
@@ -65,8 +65,11 @@ pub spec fn has_record_before(log: [u8], first: Duration) -> Bool {
   any at in 1..log.size { uptime_at(log, at) is some(uptime) and uptime < first }
 }
 
-pub spec fn has_record_after(log: [u8], last: Duration) -> Bool {
-  any at in 0..log.size { uptime_at(log, at) is some(uptime) and uptime > last }
+// So is the whole log's, for a startup that begins at `origin` in it.
+pub spec fn has_record_after(log: [u8], origin: Int, last: Duration) -> Bool {
+  any at in 0..log.size {
+    origin + at > 0 and uptime_at(log, at) is some(uptime) and uptime > last
+  }
 }
 
 pub fn excerpt<E>(query: Query, read: fn(Span) -> List<u8> fails E) -> Excerpt {
@@ -81,14 +84,18 @@ pub fn excerpt<E>(query: Query, read: fn(Span) -> List<u8> fails E) -> Excerpt {
     }
   }
 
+  claim if succeeds {
+    every record in result.records { query.origin + record.mark.at > 0 }
+  }
+
   claim if succeeds { are_ascending(result.records) }
 
-  // No record in the window is missed, however many tie at its edges.
+  // No other record in the window is missed, however many tie at its edges.
   claim every log: List<u8> {
     if succeeds and is_searching(log, query) and is_sorted_by_uptime(log) {
       every at in 0..log.size {
         if uptime_at(log, at) is some(uptime) and query.first <= uptime <= query.last {
-          has_record_at(result.records, at)
+          query.origin + at == 0 or has_record_at(result.records, at)
         }
       }
     }
@@ -104,7 +111,7 @@ pub fn excerpt<E>(query: Query, read: fn(Span) -> List<u8> fails E) -> Excerpt {
   claim every log: List<u8> {
     if succeeds and is_searching(log, query) and is_sorted_by_uptime(log) {
       result.has_earlier == has_record_before(log, query.first)
-        and result.has_later == has_record_after(log, query.last)
+        and result.has_later == has_record_after(log, query.origin, query.last)
     }
   }
 
@@ -129,6 +136,7 @@ pub fn excerpt<E>(query: Query, read: fn(Span) -> List<u8> fails E) -> Excerpt {
 
   start = step_back(query, opening.start, read)
   nearby = read_records(query, Span { start, end: beyond?.at else query.log_size }, read)
+    .filter(record => query.origin + record.mark.at > 0)
   if not is_in_order(seen + nearby.map(record => record.mark)) { fail Damage.out_of_order }
 
   Excerpt {
@@ -147,7 +155,7 @@ fn narrow<E>(
   edit seen: List<Mark>,
   read: fn(Span) -> List<u8> fails E,
 ) -> Span {
-  claim if succeeds { result.end <= query.log_size }
+  claim if succeeds { min(1, query.log_size) <= result.end <= query.log_size }
   claim every log: List<u8> {
     if succeeds and is_searching(log, query) {
       passes_within(log, uptime, result.start, result.end)

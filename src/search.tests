@@ -1,11 +1,12 @@
+// Searches a startup that has one byte of the whole log before it.
 fn search_text(
   log: Str,
   first: Duration,
   last: Duration,
   max_probe_bytes: ProbeBytes = 1 << 20,
 ) -> Excerpt {
-  query = Query { log_size: log.size, first, last, max_probe_bytes }
-  excerpt(query, span => copy log.bytes[span.start..span.end])
+  query = Query { origin: 1, log_size: log.size, first, last, max_probe_bytes }
+  excerpt(query, span => copy log.bytes[span.start - 1..span.end - 1])
 }
 
 type Second = Int where 0 <= it <= 12

@@ -14,7 +14,7 @@ spec fn is_cut_before(
     and if done <= startups.size and are_sorted(log, startups) {
       (every i in 0..done {
         if may_reach(startups, i, window, tolerance) {
-          has_all_of(bytes_of(log, startups[i]), startups[i].at, i, window, clip.entries)
+          has_all_of(bytes_of(log, startups[i]), startups[i], i, window, clip.entries)
         }
       })
         and clip.covers_start

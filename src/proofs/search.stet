@@ -62,6 +62,7 @@ pub proof fn window_is_in_slice(
   log: [u8],
   start: Int,
   end: Int,
+  origin: Int,
   first: Duration,
   last: Duration,
   at: Int,
@@ -71,7 +72,7 @@ pub proof fn window_is_in_slice(
     is_sorted_by_uptime(log),
     is_sorted_by_uptime(log[start..end])
   require start == 0 or has_record_before(log[start..end], first)
-  require end == log.size or has_record_after(log[start..end], last)
+  require end == log.size or has_record_after(log[start..end], origin, last)
   require uptime_at(log, at) == uptime, first <= uptime <= last
   claim uptime_at(log[start..end], at - start) == uptime
   claim every text: List<u8> {
