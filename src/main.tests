@@ -226,6 +226,18 @@ test "without a usable list of incidents, nothing is done" {
   })
 }
 
+test "ids that a laptop's disk would take for one name are refused, in any alphabet" {
+  (one, other) = each(("ARRÊT-1", "arrêt-1"), ("СТОП", "стоп"), ("\u{e9}", "e\u{301}"))
+  with_site(() => {
+    Peers.set_robot("r1", busy_robot())
+    Peers.add_stop(one, "r1", 300)
+    Peers.add_stop(other, "r1", 400)
+
+    outcome = run_command("--out clips")
+    expect outcome.exit_code == 2 and outcome.stderr.contains("is listed twice")
+  })
+}
+
 test "a missing setting or a wrong option is refused" {
   scenarios.run(main, autostart: false, () => {
     expect run_command("--out clips")
