@@ -1,6 +1,7 @@
 // The server that lists the robots' unexpected stops.
 import error
 import json { Json }
+import unicode
 import web
 
 pub data Incident { id: Text, robot: Text, stopped_at: Moment }
@@ -10,10 +11,11 @@ data Listing is Json { incidents: List<Incident> }
 pub fn fetch(api: web.Client) -> List<Incident> {
   listed = api.get_json<Listing>("/incidents").incidents
 
-  // A clip is named by its id, and many laptops' disks ignore letter case.
+  // A clip is named by its id, and many laptops' disks ignore letter case and how accents are
+  // coded.
   var ids = Set<Text>()
   for incident in listed {
-    if not ids.add(incident.id.lower_ascii()) {
+    if not ids.add(unicode.fold_full(unicode.nfd(incident.id))) {
       fail error.other("the id {incident.id} is listed twice")
     }
   }
