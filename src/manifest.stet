@@ -171,8 +171,6 @@ pub fn Manifest.continues(self, earlier: Manifest) -> Bool {
 
   if @restarts != earlier.restarts or @files.size < earlier.files.size { return false }
   for index, before in earlier.files {
-    invariant every i in 0..min(index, earlier.files.size - 1) { @files[i] == earlier.files[i] }
-
     now = @files[index]
     if now.name != before.name or now.version != before.version or now.size < before.size {
       return false

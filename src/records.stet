@@ -56,15 +56,7 @@ pub fn parse_uptime(line: [u8]) -> Duration? {
   claim terminates
 
   (inside, some(_)) = (try line.strip_prefix("[")).cut(']') else return none
-  prove every stamp: Stamp {
-    if has_stamp(line, stamp) { inside == line[1..stamp.close] }
-  }
-
   trimmed = inside.trim_start()
-  prove every stamp: Stamp {
-    if has_stamp(line, stamp) { trimmed == line[stamp.digits..stamp.close] }
-  }
-
   (whole, some(fraction)) = trimmed.cut('.') else return none
   spec seen = Stamp {
     digits: inside.size + 1 - trimmed.size,

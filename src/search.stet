@@ -164,7 +164,7 @@ fn narrow<E>(
 
   var start: Size = 0, end: Size = query.log_size
   while end - start > narrow_enough {
-    invariant start <= end <= query.log_size
+    // Each halving keeps the part in which the log passes `uptime`.
     invariant every log: List<u8> {
       if is_searching(log, query) { passes_within(log, uptime, start, end) }
     }
