@@ -9,6 +9,11 @@ SPEC.md gives no formats or routes, so these are guesses, to be checked against 
 - **How far can a robot's clock drift?** A startup's records are taken to reach at most 10 minutes past the next restart's time, unless the user says otherwise.
 - **Can a restart that hasn't happened yet fall inside a window that the log has gone past?** It can if the robot's clock runs fast and the tool is run within seconds of the stop. Here the clip is complete as soon as the log goes past the window, since waiting out the drift would hold up every clip.
 - **Can the manifest say whether the oldest file begins in the middle of a line?** It can't here, so that file's first line may be the tail of a message that quotes a timestamp. So that no record is cut in half, the line is in no clip, even if it's the first that the robot ever wrote. A partial clip may lack one true record for that, and a complete one never does.
+- **Can a restart be missing from the list, or be listed only well after its records are?** It can't here. If one is, a clip that's called complete can have another startup's records, with wrong times.
+- **Can records be lost anywhere but at the log's old end,** as when a robot overwrites its newest file? The manifest can't show such a hole, so a clip across one is called complete. That's so even if an earlier partial clip has the lost records, since the file may have been replaced on purpose.
+- **Can a message's later line begin like a timestamp, as `[0.5]` does?** Here such a line is a record. An incident whose search finds it out of order fails, on every run, and several in a row can mislead a search unnoticed.
+- **Should a partial clip have the log's last record, which may have more lines to come?** It does here, since that may be the stop itself.
+- **Can an incident's time or robot be corrected later?** It can't here. A complete clip is known by its id alone, and is only cut again if it's deleted.
 
 ## Rules that must always hold
 1. A complete clip has every record in its window, including all ties at the edges, and no other.
@@ -32,5 +37,5 @@ SPEC.md gives no formats or routes, so these are guesses, to be checked against 
 - A search starts again if a restart is added, or if any file but the newest grows. It keeps its downloads.
 - An incident fails, with no clip, if its files change during five searches in a row. One incident's failure doesn't stop the others.
 - A manifest whose restarts are out of order, by time or by position, fails that robot's incidents.
-- A list of incidents that repeats an id, even in another letter case, is refused.
+- A list of incidents that repeats an id, even in another letter case, or that has an entry that can't be read, is refused whole.
 - A second run on the same folder waits for the first.
