@@ -5,7 +5,7 @@ import server/scenarios {
   CommandResult, FakeResponse, PeerRequest, Peers, main_host, peer_address, read_file, run_command,
   set_peer, write_file,
 }
-import ./robot { Robot, at, clip_of }
+import ./robot { File, Robot, at, clip_of }
 
 with scenarios
 
@@ -63,11 +63,15 @@ fn Site.serve(edit self, name: Str, file_name: Str, range: Str) -> FakeResponse 
   }
 }
 
-fn Site.add_stop(edit self, id: Str, name: Str, second: Int) {
-  @stops.push(
-    json.object().put("id", id).put("robot", name).put("stopped_at", "{at(second)}").finish()
-  )
+fn entry(id: Str, name: Str, stopped_at: Str) -> Text {
+  json.object().put("id", id).put("robot", name).put("stopped_at", stopped_at).finish()
 }
+
+fn Site.add_stop(edit self, id: Str, name: Str, second: Int) {
+  @stops.push(entry(id, name, "{at(second)}"))
+}
+
+fn Site.set_entries(edit self, entries: [Text]) { @stops = entries }
 
 fn Site.set_robot(edit self, name: Str, source: Robot) { @robots[name] = source }
 
@@ -97,6 +101,16 @@ fn busy_robot(message: Str = "driving along aisle 12") -> Robot {
   source.run_until(320, message)
   source.rotate()
   source.run_until(700, message)
+  source
+}
+
+const new_year = -(59 * 24 + 8) * 3600  // 2027-01-01T00:00:00Z
+
+// It starts up at the new year, and logs "go" to its file f once a second.
+fn plain_robot(seconds: Int) -> Robot {
+  var source = Robot { files: [File { name: "f" }], restarts: [], now: new_year }
+  source.restart()
+  source.run_until(new_year + seconds, "go")
   source
 }
 
@@ -715,5 +729,35 @@ test "a server that takes a minute over each call is waited for" {
     set_peer("logs", :slow(1m))
 
     expect run_command("--out clips") == CommandResult { stdout: "a: 51 records, complete\n" }
+  })
+}
+
+// ## Incidents that are corrected
+
+const set_aside = "; set aside its old clips, as the incident has changed"
+
+test "a corrected incident is cut afresh, and its old clip is set aside" {
+  source = plain_robot(3000)
+  with_site(() => {
+    Peers.set_robot("r", source)
+    Peers.set_entries([entry("A", "r", "2027-01-01T00:16:40Z")])
+    expect run_command("--out clips") == CommandResult { stdout: "A: 61 records, complete\n" }
+
+    calls = Peers.calls
+    Peers.set_entries([entry("A", "r", "2027-01-01T01:16:40+01:00")])
+    expect run_command("--out clips") == CommandResult { stdout: "A: already complete\n" }
+    expect Peers.calls == calls + 1  // That's the list of incidents.
+
+    Peers.set_entries([entry("A", "r", "2027-01-01T00:33:20Z")])
+    expect run_command("--out clips")
+      == CommandResult { stdout: "A: 61 records, complete{set_aside}\n" }
+    expect read_file("clips/A.log") == source.expected_clip(new_year + 2000)
+    expect read_file("clips/A.log.superseded-1") == source.expected_clip(new_year + 1000)
+
+    Peers.set_entries([entry("A", "nobody", "2027-01-01T00:33:20Z")])
+    outcome = run_command("--out clips")
+    expect outcome.exit_code == 1 and outcome.stderr.ends_with("{set_aside}\n")
+    expect read_file("clips/A.log") is none
+    expect read_file("clips/A.log.superseded-2") == source.expected_clip(new_year + 2000)
   })
 }
