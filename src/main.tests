@@ -761,3 +761,63 @@ test "a corrected incident is cut afresh, and its old clip is set aside" {
     expect read_file("clips/A.log.superseded-2") == source.expected_clip(new_year + 2000)
   })
 }
+
+type Tens = Int where 0 <= it <= 2
+
+data Correction { is_lifter: Bool, tens: Tens }
+
+test "however an incident is corrected, its clip is of the listed stop, and no old one is lost" (
+  corrections: [Correction; 4],
+) {
+  with_site(() => {
+    var clips = List<Text>()
+    for correction in corrections {
+      name = if correction.is_lifter { "lifter" } else { "driver" }
+      stop = 300 + 10 * correction.tens
+      Peers.set_robot(name, busy_robot(name))
+      Peers.set_entries([entry("a", name, "{at(stop)}")])
+      expected = busy_robot(name).expected_clip(stop)
+      is_unchanged = clips.last() == expected
+
+      outcome = run_command("--out clips")
+      expect outcome.exit_code == 0 and read_file("clips/a.log") == expected
+      expect (outcome.stdout == "a: already complete\n") == is_unchanged
+      if not is_unchanged { clips.push(expected) }
+      for number in 1..clips.size {
+        expect read_file("clips/a.log.superseded-{number}") == clips[number - 1]
+      }
+    }
+  })
+}
+
+test "whatever fails during a correction, the next run has the listed stop, and loses no clip" {
+  source = busy_robot()
+  next_stop = each(300, 400)
+  with_site(() => {
+    Peers.set_robot("r1", source)
+    Peers.add_stop("a", "r1", 300)
+    expect run_command("--out clips").exit_code == 0
+    write_file("clips/a.log.earlier-1", "an earlier clip\n")
+
+    Peers.set_entries([entry("a", "r1", "{at(400)}")])
+    _ = simulate(() => run_command("--out clips"))
+
+    Peers.set_entries([entry("a", "r1", "{at(next_stop)}")])
+    expect run_command("--out clips").exit_code == 0
+    expect read_file("clips/a.log") == source.expected_clip(next_stop)
+    expect saved_clips().has(source.expected_clip(300)) and saved_clips().has("an earlier clip\n")
+  })
+}
+
+test "whatever fails during an incident's first run, its clip isn't taken for a later stop's" {
+  source = busy_robot()
+  with_site(() => {
+    Peers.set_robot("r1", source)
+    Peers.add_stop("a", "r1", 300)
+    _ = simulate(() => run_command("--out clips"))
+
+    Peers.set_entries([entry("a", "r1", "{at(400)}")])
+    expect run_command("--out clips").exit_code == 0
+    expect read_file("clips/a.log") == source.expected_clip(400)
+  })
+}
