@@ -13,7 +13,6 @@ SPEC.md gives no formats or routes, so these are guesses, to be checked against 
 - **Can records be lost anywhere but at the log's old end,** as when a robot overwrites its newest file? The manifest can't show such a hole, so a clip across one is called complete. That's so even if an earlier partial clip has the lost records, since the file may have been replaced on purpose.
 - **Can a message's later line begin like a timestamp, as `[0.5]` does?** Here such a line is a record. An incident whose search finds it out of order fails, on every run, and several in a row can mislead a search unnoticed.
 - **Should a partial clip have the log's last record, which may have more lines to come?** It does here, since that may be the stop itself.
-- **Can an incident's time or robot be corrected later?** It can't here. A complete clip is known by its id alone, and is only cut again if it's deleted.
 
 ## Rules that must always hold
 1. A complete clip has every record in its window, including all ties at the edges, and no other.
@@ -23,6 +22,7 @@ SPEC.md gives no formats or routes, so these are guesses, to be checked against 
 5. A clip that may be missing records never looks complete.
 6. The slow connection isn't wasted: a large log is probed and not downloaded, and clips that overlap share their downloads.
 7. Running again never loses a record that an earlier run saved, and saves any new ones that it finds.
+8. A run never calls a clip complete if it was cut for another robot or time, even after a run was killed at any point.
 
 ## Other rules
 - The log goes past a window's start if the first restart is before the window, and so is a record, other than its first line, of each startup that begins where the log does and could reach the window. It goes past the end if the newest restart is after the window, or a record since that restart is.
@@ -39,3 +39,6 @@ SPEC.md gives no formats or routes, so these are guesses, to be checked against 
 - A manifest whose restarts are out of order, by time or by position, fails that robot's incidents.
 - A list of incidents that repeats an id, even in another letter case, or that has an entry that can't be read, is refused whole.
 - A second run on the same folder waits for the first.
+- Clips with no stop on record count as cut for the incident as the next run finds it listed, even if that run names only other incidents.
+- A changed incident's clips are set aside in the order complete, partial, earlier. Its line says so even if its search then fails, but not if it had no clips.
+- An incident whose `ID.stop.json` is damaged fails, and its clips are left alone.

@@ -1,19 +1,89 @@
 // The folder of clips. A complete clip is ID.log, and any other is ID.log.partial. Partial clips
-// that had to make way for a later clip are ID.log.earlier-1 and so on.
+// that had to make way for a later clip are ID.log.earlier-1 and so on. ID.stop.json says which
+// stop all of those were cut for. Clips of any other stop are ID.log.superseded-1 and so on.
+import error
 import io
+import json { Json }
 import ./clip { Clip }
+import ./incidents { Incident, id_key }
 
-pub type ClipFolder { path: Path, lock: io.Lock }
+// `earlier_numbers` has the earlier clips that were there when the run began, by `id_key`. They
+// can't be found by counting up from 1, since the user may have deleted some.
+pub type ClipFolder { path: Path, lock: io.Lock, earlier_numbers: Map<Text, Set<Int>> }
+
+data Stop { robot: Text, stopped_at: Moment }
+
+Stop is Json { is_saved = true }
 
 pub type Saved = written | written_beside_earlier | kept_earlier
 
 fn ClipFolder.complete_path(self, id: Str) -> Path { "{@path}/{id}.log" }
 fn ClipFolder.partial_path(self, id: Str) -> Path { "{@path}/{id}.log.partial" }
+fn ClipFolder.stop_path(self, id: Str) -> Path { "{@path}/{id}.stop.json" }
+
+type Series = earlier | superseded
+
+fn ClipFolder.numbered_path(self, id: Str, series: Series, number: Int) -> Path {
+  "{@path}/{id}.log.{series.name}-{number}"
+}
 
 // Waits for any other run that's using the folder, so that the two don't download the same clips.
 pub fn ClipFolder.open(path: Path) -> ClipFolder {
   io.make_folders(path)
-  ClipFolder { path, lock: io.lock("{path}/") }
+  lock = io.lock("{path}/")
+
+  var earlier_numbers = Map<Text, Set<Int>>()
+  for name in io.list_names(path) {
+    (stem, some(digits)) = name.cut_last('-') else continue
+    id = stem.strip_suffix(".log.earlier") else continue
+    number = digits.parse_digits(10) else continue
+    earlier_numbers.get_or_insert(id_key(id), Set()).add(number)
+  }
+
+  ClipFolder { path, lock, earlier_numbers }
+}
+
+// Clips that have no stop on record count as cut for the incident as it's listed now.
+pub fn ClipFolder.adopt_clips(self, incident: Incident) {
+  if not io.exists(@stop_path(incident.id)) and not @clip_paths(incident.id).is_empty() {
+    _ = @record_stop(incident)
+  }
+}
+
+// Sets aside any of the incident's clips that were cut for another stop, and returns whether there
+// were any.
+pub fn ClipFolder.record_stop(self, incident: Incident) -> Bool {
+  // The record changes last, so that a run that's killed leaves no clip under the wrong stop.
+  claim before io.rename_new(_, _, _) { io.save never called }
+  claim before io.save(_, _, _) { io.rename_new never failed }
+
+  stop = Stop { robot: incident.robot, stopped_at: incident.stopped_at }
+  recorded = @recorded_stop(incident.id)
+  if recorded == stop { return false }
+
+  stale = if recorded is none { List<Path>() } else { @clip_paths(incident.id) }
+  for path in stale { io.rename_new(path, @unused_path(incident.id, :superseded)) }
+  io.save(@stop_path(incident.id), json.encode(stop))
+  not stale.is_empty()
+}
+
+fn ClipFolder.recorded_stop(self, id: Str) -> Stop? {
+  path = @stop_path(id)
+  saved = io.read(path) catch io.Error { reason: :missing, .. } { return none }
+  json.decode<Stop>(saved) catch e { fail error.other("{path} is damaged: {e}") }
+}
+
+// The incident's clips, other than the superseded ones.
+fn ClipFolder.clip_paths(self, id: Str) -> List<Path> {
+  [@complete_path(id), @partial_path(id)].filter(path => io.exists(path)) + @earlier_paths(id)
+}
+
+fn ClipFolder.earlier_paths(self, id: Str) -> List<Path> {
+  numbers = @earlier_numbers.get(id_key(id)) else return []
+  numbers.keys()
+    .sorted()
+    .map(number => @numbered_path(id, :earlier, number))
+    .filter(path => io.exists(path))
 }
 
 pub fn ClipFolder.has_complete(self, id: Str) -> Bool { io.exists(@complete_path(id)) }
@@ -47,7 +117,7 @@ pub fn ClipFolder.save(self, id: Str, found: Clip) -> Saved {
   must_keep_earlier = not contents.contains(earlier)
   if must_keep_earlier {
     if not found.is_complete() and earlier.contains(contents) { return :kept_earlier }
-    io.rename_new(@partial_path(id), @unused_earlier_path(id))
+    io.rename_new(@partial_path(id), @unused_path(id, :earlier))
   }
 
   if found.is_complete() {
@@ -60,10 +130,10 @@ pub fn ClipFolder.save(self, id: Str, found: Clip) -> Saved {
   if must_keep_earlier { :written_beside_earlier } else { :written }
 }
 
-fn ClipFolder.unused_earlier_path(self, id: Str) -> Path {
+fn ClipFolder.unused_path(self, id: Str, series: Series) -> Path {
   var number = 1
   loop {
-    path: Path = "{@path}/{id}.log.earlier-{number}"
+    path = @numbered_path(id, series, number)
     if not io.exists(path) { return path }
     number += 1
   }

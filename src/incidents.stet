@@ -8,16 +8,15 @@ pub data Incident { id: Text, robot: Text, stopped_at: Moment }
 
 data Listing is Json { incidents: List<Incident> }
 
+// Ids that have the same key count as one. A clip is named by its id, and many laptops' disks
+// ignore letter case and how accents are coded.
+pub fn id_key(id: Str) -> Text { unicode.fold_full(unicode.nfd(id)) }
+
 pub fn fetch(api: web.Client) -> List<Incident> {
   listed = api.get_json<Listing>("/incidents").incidents
-
-  // A clip is named by its id, and many laptops' disks ignore letter case and how accents are
-  // coded.
   var ids = Set<Text>()
   for incident in listed {
-    if not ids.add(unicode.fold_full(unicode.nfd(incident.id))) {
-      fail error.other("the id {incident.id} is listed twice")
-    }
+    if not ids.add(id_key(incident.id)) { fail error.other("the id {incident.id} is listed twice") }
   }
 
   listed

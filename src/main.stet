@@ -56,10 +56,36 @@ fn clip_incident(
   tolerance: Tolerance,
   folder: ClipFolder,
 ) -> Bool {
+  // No clip is looked at or saved until those of any other stop have been set aside.
+  claim before cut_and_save(clipped, _, _, _) { ClipFolder.record_stop(_, clipped) returned _ }
+
+  var ending: LogLine = ""
+  outcome = {
+    if folder.record_stop(incident) {
+      ending = "; set aside its old clips, as the incident has changed"
+    }
+
+    cut_and_save(incident, edit log, tolerance, folder)
+  } catch e {
+    Log.line("logclips: {incident.id}: {e}{ending}")
+    return false
+  }
+
+  Console.print("{printf.replace_control_chars(incident.id)}: {outcome.summary}{ending}")
+  outcome.is_complete
+}
+
+data Outcome { summary: Text, is_complete: Bool }
+
+fn cut_and_save(
+  incident: Incident,
+  edit log: RobotLog,
+  tolerance: Tolerance,
+  folder: ClipFolder,
+) -> Outcome {
   if folder.has_complete(incident.id) {
     folder.remove_partial(incident.id)  // An earlier run may have been killed before it did this.
-    report(incident, "already complete")
-    return true
+    return Outcome { summary: "already complete", is_complete: true }
   }
 
   found = log.cut(Window.around(incident.stopped_at), tolerance) catch e {
@@ -72,18 +98,14 @@ fn clip_incident(
   }
 
   count = found.entries.size.with_noun("record", "records")
-  summary = "{count}, {coverage(found.covers_start, found.covers_end)}"
-  report(incident, match folder.save(incident.id, found) {
-    :written => summary
-    :written_beside_earlier => "{summary}; also kept the earlier clip, which has other records"
+  extent = "{count}, {coverage(found.covers_start, found.covers_end)}"
+  summary = match folder.save(incident.id, found) {
+    :written => extent
+    :written_beside_earlier => "{extent}; also kept the earlier clip, which has other records"
     :kept_earlier => "kept the earlier partial clip, as the log no longer has all of it"
-  })
+  }
 
-  found.is_complete()
-}
-
-fn report(incident: Incident, outcome: Str) {
-  Console.print("{printf.replace_control_chars(incident.id)}: {outcome}")
+  Outcome { summary, is_complete: found.is_complete() }
 }
 
 // Returns whether every clip is complete. One incident's failure doesn't stop the others.
@@ -94,17 +116,20 @@ fn run(options: Options) -> Bool {
     fail error.other("can't list the incidents: {e}")
   }
 
+  selected = incidents.select(listed, options.ids)
+
+  // An incident may be corrected before any run reaches it, so this covers the whole list. If it
+  // fails for one that's selected, that one's turn tries again and reports it.
+  for incident in listed {
+    folder.adopt_clips(incident) catch _ {}
+  }
+
   tolerance = Tolerance { max_drift: options.max_drift, max_probe_bytes: options.max_probe }
   var are_all_complete = true
-  for robot, stops in incidents.select(listed, options.ids).group_by(incident => incident.robot) {
+  for robot, stops in selected.group_by(incident => incident.robot) {
     var log = RobotLog(logs, robot)
     for incident in stops {
-      is_complete = clip_incident(incident, edit log, tolerance, folder) catch e {
-        Log.line("logclips: {incident.id}: {e}")
-        false
-      }
-
-      if not is_complete { are_all_complete = false }
+      if not clip_incident(incident, edit log, tolerance, folder) { are_all_complete = false }
     }
   }
 

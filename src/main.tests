@@ -821,3 +821,82 @@ test "whatever fails during an incident's first run, its clip isn't taken for a 
     expect read_file("clips/a.log") == source.expected_clip(400)
   })
 }
+
+test "every kind of clip is set aside under the lowest free number, and plays no further part" {
+  with_site(() => {
+    Peers.set_robot("r1", busy_robot())
+    Peers.add_stop("A-1", "r1", 690)
+    expect run_command("--out clips").exit_code == 1
+    for name in ["earlier-2", "earlier-10", "superseded-2"] {
+      write_file("clips/A-1.log.{name}", name)
+    }
+
+    Peers.set_entries([entry("A-1", "r1", "{at(300)}")])
+    expect run_command("--out clips")
+      == CommandResult { stdout: "A-1: 51 records, complete{set_aside}\n" }
+    expect read_file("clips/A-1.log.superseded-1") == busy_robot().expected_clip(690)
+    for index, name in ["superseded-2", "earlier-2", "earlier-10"] {
+      expect read_file("clips/A-1.log.superseded-{index + 2}") == name
+    }
+
+    for name in ["partial", "earlier-2", "earlier-10"] {
+      expect read_file("clips/A-1.log.{name}") is none
+    }
+  })
+}
+
+test "a corrected incident that had no clips doesn't say that it set any aside" {
+  with_site(() => {
+    Peers.set_robot("r1", busy_robot())
+    Peers.add_stop("a", "nobody", 300)
+    expect run_command("--out clips").exit_code == 1
+
+    Peers.set_entries([entry("a", "r1", "{at(300)}")])
+    expect run_command("--out clips") == CommandResult { stdout: "a: 51 records, complete\n" }
+  })
+}
+
+test "a stop is remembered to the microsecond" {
+  with_site(() => {
+    Peers.set_robot("r1", busy_robot())
+    Peers.add_stop("a", "r1", 420)
+    expect run_command("--out clips").exit_code == 0
+
+    Peers.set_entries([entry("a", "r1", "2027-03-01T08:07:00.000001234Z")])
+    expect run_command("--out clips").stdout == "a: 60 records, complete{set_aside}\n"
+    expect run_command("--out clips").stdout == "a: already complete\n"
+  })
+}
+
+test "a clip with no stop on record is of the incident as it's next listed, whichever is named" {
+  named = each("a", "b")
+  with_site(() => {
+    Peers.set_robot("r1", busy_robot())
+    for id in ["a", "b"] {
+      Peers.add_stop(id, "r1", 300)
+      write_file("clips/{id}.log", "an old clip\n")
+    }
+
+    expect run_command("--out clips {named}")
+      == CommandResult { stdout: "{named}: already complete\n" }
+    expect Peers.calls == 1
+
+    Peers.set_entries([entry("a", "r1", "{at(400)}")])
+    expect run_command("--out clips").stdout == "a: 61 records, complete{set_aside}\n"
+    expect read_file("clips/a.log.superseded-1") == "an old clip\n"
+  })
+}
+
+test "a clip isn't called complete if the record of its stop is damaged" {
+  with_site(() => {
+    Peers.add_stop("a", "r1", 300)
+    write_file("clips/a.log", "an old clip\n")
+    write_file("clips/a.stop.json", "")
+
+    outcome = run_command("--out clips")
+    expect outcome.exit_code == 1
+      and outcome.stdout == ""
+      and outcome.stderr.contains("a.stop.json")
+    expect read_file("clips/a.log") == "an old clip\n"
+  })
+}
