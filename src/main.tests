@@ -900,3 +900,38 @@ test "a clip isn't called complete if the record of its stop is damaged" {
     expect read_file("clips/a.log") == "an old clip\n"
   })
 }
+
+// ## Records that the log has lost
+
+const has_lost = "partial, as the log has lost records that an earlier clip has"
+
+test "a clip stays partial until the earlier one that has the stop is deleted" {
+  var source = plain_robot(990)
+  source.files.push(File { name: "g" })
+  var overwritten = copy source
+  source.run_until(new_year + 1001, "go")
+
+  overwritten.empty_newest_file()
+  overwritten.now = new_year + 1010
+  overwritten.restart()
+  overwritten.run_until(new_year + 1110, "go")
+
+  stop = new_year + 1000
+  with_site(() => {
+    Peers.set_robot("r", source)
+    Peers.add_stop("A", "r", stop)
+    expect run_command("--out clips").stdout.starts_with("A: 31 records, partial")
+
+    Peers.set_robot("r", overwritten)
+    for _ in 0..2 {
+      expect run_command("--out clips")
+        == CommandResult { exit_code: 1, stdout: "A: 41 records, {has_lost}\n" }
+      expect read_file("clips/A.log.partial") == overwritten.expected_clip(stop)
+      expect read_file("clips/A.log.earlier-1") == source.expected_clip(stop)
+      expect read_file("clips/A.log") is none and read_file("clips/A.log.earlier-2") is none
+    }
+
+    main_host().edit_disk(disk => disk.files.retain((path, _) => path != "clips/A.log.earlier-1"))
+    expect run_command("--out clips") == CommandResult { stdout: "A: 41 records, complete\n" }
+  })
+}
