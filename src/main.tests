@@ -653,7 +653,9 @@ test "the stop itself is saved, though an earlier partial clip has records that 
 // What happens to a robot between two runs, besides 15 seconds of logging.
 data Interlude { empties_newest: Bool, rotates: Bool, restarts: Bool, drops_oldest: Bool }
 
-test "the folder has every record that any run has found" (interludes: [Interlude; 4]) {
+test "the folder has every record that any run has found, and so does a complete clip" (
+  interludes: [Interlude; 4],
+) {
   with_site(() => {
     var source = Robot {}, found = Set<Text>()
     source.run_until(95)
@@ -667,11 +669,14 @@ test "the folder has every record that any run has found" (interludes: [Interlud
       Peers.set_robot("r1", source)
 
       // A run on an empty folder shows what there is to find.
-      expect run_command("--out clips").exit_code == run_command("--out {index}").exit_code
+      fresh_exit_code = run_command("--out {index}").exit_code
       fresh = read_file("{index}/a.log")
         else read_file("{index}/a.log.partial")
         else panic("a run saves a clip")
       for line in fresh.lines() { found.add(line) }
+
+      lacks_nothing = found.all(line => fresh.contains(line))
+      expect run_command("--out clips").exit_code == if lacks_nothing { fresh_exit_code } else { 1 }
       saved = saved_clips().join("")
       expect found.all(line => saved.contains(line))
     }
@@ -933,5 +938,58 @@ test "a clip stays partial until the earlier one that has the stop is deleted" {
 
     main_host().edit_disk(disk => disk.files.retain((path, _) => path != "clips/A.log.earlier-1"))
     expect run_command("--out clips") == CommandResult { stdout: "A: 41 records, complete\n" }
+  })
+}
+
+type Fate = stays | gains_first_line | gains_last_line | loses_line | is_lost | is_new
+
+// These have so few times and messages that many are twins, or share a line with another.
+data Fated { tens: Tens, has_trace: Bool, fate: Fate }
+
+type Fates = List<Fated> where it.size <= 5
+
+fn Fated.message(self, is_later: Bool) -> Text? {
+  rest = if @has_trace { "\n  at drive" } else { "" }
+  match (@fate, is_later) {
+    (:is_new, false) | (:is_lost, true) => none
+    (:loses_line, false) => "fault{rest}\n  at drive"
+    (:gains_first_line, true) => "fault\n  at lift{rest}"
+    (:gains_last_line, true) => "fault{rest}\n  at lift"
+    else => "fault{rest}"
+  }
+}
+
+fn fated_robot(fates: [Fated], is_later: Bool) -> Robot {
+  var source = Robot {}
+  source.run_until(2)
+  for fated in fates.sorted_by(each => each.tens) {
+    source.now = 100 + 10 * fated.tens
+    if fated.message(is_later) is some(message) { source.log(message) }
+  }
+
+  source.now = 200
+  if is_later { source.log("past the window") }
+  source
+}
+
+test "a clip is complete exactly if no saved record, and no line of one, has been lost" (
+  fates: Fates,
+) {
+  is_whole = fates.all(fated => fated.fate is not :loses_line | :is_lost)
+  (first, later) = (fated_robot(fates, false), fated_robot(fates, true))
+  with_site(() => {
+    Peers.set_robot("r1", first)
+    Peers.add_stop("a", "r1", 110)
+    expect run_command("--out clips").exit_code == 1
+
+    Peers.set_robot("r1", later)
+    for _ in 0..2 {
+      expect run_command("--out clips").exit_code == if is_whole { 0 } else { 1 }
+      if is_whole {
+        expect read_file("clips/a.log") == later.expected_clip(110)
+      } else {
+        expect read_file("clips/a.log") is none and saved_clips().has(first.expected_clip(110))
+      }
+    }
   })
 }
