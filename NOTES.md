@@ -10,7 +10,6 @@ SPEC.md gives no formats or routes, so these are guesses, to be checked against 
 - **Can a restart that hasn't happened yet fall inside a window that the log has gone past?** It can if the robot's clock runs fast and the tool is run within seconds of the stop. Here the clip is complete as soon as the log goes past the window, since waiting out the drift would hold up every clip.
 - **Can the manifest say whether the oldest file begins in the middle of a line?** It can't here, so that file's first line may be the tail of a message that quotes a timestamp. So that no record is cut in half, the line is in no clip, even if it's the first that the robot ever wrote. A partial clip may lack one true record for that, and a complete one never does.
 - **Can a restart be missing from the list, or be listed only well after its records are?** It can't here. If one is, a clip that's called complete can have another startup's records, with wrong times.
-- **Can records be lost anywhere but at the log's old end,** as when a robot overwrites its newest file? The manifest can't show such a hole, so a clip across one is called complete. That's so even if an earlier partial clip has the lost records, since the file may have been replaced on purpose.
 - **Can a message's later line begin like a timestamp, as `[0.5]` does?** Here such a line is a record. An incident whose search finds it out of order fails, on every run, and several in a row can mislead a search unnoticed.
 - **Should a partial clip have the log's last record, which may have more lines to come?** It does here, since that may be the stop itself.
 
@@ -23,6 +22,7 @@ SPEC.md gives no formats or routes, so these are guesses, to be checked against 
 6. The slow connection isn't wasted: a large log is probed and not downloaded, and clips that overlap share their downloads.
 7. Running again never loses a record that an earlier run saved, and saves any new ones that it finds.
 8. A run never calls a clip complete if it was cut for another robot or time, even after a run was killed at any point.
+9. A new clip is never called complete while another of the same stop, not superseded, has a record that it lacks.
 
 ## Other rules
 - The log goes past a window's start if the first restart is before the window, and so is a record, other than its first line, of each startup that begins where the log does and could reach the window. It goes past the end if the newest restart is after the window, or a record since that restart is.
@@ -32,7 +32,8 @@ SPEC.md gives no formats or routes, so these are guesses, to be checked against 
 - Times are compared to the microsecond, and finer digits are dropped.
 - A clip keeps the log's order, even where drift makes two startups' times overlap.
 - A window in which the robot was off gives an empty clip.
-- A partial clip stays as it is if a later partial one would only be a part of it.
+- A partial clip stays as it is if a later partial one would only be a part of it. The line is then "kept the earlier partial clip", even if the log goes past both ends of the window.
+- A new clip has a saved record if one of its own has the same time and first line, and all of its other lines, in order. Records that share a time and a first line are matched one to one, in order.
 - A file that's seen to shrink, in a manifest or a download, counts as replaced, even if its version is the same.
 - A search starts again if a restart is added, or if any file but the newest grows. It keeps its downloads.
 - An incident fails, with no clip, if its files change during five searches in a row. One incident's failure doesn't stop the others.

@@ -5,6 +5,7 @@ import error
 import io
 import json { Json }
 import ./clip { Clip }
+import ./clip_text
 import ./incidents { Incident, id_key }
 
 // `earlier_numbers` has the earlier clips that were there when the run began, by `id_key`. They
@@ -15,7 +16,9 @@ data Stop { robot: Text, stopped_at: Moment }
 
 Stop is Json { is_saved = true }
 
-pub type Saved = written | written_beside_earlier | kept_earlier
+pub type Action = written | written_beside_earlier | kept_earlier
+
+pub data Saved { action: Action, is_complete: Bool }
 
 fn ClipFolder.complete_path(self, id: Str) -> Path { "{@path}/{id}.log" }
 fn ClipFolder.partial_path(self, id: Str) -> Path { "{@path}/{id}.log.partial" }
@@ -91,43 +94,73 @@ pub fn ClipFolder.has_complete(self, id: Str) -> Bool { io.exists(@complete_path
 pub fn ClipFolder.remove_partial(self, id: Str) { io.remove(@partial_path(id)) }
 
 pub fn ClipFolder.save(self, id: Str, found: Clip) -> Saved {
-  // Only a clip that's covered at both ends is given a complete clip's name.
+  // Only a clip that's covered at both ends, and lacks nothing that the saved clips have, is given
+  // a complete clip's name.
   claim before ClipFolder.complete_path(_, _) { found.covers_start and found.covers_end }
+  claim before ClipFolder.complete_path(_, _) {
+    ClipFolder.has_all_earlier returned true
+      and every io.read returned saved { clip_text.has_all(found.contents(), saved) }
+  }
+
+  // A clip is only called complete if it was given that name.
+  claim if succeeds and result.is_complete { ClipFolder.complete_path called }
 
   claim before io.save(_, bytes, _) { bytes == found.contents() }
 
   // The partial clip stays until the complete one is saved.
-  claim before io.remove(_, _) { found.is_complete() and io.save returned _ }
+  claim before io.remove(_, _) {
+    found.is_complete() and ClipFolder.complete_path called and io.save returned _
+  }
 
   // A partial clip is only replaced by one that has all of it, or else it's renamed first.
   claim before io.save(_, bytes, _) {
-    io.read called
-      and every io.read returned earlier { bytes.contains(earlier) or io.rename_new returned _ }
+    last ClipFolder.read_partial returned earlier
+      and (bytes.contains(earlier) or io.rename_new returned _)
   }
 
   // What was found only goes unsaved if the partial clip has all of it.
-  claim if succeeds and result is :kept_earlier {
-    last io.read returned earlier and earlier.contains(found.contents())
+  claim if succeeds and result.action is :kept_earlier {
+    last ClipFolder.read_partial returned earlier and earlier.contains(found.contents())
   }
 
   contents = found.contents()
 
-  // An earlier clip may be the only copy of records that the server has lost since.
-  earlier = io.read(@partial_path(id)) catch io.Error { reason: :missing, .. } { [] }
-  must_keep_earlier = not contents.contains(earlier)
+  // An earlier clip may be the only copy of records that the server has lost since, and the only
+  // sign that it has.
+  earlier = @read_partial(id)
+  has_all_partial = clip_text.has_all(contents, earlier)
+  is_complete = found.is_complete() and has_all_partial and @has_all_earlier(id, contents)
+
+  must_keep_earlier = not has_all_partial or not contents.contains(earlier)
   if must_keep_earlier {
-    if not found.is_complete() and earlier.contains(contents) { return :kept_earlier }
+    if not is_complete and earlier.contains(contents) {
+      return Saved { action: :kept_earlier, is_complete }
+    }
+
     io.rename_new(@partial_path(id), @unused_path(id, :earlier))
   }
 
-  if found.is_complete() {
+  if is_complete {
     io.save(@complete_path(id), contents)
     @remove_partial(id)
   } else {
     io.save(@partial_path(id), contents)
   }
 
-  if must_keep_earlier { :written_beside_earlier } else { :written }
+  Saved { action: if must_keep_earlier { :written_beside_earlier } else { :written }, is_complete }
+}
+
+// This is empty if there's no partial clip.
+fn ClipFolder.read_partial(self, id: Str) -> List<u8> {
+  claim if succeeds {
+    io.read called and every io.read returned saved { result == saved }
+  }
+
+  io.read(@partial_path(id)) catch io.Error { reason: :missing, .. } { [] }
+}
+
+fn ClipFolder.has_all_earlier(self, id: Str, contents: [u8]) -> Bool {
+  @earlier_paths(id).all(path => clip_text.has_all(contents, io.read(path)))
 }
 
 fn ClipFolder.unused_path(self, id: Str, series: Series) -> Path {

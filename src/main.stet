@@ -97,15 +97,18 @@ fn cut_and_save(
     })
   }
 
+  saved = folder.save(incident.id, found)
   count = found.entries.size.with_noun("record", "records")
   extent = "{count}, {coverage(found.covers_start, found.covers_end)}"
-  summary = match folder.save(incident.id, found) {
+  summary = match saved.action {
+    :kept_earlier => "kept the earlier partial clip, as the log no longer has all of it"
+    _ if found.is_complete() and not saved.is_complete =>
+      "{count}, partial, as the log has lost records that an earlier clip has"
     :written => extent
     :written_beside_earlier => "{extent}; also kept the earlier clip, which has other records"
-    :kept_earlier => "kept the earlier partial clip, as the log no longer has all of it"
   }
 
-  Outcome { summary, is_complete: found.is_complete() }
+  Outcome { summary, is_complete: saved.is_complete }
 }
 
 // Returns whether every clip is complete. One incident's failure doesn't stop the others.

@@ -720,8 +720,9 @@ test "whatever fails, earlier clips with other records are kept" {
     write_file("clips/a.log.partial", "from the second run\n")
 
     _ = simulate(() => run_command("--out clips"))
-    expect run_command("--out clips").exit_code == 0
-    expect read_file("clips/a.log") == source.expected_clip(300)
+    expect run_command("--out clips")
+      == CommandResult { exit_code: 1, stdout: "a: 51 records, {has_lost}\n" }
+    expect read_file("clips/a.log.partial") == source.expected_clip(300)
     expect read_file("clips/a.log.earlier-1") == "from the first run\n"
     expect read_file("clips/a.log.earlier-2") == "from the second run\n"
   })
@@ -797,12 +798,13 @@ test "however an incident is corrected, its clip is of the listed stop, and no o
 
 test "whatever fails during a correction, the next run has the listed stop, and loses no clip" {
   source = busy_robot()
+  earlier = clip_of(source.written[..280], 300)
   next_stop = each(300, 400)
   with_site(() => {
     Peers.set_robot("r1", source)
     Peers.add_stop("a", "r1", 300)
     expect run_command("--out clips").exit_code == 0
-    write_file("clips/a.log.earlier-1", "an earlier clip\n")
+    write_file("clips/a.log.earlier-1", earlier)
 
     Peers.set_entries([entry("a", "r1", "{at(400)}")])
     _ = simulate(() => run_command("--out clips"))
@@ -810,7 +812,7 @@ test "whatever fails during a correction, the next run has the listed stop, and 
     Peers.set_entries([entry("a", "r1", "{at(next_stop)}")])
     expect run_command("--out clips").exit_code == 0
     expect read_file("clips/a.log") == source.expected_clip(next_stop)
-    expect saved_clips().has(source.expected_clip(300)) and saved_clips().has("an earlier clip\n")
+    expect saved_clips().has(source.expected_clip(300)) and saved_clips().has(earlier)
   })
 }
 
@@ -952,6 +954,7 @@ fn Fated.message(self, is_later: Bool) -> Text? {
   rest = if @has_trace { "\n  at drive" } else { "" }
   match (@fate, is_later) {
     (:is_new, false) | (:is_lost, true) => none
+    (:is_new, true) => "new fault{rest}"  // A lost record's twin would make up for it.
     (:loses_line, false) => "fault{rest}\n  at drive"
     (:gains_first_line, true) => "fault\n  at lift{rest}"
     (:gains_last_line, true) => "fault{rest}\n  at lift"
@@ -991,5 +994,35 @@ test "a clip is complete exactly if no saved record, and no line of one, has bee
         expect read_file("clips/a.log") is none and saved_clips().has(first.expected_clip(110))
       }
     }
+  })
+}
+
+test "a partial clip that has all of the new one is kept, though the log goes past the window" {
+  fates = [Fate.stays, :is_lost].map(fate => Fated { tens: 0, has_trace: false, fate })
+  with_site(() => {
+    Peers.set_robot("r1", fated_robot(fates, false))
+    Peers.add_stop("a", "r1", 110)
+    expect run_command("--out clips").exit_code == 1
+
+    Peers.set_robot("r1", fated_robot(fates, true))
+    expect run_command("--out clips") == CommandResult {
+      exit_code: 1,
+      stdout: "a: kept the earlier partial clip, as the log no longer has all of it\n",
+    }
+  })
+}
+
+test "an earlier clip with any number holds back its own incident, unless that's already complete" {
+  with_site(() => {
+    Peers.set_robot("r1", busy_robot())
+    for id in ["a", "b", "c"] { Peers.add_stop(id, "r1", 300) }
+    expect run_command("--out clips b").exit_code == 0
+    for id in ["a", "b"] {
+      write_file("clips/{id}.log.earlier-2", busy_robot().expected_clip(300))
+      write_file("clips/{id}.log.earlier-7", busy_robot("lifting").expected_clip(300))
+    }
+
+    expect run_command("--out clips").stdout.lines()
+      == ["a: 51 records, {has_lost}", "b: already complete", "c: 51 records, complete"]
   })
 }
