@@ -1026,3 +1026,36 @@ test "an earlier clip with any number holds back its own incident, unless that's
       == ["a: 51 records, {has_lost}", "b: already complete", "c: 51 records, complete"]
   })
 }
+
+// ## Entries that can't be used
+
+test "entries that can't be read, or that share an id, fail alone" {
+  with_site(() => {
+    Peers.set_robot("r", plain_robot(3000))
+    Peers.set_entries([
+      entry("A", "r", "2027-01-01T00:16:40Z"),
+      `{"id": "B", "robot": "r", "stopped_at": null}`,
+      `{"id": 7, "robot": "r", "stopped_at": "2027-01-01T00:16:40Z"}`,
+      entry("C", "r", "2027-01-01T00:16:40Z"),
+      entry("c", "r", "2027-01-01T00:16:40Z"),
+    ])
+
+    outcome = run_command("--out clips")
+    expect outcome.exit_code == 1 and outcome.stdout == "A: 61 records, complete\n"
+    expect reported_in(outcome) == ["B", "entry 3 of the list", "C", "c"]
+    expect saved_clips().count(text => text.contains("] go")) == 1
+
+    expect run_command("--out clips A") == CommandResult { stdout: "A: already complete\n" }
+    for id in ["B", "C"] {
+      named = run_command("--out clips {id}")
+      expect named.exit_code == 1 and named.stdout == "" and reported_in(named) == [id]
+    }
+
+    for id in ["D", "a", "7"] { expect run_command("--out clips {id}").exit_code == 2 }
+  })
+}
+
+// What each line of standard error is about.
+fn reported_in(outcome: CommandResult) -> List<Text> {
+  outcome.stderr.lines().map(line => "{line.trim_prefix("logclips: ").cut(':').0}")
+}
