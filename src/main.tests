@@ -1059,3 +1059,56 @@ test "entries that can't be read, or that share an id, fail alone" {
 fn reported_in(outcome: CommandResult) -> List<Text> {
   outcome.stderr.lines().map(line => "{line.trim_prefix("logclips: ").cut(':').0}")
 }
+
+table Form      | json: Str {
+  readable      | `{"id": ID, "robot": "r1", "stopped_at": TIME, "note": [null]}`
+  bad_time      | `{"id": ID, "robot": "r1", "stopped_at": "noon"}`
+  no_robot      | `{"stopped_at": TIME, "id": ID}`
+  two_robots    | `{"robot": "r1", "robot": "r2", "id": ID, "stopped_at": TIME}`
+  id_in_list    | `{"id": [ID], "robot": "r1", "stopped_at": TIME}`
+  not_an_object | `ID`
+  null          | `null`
+}
+
+table Name | id: Str | key: Str {
+  small_a  | "a"     | "a"
+  large_a  | "A"     | "a"
+  small_b  | "b"     | "b"
+  small_c  | "c"     | "c"
+}
+
+data Drawn { name: Name, form: Form, is_named: Bool }
+
+fn Drawn.has_id(self) -> Bool { @form is not :id_in_list | :not_an_object | :null }
+
+test "whatever else is listed, each entry that's asked for is clipped or else reported" (
+  others: [Drawn; 3],
+  sound: Name,
+) {
+  drawn = others[..] + [Drawn { name: sound, form: :readable, is_named: false }]
+  named = drawn.filter(one => one.is_named and one.has_id()).map(one => one.name.id)
+
+  var clipped = List<Text>(), reported = List<Text>()
+  for index, one in drawn {
+    if not named.is_empty() and not (one.has_id() and named.has(one.name.id)) { continue }
+    namesakes = drawn.count(other => other.has_id() and other.name.key == one.name.key)
+    if one.form is :readable and namesakes == 1 {
+      clipped.push(one.name.id)
+    } else {
+      reported.push(if one.has_id() { "{one.name.id}" } else { "entry {index + 1} of the list" })
+    }
+  }
+
+  with_site(() => {
+    Peers.set_robot("r1", busy_robot())
+    Peers.set_entries(drawn.map(one => {
+      one.form.json.replace("ID", json.quote(one.name.id)).replace("TIME", json.encode(at(300)))
+    }))
+
+    outcome = run_command("--out clips {named.join(" ")}")
+    expect outcome.exit_code == if reported.is_empty() { 0 } else { 1 }
+    expect outcome.stdout == clipped.map(id => "{id}: 51 records, complete\n").join("")
+    expect reported_in(outcome) == reported
+    expect saved_clips().size == 2 * clipped.size  // Each has a clip, and the record of its stop.
+  })
+}
