@@ -38,7 +38,8 @@ SPEC.md gives no formats or routes, so these are guesses, to be checked against 
 - A search starts again if a restart is added, or if any file but the newest grows. It keeps its downloads.
 - An incident fails, with no clip, if its files change during five searches in a row. One incident's failure doesn't stop the others.
 - A manifest whose restarts are out of order, by time or by position, fails that robot's incidents.
-- A list of incidents that repeats an id, even in another letter case, or that has an entry that can't be read, is refused whole.
+- Entries share an id even if it's in another letter case, or codes its accents another way. But an id on the command line only names the entries that spell it exactly so.
+- An entry whose id isn't text has no id. It's reported by its place in the list, counting from 1, and can't be named.
 - A second run on the same folder waits for the first.
 - Clips with no stop on record count as cut for the incident as the next run finds it listed, even if that run names only other incidents.
 - A changed incident's clips are set aside in the order complete, partial, earlier. Its line says so even if its search then fails, but not if it had no clips.

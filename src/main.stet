@@ -119,17 +119,23 @@ fn run(options: Options) -> Bool {
     fail error.other("can't list the incidents: {e}")
   }
 
-  selected = incidents.select(listed, options.ids)
+  selected = listed.select(options.ids)
+  for bad in selected.bad_entries {
+    match bad.id {
+      some(id) => Log.line("logclips: {id}: {bad.problem}")
+      none => Log.line("logclips: entry {bad.place} of the list: {bad.problem}")
+    }
+  }
 
   // An incident may be corrected before any run reaches it, so this covers the whole list. If it
   // fails for one that's selected, that one's turn tries again and reports it.
-  for incident in listed {
+  for incident in listed.incidents {
     folder.adopt_clips(incident) catch _ {}
   }
 
   tolerance = Tolerance { max_drift: options.max_drift, max_probe_bytes: options.max_probe }
-  var are_all_complete = true
-  for robot, stops in selected.group_by(incident => incident.robot) {
+  var are_all_complete = selected.bad_entries.is_empty()
+  for robot, stops in selected.incidents.group_by(incident => incident.robot) {
     var log = RobotLog(logs, robot)
     for incident in stops {
       if not clip_incident(incident, edit log, tolerance, folder) { are_all_complete = false }

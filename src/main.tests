@@ -15,6 +15,7 @@ data Download { robot: Text, file: Text, version: Text, start: Int, end: Int }
 
 shared type Site {
   stops: List<Text> = [],
+  answer: Text? = none,  // what's sent in place of the list of stops
   robots: Map<Text, Robot> = Map(),
   downloads: List<Download> = [],
   calls: Int = 0,
@@ -32,7 +33,7 @@ Site is Peers {
 
     match request.route {
       ["GET", "incidents"] if request.peer == "incidents" => FakeResponse {
-        body: "\{\"incidents\":[{@stops.join(",")}]\}",
+        body: @answer else "\{\"incidents\":[{@stops.join(",")}]\}",
       }
       ["GET", "robots", name, "manifest"] if @robots.get(name) is some(source) => FakeResponse {
         body: json.encode(source.manifest()),
@@ -72,6 +73,8 @@ fn Site.add_stop(edit self, id: Str, name: Str, second: Int) {
 }
 
 fn Site.set_entries(edit self, entries: [Text]) { @stops = entries }
+
+fn Site.set_answer(edit self, answer: Str) { @answer = answer }
 
 fn Site.set_robot(edit self, name: Str, source: Robot) { @robots[name] = source }
 
@@ -228,11 +231,10 @@ test "only the incidents that are named are clipped" {
 
 test "without a usable list of incidents, nothing is done" {
   with_site(() => {
-    Peers.add_stop("a", "r1", 300)
-    Peers.add_stop("A", "r1", 400)
-    expect run_command("--out clips") == CommandResult {
-      exit_code: 2,
-      stderr: "logclips: can't list the incidents: the id A is listed twice\n",
+    for answer in [`{}`, `[]`, `{"incidents": null}`, `{"incidents": {}}`, `{"incidents": [{]}`] {
+      Peers.set_answer(answer)
+      outcome = run_command("--out clips")
+      expect outcome.exit_code == 2 and reported_in(outcome) == ["can't list the incidents"]
     }
 
     set_peer("incidents", :status(503))
@@ -248,7 +250,8 @@ test "ids that a laptop's disk would take for one name are refused, in any alpha
     Peers.add_stop(other, "r1", 400)
 
     outcome = run_command("--out clips")
-    expect outcome.exit_code == 2 and outcome.stderr.contains("is listed twice")
+    expect outcome.exit_code == 1 and outcome.stderr.count("is listed more than once") == 2
+    expect saved_clips().is_empty()
   })
 }
 
@@ -1110,5 +1113,19 @@ test "whatever else is listed, each entry that's asked for is clipped or else re
     expect outcome.stdout == clipped.map(id => "{id}: 51 records, complete\n").join("")
     expect reported_in(outcome) == reported
     expect saved_clips().size == 2 * clipped.size  // Each has a clip, and the record of its stop.
+  })
+}
+
+test "the files of an entry that can't be used are left alone, though it has changed" {
+  changed = entry("a", "r2", "{at(400)}")
+  with_site(() => {
+    Peers.set_robot("r1", busy_robot())
+    Peers.add_stop("a", "r1", 300)
+    expect run_command("--out clips").exit_code == 0
+    files = saved_clips()
+
+    Peers.set_entries([each("{changed},{changed}", entry("a", "r2", "noon"))])
+    expect run_command("--out clips").exit_code == 1
+    expect saved_clips() == files and read_file("clips/a.log") is not none
   })
 }
