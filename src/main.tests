@@ -1129,3 +1129,25 @@ test "the files of an entry that can't be used are left alone, though it has cha
     expect saved_clips() == files and read_file("clips/a.log") is not none
   })
 }
+
+// ## Timestamps that go backward
+
+fn goes_backward(id: Str, file: Str, offset: Int) -> Text {
+  "logclips: {id}: the log's timestamps go backward where no restart is listed, in {file} at byte offset {offset}"
+}
+
+test "the user is told in which file, and where in it, the timestamps go backward" {
+  (file, offset) = each(("f", 12_905), ("g", 15))
+  var source = plain_robot(1000)
+  if file == "g" { source.files.push(File { name: "g" }) }
+  source.write("[999.5] gains:\n[0.5]\n")
+  source.run_until(new_year + 3000, "go")
+  with_site(() => {
+    Peers.set_robot("r", source)
+    Peers.add_stop("A", "r", new_year + 1000)
+
+    expect run_command("--out clips")
+      == CommandResult { exit_code: 1, stderr: "{goes_backward("A", file, offset)}\n" }
+    expect read_file("clips/A.log") is none and read_file("clips/A.log.partial") is none
+  })
+}
