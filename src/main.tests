@@ -1151,3 +1151,36 @@ test "the user is told in which file, and where in it, the timestamps go backwar
     expect read_file("clips/A.log") is none and read_file("clips/A.log.partial") is none
   })
 }
+
+type Carried = Int where 0 <= it <= 12
+
+test "wherever the log was restarted and rotated, the place that's given is the stray line's" (
+  stop: Stop,
+  has_restarted: Bool,
+  rotations: [Carried; 2],
+) {
+  var source = Robot {}
+  source.run_until(100)
+  if has_restarted { source.restart() }
+  source.run_until(stop)
+  source.write("[0.5]\n")
+  for carried in rotations { source.rotate(carried) }
+  source.run_until(700)
+
+  // The line begins in the last file from which the rest of the log has all of it.
+  places = List.filled_by(source.files.size, index => {
+    (
+      copy source.files[index].name,
+      source.files[index..].map(file => file.text).join("").find_bytes("[0.5]"),
+    )
+  })
+
+  some((name, some(offset))) =
+    places.last_where(place => place.1 is not none) else panic("the line is in the log")
+
+  with_site(() => {
+    Peers.set_robot("r1", source)
+    Peers.add_stop("a", "r1", stop)
+    expect run_command("--out clips").stderr == "{goes_backward("a", name, offset)}\n"
+  })
+}
