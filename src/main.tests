@@ -207,7 +207,7 @@ test "the user is told why a clip isn't complete" {
     outcome = run_command("--out clips")
     expect outcome.exit_code == 1
     expect outcome.stderr.lines() == [
-      "logclips: stop1: the log's timestamps go backward where no restart is listed",
+      goes_backward("stop1", "0.log", 32),
       "logclips: stop2: the manifest of r2 is wrong: it lists no restart",
     ]
     expect outcome.stdout.lines() == [

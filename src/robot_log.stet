@@ -11,6 +11,8 @@ const max_attempts = 5
 // `confirmed` is the manifest that the last search ended with, for the next one to begin with.
 pub type RobotLog { server: LogServer, robot: Text, cache: Cache, confirmed: Manifest? }
 
+pub data Damaged { message: LogLine }
+
 pub fn RobotLog.new(server: LogServer, robot: Str) -> RobotLog {
   RobotLog { server, robot, cache: Cache(), confirmed: none }
 }
@@ -47,11 +49,23 @@ fn RobotLog.try_cut(edit self, window: Window, tolerance: Tolerance) -> Clip {
   listed = @confirmed.take() else @list()
   found = @cut_listed(listed, window, tolerance) catch search.Damage(damage) {
     @confirm(listed)  // A log that changed during the search may only have looked damaged.
-    fail damage
+    fail Damaged { message: describe(damage, listed) }
   }
 
   @confirm(listed)
   found
+}
+
+fn describe(damage: search.Damage, listed: Manifest) -> LogLine {
+  match damage {
+    :out_of_order(position) => {
+      [piece] = listed.pieces(Span { start: position, end: position + 1 })
+        else panic("each byte of the log is in one file")
+      place: LogLine = "in {piece.file.name} at byte offset {piece.span.start}"
+      "the log's timestamps go backward where no restart is listed, {place}"
+    }
+    :no_record => "a probe read as much as --max-probe allows, and found no timestamp"
+  }
 }
 
 // No download would notice a file that was replaced after it was last read.

@@ -28,10 +28,8 @@ pub data Query {
 // it's never among the records, and no startup's first line counts as an earlier one.
 pub data Excerpt { records: List<Record>, has_earlier: Bool, has_later: Bool }
 
-pub table Damage | message: LogLine {
-  out_of_order   | "the log's timestamps go backward where no restart is listed"
-  no_record      | "a probe read as much as --max-probe allows, and found no timestamp"
-}
+// `position` is where in the whole log a line begins whose timestamp is below one before it.
+pub type Damage = out_of_order(position: Size) | no_record
 
 // A probe begins with enough for a few ordinary lines, and doubles that until it finds a record.
 const first_probe_bytes = 256
@@ -137,7 +135,9 @@ pub fn excerpt<E>(query: Query, read: fn(Span) -> List<u8> fails E) -> Excerpt {
   start = step_back(query, opening.start, read)
   nearby = read_records(query, Span { start, end: beyond?.at else query.log_size }, read)
     .filter(record => query.origin + record.mark.at > 0)
-  if not is_in_order(seen + nearby.map(record => record.mark)) { fail Damage.out_of_order }
+  if find_backward(seen + nearby.map(record => record.mark)) is some(mark) {
+    fail Damage.out_of_order(query.origin + mark.at)
+  }
 
   Excerpt {
     has_earlier: opening.start > 0
@@ -276,6 +276,16 @@ fn read_span<E>(span: Span, read: fn(Span) -> List<u8> fails E) -> List<u8> {
 // Only the byte before a position can tell whether a line begins there.
 fn byte_before(position: Size) -> Size { max(position - 1, 0) }
 
-fn is_in_order(marks: [Mark]) -> Bool {
-  marks.sorted_by(mark => mark.at).map(mark => mark.uptime).is_sorted()
+// Finds a mark whose timestamp is below that of one before it in the log.
+fn find_backward(marks: [Mark]) -> Mark? {
+  claim if result is some(mark) {
+    marks.has(mark) and any other in marks { other.at <= mark.at and mark.uptime < other.uptime }
+  }
+
+  ordered = marks.sorted_by(mark => mark.at)
+  for index in 1..ordered.size {
+    if ordered[index].uptime < ordered[index - 1].uptime { return ordered[index] }
+  }
+
+  none
 }

@@ -84,13 +84,18 @@ test "a terabyte is searched by reading a few dozen kilobytes" {
 
 test "timestamps that start again with no restart are refused" {
   log = "[50.0] first startup\n".repeat(500) + "[1.0] second startup\n".repeat(800)
-  expect search_text(log, 0s, 30s) fails Damage.out_of_order
+  _ = search_text(log, 0s, 30s) catch :out_of_order(position) {
+    expect log[position - 1..].starts_with("[1.0]")
+    return
+  }
+
+  panic("the search should have failed")
 }
 
 test "a probe that lands on a message's second line isn't sent past the window" {
   var log = List.filled_by(1000, second => "[{second}.0] driving".pad_end(31) + "\n").join("")
   log.insert(16_384, "[511.5] the wheel's gain is\n[0.5]\n")
-  expect search_text(log, 270s, 330s) fails Damage.out_of_order
+  expect search_text(log, 270s, 330s) fails Damage.out_of_order(16_413)
 }
 
 // The stray one is never the last, as nothing could tell a late one there from a true record.
@@ -102,7 +107,7 @@ test "wherever one timestamp is out of place, the search misses no other record,
   written = List.filled_by(39, index => "[{index / 3}.0]{message(kind)}")
   for index in 0..written.size {
     log = written[..index].join("") + "[{stray}.5]\n" + written[index..].join("")
-    found = search_text(log, 1s * first, 1s * first) catch :out_of_order { continue }
+    found = search_text(log, 1s * first, 1s * first) catch :out_of_order(_) { continue }
     expect found.records.map(record => record.text.utf8_lossy()) == written[first * 3..][..3]
   }
 }
