@@ -1,19 +1,11 @@
 # Notes
 
 ## Open questions
-SPEC.md gives no formats or routes, so these are guesses, to be checked against the real servers.
-
-- **Does the list of restarts say where in the log each one happened?** It has to here. A timestamp alone can't say which startup it counts from.
-- **Can the log server tell a file that grew from one that was replaced?** Any change of a file's version counts as a replacement, so the file that's being written has to keep its version as it grows.
-- **Is "a minute around each stop" 30 seconds on each side?** It is here.
-- **How far can a robot's clock drift?** A startup's records are taken to reach at most 10 minutes past the next restart's time, unless the user says otherwise.
-- **Can a restart that hasn't happened yet fall inside a window that the log has gone past?** It can if the robot's clock runs fast and the tool is run within seconds of the stop. Here the clip is complete as soon as the log goes past the window, since waiting out the drift would hold up every clip.
-- **Can the manifest say whether the oldest file begins in the middle of a line?** It can't here, so that file's first line may be the tail of a message that quotes a timestamp. So that no record is cut in half, the line is in no clip, even if it's the first that the robot ever wrote. A partial clip may lack one true record for that, and a complete one never does.
-- **Can a restart be missing from the list, or be listed only well after its records are?** It can't here. If one is, a clip that's called complete can have another startup's records, with wrong times.
-- **Can a message's later line begin like a timestamp, as `[0.5]` does?** Here such a line is a record. An incident whose search finds it out of order fails, on every run, and several in a row can mislead a search unnoticed.
-- **Should a partial clip have the log's last record, which may have more lines to come?** It does here, since that may be the stop itself.
+None.
 
 ## Rules that must always hold
+These hold within the limits that README.md lists, which the owner has accepted.
+
 1. A complete clip has every record in its window, including all ties at the edges, and no other.
 2. No record is cut in half.
 3. No record is assigned to the wrong startup.
