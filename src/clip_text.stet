@@ -8,7 +8,8 @@ data SavedRecord { first_line: [u8], other_lines: List<[u8]> }
 // Whether `text` has every record that `earlier` has, each with all of its lines. A record that was
 // logged twice has to be there twice.
 pub fn has_all(text: [u8], earlier: [u8]) -> Bool {
-  if earlier.is_empty() { return true }
+  // Most clips are new or have only grown, and needn't be split into records.
+  if earlier.is_empty() or (earlier.ends_with("\n") and text.starts_with(earlier)) { return true }
 
   present = records_in(text).group_by(record => copy record.first_line)
   records_in(earlier).group_by(record => copy record.first_line).all((first_line, wanted) => {
