@@ -263,6 +263,21 @@ test "a missing setting or a wrong option is refused" {
   })
 }
 
+test "a run that can't begin names what's wrong, even if its clip is already complete" {
+  (command, culprit) = each(
+    ("A", "--out"),
+    ("--out clips A", "INCIDENTS_URL"),
+    ("--out clips --max-probe 0", "--max-probe"),
+    ("--out clips --max-drift soon", "--max-drift"),
+  )
+
+  scenarios.run(main, autostart: false, () => {
+    write_file("clips/A.log", "2027-01-01T00:16:40.000000Z [1000.000] go\n")
+    outcome = run_command(command)
+    expect outcome.exit_code == 2 and outcome.stdout == "" and outcome.stderr.contains(culprit)
+  })
+}
+
 test "records are looked for ten minutes past a restart, or as far as --max-drift says" {
   var source = Robot {}
   source.run_until(800)
