@@ -6,26 +6,32 @@ None.
 ## Rules that must always hold
 These hold within the limits that README.md lists, which the owner has accepted.
 
-1. A complete clip has every record in its window, including all ties at the edges, and no other.
+1. If no record is later than `--max-disorder` allows, a complete clip has every record in its window, including all ties at the edges, and no other, whatever old files were dropped and whatever the robot logs next.
 2. No record is cut in half.
 3. No record is assigned to the wrong startup.
 4. If a file is replaced during a search, nothing that was read from it earlier goes into the clip.
 5. A clip that may be missing records never looks complete.
 6. The slow connection isn't wasted: a large log is probed and not downloaded, and clips that overlap share their downloads.
-7. Running again never loses a record that an earlier run saved, and saves any new ones that it finds.
+7. Running again, with any `--max-disorder`, never loses a record that an earlier run saved, and saves any new ones that it finds.
 8. A run never calls a clip complete if it was cut for another robot or time, even after a run was killed at any point.
 9. A new clip is never called complete while another of the same stop, not superseded, has a record that it lacks.
+10. A run never calls a clip complete unless it was cut with that run's `--max-disorder` or more, even after a run was killed at any point.
 
 ## Other rules
-- The log goes past a window's start if the first restart is before the window, and so is a record, other than its first line, of each startup that begins where the log does and could reach the window. It goes past the end if the newest restart is after the window, or a record since that restart is.
+- The log goes past a window's start if the first restart is before the window, and each startup that begins where the log does and could reach the window has a record, other than its first line, more than `--max-disorder` before it. It goes past the end if the newest restart is after the window, or a record since that restart is more than `--max-disorder` after it.
+- A record is late by the amount that its timestamp is below the highest one before it in its startup, in any file. The oldest file's first line is compared with nothing.
+- Of the records that a search saw to be too late, the earliest in the log is reported, and is measured against the highest timestamp that the search saw before it.
 - A line that has no newline when its startup ends, as after a power cut, is in no clip. The whole lines before it are kept.
 - Lines before a startup's first timestamp have no time, and are in no clip.
 - Bytes before the first listed restart are in no clip, and the log doesn't go past a window's start if they could have drifted into it.
 - Times are compared to the microsecond, and finer digits are dropped.
-- A clip keeps the log's order, even where drift makes two startups' times overlap.
+- A clip keeps the log's order, even where records are late, or drift makes two startups' times overlap.
 - A window in which the robot was off gives an empty clip.
 - A partial clip stays as it is if a later partial one would only be a part of it. The line is then "kept the earlier partial clip", even if the log goes past both ends of the window.
 - A new clip has a saved record if one of its own has the same time and first line, and all of its other lines, in order. Records that share a time and a first line are matched one to one, in order.
+- A complete clip that was cut with less than the run's `--max-disorder` is searched for again. One with none on record was cut with 0s.
+- That clip and its `--max-disorder` stay if the search fails, or if the new clip can't be called complete and has no record or line that it lacks. A new clip can't be called complete if it lacks a record of that clip or an earlier one, even where the log goes past both ends of the window.
+- Otherwise that clip counts as the partial one. If it differs from the new clip, a run that's killed or can't save may leave it as `ID.log.partial`, for a later run to complete.
 - A file that's seen to shrink, in a manifest or a download, counts as replaced, even if its version is the same.
 - A search starts again if a restart is added, or if any file but the newest grows. It keeps its downloads.
 - An incident fails, with no clip, if its files change during five searches in a row. One incident's failure doesn't stop the others.
