@@ -2,7 +2,7 @@
 import time
 import ./manifest { Startup }
 import ./records { Record, are_ascending, has_record_at, is_whole, is_whole_at, uptime_at }
-import ./search { ProbeBytes, Span, is_sorted_by_uptime }
+import ./search { Disorder, ProbeBytes, Span, is_in_order }
 
 part clip_rules, proofs/clip
 
@@ -17,13 +17,13 @@ pub fn Window.around(stop: Moment) -> Window {
 
 // A robot's uptime drifts from the wall clock, so a startup's last records can have times after the
 // next restart. `max_drift` is how far after it they're looked for.
-pub data Tolerance { max_drift: Duration, max_probe_bytes: ProbeBytes }
+pub data Tolerance { max_drift: Duration, max_disorder: Disorder, max_probe_bytes: ProbeBytes }
 
 // A record of the startup that has this index, with its timestamp translated to the wall clock.
 pub data Entry { at: Moment, startup: Size, record: Record }
 
-// A record exactly at an edge doesn't cover that edge, since others that tie with it may have been
-// rotated away, or may not be written yet.
+// A record that's no more than `max_disorder` past an edge doesn't cover that edge, since others
+// inside the window may have come before it and been rotated away, or may not be written yet.
 pub data Clip { entries: List<Entry>, covers_start: Bool, covers_end: Bool }
 
 pub fn Clip.is_complete(self) -> Bool { @covers_start and @covers_end }
@@ -67,7 +67,7 @@ pub fn cut<E>(
     if startup.at > window.last { continue }
     if next is some(later) and later.at + tolerance.max_drift < window.first { continue }
 
-    found = search_startup(startup, window, tolerance.max_probe_bytes, read)
+    found = search_startup(startup, window, tolerance, read)
 
     // Several startups may begin where the log does, if their older files are gone.
     may_have_lost_start = startup.span.start == startups[0].span.start
@@ -89,7 +89,7 @@ pub fn cut<E>(
 fn search_startup<E>(
   startup: Startup,
   window: Window,
-  max_probe_bytes: ProbeBytes,
+  tolerance: Tolerance,
   read: fn(Span) -> List<u8> fails E,
 ) -> search.Excerpt {
   claim if succeeds {
@@ -106,15 +106,23 @@ fn search_startup<E>(
 
   claim every log: List<u8> {
     own = bytes_of(log, startup)
-    if succeeds and reads_match(log) and startup.span.end <= log.size and is_sorted_by_uptime(own) {
+    if succeeds
+        and reads_match(log)
+        and startup.span.end <= log.size
+        and is_in_order(own, tolerance.max_disorder) {
       (every at in 0..own.size {
         if uptime_at(own, at) is some(uptime) and is_in(window, startup.at, uptime) {
           startup.span.start + at == 0 or has_record_at(result.records, at)
         }
       })
-        and result.has_earlier == search.has_record_before(own, window.first - startup.at)
-        and result.has_later
-          == search.has_record_after(own, startup.span.start, window.last - startup.at)
+        and result.has_earlier
+          == search.has_record_before(own, window.first - startup.at, tolerance.max_disorder)
+        and result.has_later == search.has_record_after(
+          own,
+          startup.span.start,
+          window.last - startup.at,
+          tolerance.max_disorder,
+        )
     }
   }
 
@@ -123,7 +131,8 @@ fn search_startup<E>(
     log_size: startup.span.size(),
     first: window.first - startup.at,
     last: window.last - startup.at,
-    max_probe_bytes,
+    max_disorder: tolerance.max_disorder,
+    max_probe_bytes: tolerance.max_probe_bytes,
   }
 
   search.excerpt(query, read)

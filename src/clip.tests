@@ -1,8 +1,13 @@
 import ./robot { Robot, at, clip_of }
 
-fn cut_from(source: Robot, stop: Int, max_drift: Duration = 10m) -> Clip {
+fn cut_from(
+  source: Robot,
+  stop: Int,
+  max_drift: Duration = 10m,
+  max_disorder: Disorder = 0s,
+) -> Clip {
   listed = source.manifest()
-  tolerance = Tolerance { max_drift, max_probe_bytes: 1 << 20 }
+  tolerance = Tolerance { max_drift, max_disorder, max_probe_bytes: 1 << 20 }
   cut(listed.startups(), Window.around(at(stop)), tolerance, span => {
     listed.pieces(span).flat_map(piece => {
       file = source.files.first_where(each => each.name == piece.file.name)

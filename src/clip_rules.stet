@@ -4,8 +4,8 @@ part of clip
 // Every read so far has given the bytes that this log has there.
 spec fn reads_match(log: [u8]) -> Bool { search.reads_match(log, 0) }
 
-// Each entry is a whole record in the window, with its own startup's time. If the timestamps are in
-// order, none is missed, and the clip covers each end if the log goes past it, and only then.
+// Each entry is a whole record in the window, with its own startup's time. If no record is too
+// late, none is missed, and the clip covers each end if the log goes past it, and only then.
 spec fn is_cut_from(
   clip: Clip,
   log: [u8],
@@ -17,14 +17,14 @@ spec fn is_cut_from(
     window.first <= entry.at <= window.last and is_genuine(log, startups, entry)
   })
     and are_in_log_order(clip.entries)
-    and if are_sorted(log, startups) {
+    and if are_in_order(log, startups, tolerance) {
       (every i in 0..startups.size {
         if may_reach(startups, i, window, tolerance) {
           has_all_of(bytes_of(log, startups[i]), startups[i], i, window, clip.entries)
         }
       })
         and clip.covers_start == goes_before(log, startups, window, tolerance)
-        and clip.covers_end == goes_after(log, startups, window)
+        and clip.covers_end == goes_after(log, startups, window, tolerance)
     }
 }
 
@@ -36,8 +36,8 @@ spec fn are_inside(log: [u8], startups: [Startup]) -> Bool {
   every startup in startups { startup.span.end <= log.size }
 }
 
-spec fn are_sorted(log: [u8], startups: [Startup]) -> Bool {
-  every startup in startups { is_sorted_by_uptime(bytes_of(log, startup)) }
+spec fn are_in_order(log: [u8], startups: [Startup], tolerance: Tolerance) -> Bool {
+  every startup in startups { is_in_order(bytes_of(log, startup), tolerance.max_disorder) }
 }
 
 spec fn is_in(window: Window, started: Moment, uptime: Duration) -> Bool {
@@ -89,7 +89,7 @@ spec fn has_all_of(
 }
 
 // A startup that begins where the log does may have lost older records, which are only known to be
-// before the window if one that's left is.
+// before the window if one that's left is more than `max_disorder` before it.
 spec fn has_its_start(
   log: [u8],
   startups: [Startup],
@@ -99,7 +99,11 @@ spec fn has_its_start(
 ) -> Bool {
   if may_reach(startups, index, window, tolerance)
       and startups[index].span.start == startups[0].span.start {
-    search.has_record_before(bytes_of(log, startups[index]), window.first - startups[index].at)
+    search.has_record_before(
+      bytes_of(log, startups[index]),
+      window.first - startups[index].at,
+      tolerance.max_disorder,
+    )
   }
 }
 
@@ -109,10 +113,15 @@ spec fn goes_before(log: [u8], startups: [Startup], window: Window, tolerance: T
     and every index in 0..startups.size { has_its_start(log, startups, index, window, tolerance) }
 }
 
-spec fn goes_after(log: [u8], startups: [Startup], window: Window) -> Bool {
+spec fn goes_after(log: [u8], startups: [Startup], window: Window, tolerance: Tolerance) -> Bool {
   startups.last() is some(newest)
     and (newest.at > window.last
-      or search.has_record_after(bytes_of(log, newest), newest.span.start, window.last - newest.at))
+      or search.has_record_after(
+        bytes_of(log, newest),
+        newest.span.start,
+        window.last - newest.at,
+        tolerance.max_disorder,
+      ))
 }
 
 // `written` is all that a startup ever logs. The server may have dropped its first `lost` bytes, if
@@ -157,8 +166,9 @@ pub proof fn complete_clip_lacks_nothing(
   uptime: Duration,
 ) {
   require is_cut_from(clip, log, startups, window, tolerance), clip.is_complete()
-  require are_inside(log, startups), are_sorted(log, startups)
-  require is_all_written(written, lost, log, startups, index), is_sorted_by_uptime(written)
+  require are_inside(log, startups), are_in_order(log, startups, tolerance)
+  require is_all_written(written, lost, log, startups, index),
+    is_in_order(written, tolerance.max_disorder)
   require uptime_at(written, at) == uptime
   require 0 <= index < startups.size, is_in(window, startups[index].at, uptime)
   require startups[0].span.start <= startups[index].span.start
@@ -173,6 +183,8 @@ pub proof fn complete_clip_lacks_nothing(
   end = lost + startup.span.size()
   first = window.first - startup.at
   last = window.last - startup.at
-  search.window_is_in_slice(written, lost, end, startup.span.start, first, last, at, uptime)
+  search.window_is_in_slice(
+    written, lost, end, startup.span.start, first, last, tolerance.max_disorder, at, uptime,
+  )
   prove has_entry(clip.entries, index, at - lost)
 }

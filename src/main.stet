@@ -133,7 +133,12 @@ fn run(options: Options) -> Bool {
     folder.adopt_clips(incident) catch _ {}
   }
 
-  tolerance = Tolerance { max_drift: options.max_drift, max_probe_bytes: options.max_probe }
+  tolerance = Tolerance {
+    max_drift: options.max_drift,
+    max_disorder: 0s,
+    max_probe_bytes: options.max_probe,
+  }
+
   var are_all_complete = selected.bad_entries.is_empty()
   for robot, stops in selected.incidents.group_by(incident => incident.robot) {
     var log = RobotLog(logs, robot)

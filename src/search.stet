@@ -14,21 +14,26 @@ pub fn Span.size(self) -> Size { @end - @start }
 
 pub type ProbeBytes = Int where it >= 1, "has to be at least 1"
 
+// How late a record may be: how far its timestamp may be below the highest one before it.
+pub type Disorder = Duration where it >= 0s, "can't be negative"
+
 pub data Query {
   origin: Size = 0,  // where the startup begins in the whole log
   log_size: Size,
   first: Duration,
   last: Duration,
+  max_disorder: Disorder = 0s,
   // Without this, a probe into a log in some other format would download all of it.
   max_probe_bytes: ProbeBytes,
 } where first <= last
 
-// The records that were asked for, and whether the log has any on either side of them. If an older
-// file is gone, the whole log's first line may be the tail of a message that quotes a timestamp. So
-// it's never among the records, and no startup's first line counts as an earlier one.
+// The records that were asked for, and whether the log has any that are more than `max_disorder` to
+// either side of them. If an older file is gone, the whole log's first line may be the tail of a
+// message that quotes a timestamp. So it's never among the records, and no startup's first line
+// counts as an earlier one.
 pub data Excerpt { records: List<Record>, has_earlier: Bool, has_later: Bool }
 
-// `position` is where in the whole log a line begins whose timestamp is below one before it.
+// `position` is where in the whole log a record begins that's later than is allowed.
 pub type Damage = out_of_order(position: Size) | no_record
 
 // A probe begins with enough for a few ordinary lines, and doubles that until it finds a record.
@@ -50,23 +55,35 @@ spec fn is_searching(log: [u8], query: Query) -> Bool {
   log.size == query.log_size and reads_match(log, query.origin)
 }
 
-pub spec fn is_sorted_by_uptime(log: [u8]) -> Bool {
+// No record is more than `max_disorder` late.
+pub spec fn is_in_order(log: [u8], max_disorder: Disorder) -> Bool {
   every later in 0..log.size {
     every earlier in 0..later {
-      if uptime_at(log, earlier) is some(a) and uptime_at(log, later) is some(b) { a <= b }
+      if uptime_at(log, earlier) is some(a) and uptime_at(log, later) is some(b) {
+        a.micros() - b.micros() <= max_disorder.micros()
+      }
     }
   }
 }
 
 // The log's first line is left out, as for an Excerpt.
-pub spec fn has_record_before(log: [u8], first: Duration) -> Bool {
-  any at in 1..log.size { uptime_at(log, at) is some(uptime) and uptime < first }
+pub spec fn has_record_before(log: [u8], first: Duration, max_disorder: Disorder) -> Bool {
+  any at in 1..log.size {
+    uptime_at(log, at) is some(uptime) and first.micros() - uptime.micros() > max_disorder.micros()
+  }
 }
 
 // So is the whole log's, for a startup that begins at `origin` in it.
-pub spec fn has_record_after(log: [u8], origin: Int, last: Duration) -> Bool {
+pub spec fn has_record_after(
+  log: [u8],
+  origin: Int,
+  last: Duration,
+  max_disorder: Disorder,
+) -> Bool {
   any at in 0..log.size {
-    origin + at > 0 and uptime_at(log, at) is some(uptime) and uptime > last
+    origin + at > 0
+      and uptime_at(log, at) is some(uptime)
+      and uptime.micros() - last.micros() > max_disorder.micros()
   }
 }
 
@@ -88,9 +105,9 @@ pub fn excerpt<E>(query: Query, read: fn(Span) -> List<u8> fails E) -> Excerpt {
 
   claim if succeeds { are_ascending(result.records) }
 
-  // No other record in the window is missed, however many tie at its edges.
+  // No other record in the window is missed, however many tie at its edges or lie between.
   claim every log: List<u8> {
-    if succeeds and is_searching(log, query) and is_sorted_by_uptime(log) {
+    if succeeds and is_searching(log, query) and is_in_order(log, query.max_disorder) {
       every at in 0..log.size {
         if uptime_at(log, at) is some(uptime) and query.first <= uptime <= query.last {
           query.origin + at == 0 or has_record_at(result.records, at)
@@ -102,14 +119,14 @@ pub fn excerpt<E>(query: Query, read: fn(Span) -> List<u8> fails E) -> Excerpt {
   // It says that the log goes past an edge if it does, and only then.
   claim every log: List<u8> {
     if succeeds and is_searching(log, query) {
-      if result.has_earlier { has_record_before(log, query.first) }
+      if result.has_earlier { has_record_before(log, query.first, query.max_disorder) }
     }
   }
 
   claim every log: List<u8> {
-    if succeeds and is_searching(log, query) and is_sorted_by_uptime(log) {
-      result.has_earlier == has_record_before(log, query.first)
-        and result.has_later == has_record_after(log, query.origin, query.last)
+    if succeeds and is_searching(log, query) and is_in_order(log, query.max_disorder) {
+      result.has_earlier == has_record_before(log, query.first, query.max_disorder)
+        and result.has_later == has_record_after(log, query.origin, query.last, query.max_disorder)
     }
   }
 
@@ -118,9 +135,13 @@ pub fn excerpt<E>(query: Query, read: fn(Span) -> List<u8> fails E) -> Excerpt {
     query.origin <= span.start and span.end <= query.origin + query.log_size
   }
 
+  // Nothing that's wanted comes before a record below `low`, or after one above `high`.
+  low = query.first - query.max_disorder
+  high = query.last + query.max_disorder
+
   var seen = List<Mark>()
-  opening = narrow(query, query.first - 1us, edit seen, read)
-  closing = narrow(query, query.last, edit seen, read)
+  opening = narrow(query, low - 1us, edit seen, read)
+  closing = narrow(query, high, edit seen, read)
 
   // The last record that's wanted may go on past `closing`, so read up to the next one.
   beyond = probe(query, closing.end, read)
@@ -135,20 +156,21 @@ pub fn excerpt<E>(query: Query, read: fn(Span) -> List<u8> fails E) -> Excerpt {
   start = step_back(query, opening.start, read)
   nearby = read_records(query, Span { start, end: beyond?.at else query.log_size }, read)
     .filter(record => query.origin + record.mark.at > 0)
-  if find_backward(seen + nearby.map(record => record.mark)) is some(mark) {
+  if find_too_late(seen + nearby.map(record => record.mark), query.max_disorder) is some(mark) {
     fail Damage.out_of_order(query.origin + mark.at)
   }
 
   Excerpt {
     has_earlier: opening.start > 0
-      or nearby.any(record => record.mark.at > 0 and record.mark.uptime < query.first),
-    has_later: beyond is not none or nearby.any(record => record.mark.uptime > query.last),
+      or nearby.any(record => record.mark.at > 0 and record.mark.uptime < low),
+    has_later: beyond is not none or nearby.any(record => record.mark.uptime > high),
     records: nearby.filter(record => query.first <= record.mark.uptime <= query.last),
   }
 }
 
 // Returns a small span in which the log passes `uptime`: records that begin before the span are no
-// later than that, and those that begin after it are later. Each record that it meets joins `seen`.
+// later than that, and those that begin after it are later, give or take `max_disorder`. Each
+// record that it meets joins `seen`.
 fn narrow<E>(
   query: Query,
   uptime: Duration,
@@ -158,7 +180,7 @@ fn narrow<E>(
   claim if succeeds { min(1, query.log_size) <= result.end <= query.log_size }
   claim every log: List<u8> {
     if succeeds and is_searching(log, query) {
-      passes_within(log, uptime, result.start, result.end)
+      passes_within(log, uptime, query.max_disorder, result.start, result.end)
     }
   }
 
@@ -166,7 +188,7 @@ fn narrow<E>(
   while end - start > narrow_enough {
     // Each halving keeps the part in which the log passes `uptime`.
     invariant every log: List<u8> {
-      if is_searching(log, query) { passes_within(log, uptime, start, end) }
+      if is_searching(log, query) { passes_within(log, uptime, query.max_disorder, start, end) }
     }
 
     middle = dividing_point(Span { start, end })
@@ -276,15 +298,19 @@ fn read_span<E>(span: Span, read: fn(Span) -> List<u8> fails E) -> List<u8> {
 // Only the byte before a position can tell whether a line begins there.
 fn byte_before(position: Size) -> Size { max(position - 1, 0) }
 
-// Finds a mark whose timestamp is below that of one before it in the log.
-fn find_backward(marks: [Mark]) -> Mark? {
+// Finds the first mark in the log that's more than `max_disorder` below one before it.
+fn find_too_late(marks: [Mark], max_disorder: Disorder) -> Mark? {
   claim if result is some(mark) {
-    marks.has(mark) and any other in marks { other.at <= mark.at and mark.uptime < other.uptime }
+    marks.has(mark) and any other in marks {
+      other.at <= mark.at and other.uptime - mark.uptime > max_disorder
+    }
   }
 
   ordered = marks.sorted_by(mark => mark.at)
-  for index in 1..ordered.size {
-    if ordered[index].uptime < ordered[index - 1].uptime { return ordered[index] }
+  var highest = (try ordered.first()).uptime
+  for mark in ordered {
+    if highest - mark.uptime > max_disorder { return mark }
+    highest = max(highest, mark.uptime)
   }
 
   none

@@ -4,8 +4,9 @@ fn search_text(
   first: Duration,
   last: Duration,
   max_probe_bytes: ProbeBytes = 1 << 20,
+  max_disorder: Disorder = 0s,
 ) -> Excerpt {
-  query = Query { origin: 1, log_size: log.size, first, last, max_probe_bytes }
+  query = Query { origin: 1, log_size: log.size, first, last, max_disorder, max_probe_bytes }
   excerpt(query, span => copy log.bytes[span.start - 1..span.end - 1])
 }
 
@@ -130,4 +131,56 @@ test "a search makes the same probes after the log has grown a little" {
   })
 
   expect reads[0] == reads[1]
+}
+
+// ## Late records
+
+type Lateness = Int where 0 <= it <= 3
+
+data LateBurst { burst: Burst, lateness: Lateness }
+
+test "the search agrees with a plain filter, if no record is later than is allowed" (
+  bursts: List<LateBurst>,
+  first: Second,
+  length: Pause,
+  allowed: Lateness,
+) {
+  var written = List<(Int, Text)>(), clock = 0
+  for LateBurst { burst, lateness } in bursts {
+    clock += burst.pause
+    second = max(clock - min(lateness, allowed), 0)
+    for _ in 0..burst.ties {
+      written.push((second, "[{second}.0]{message(burst.message)}"))
+    }
+  }
+
+  last = first + length
+  log = written.map(each => each.1).join("")
+  found = search_text(log, 1s * first, 1s * last, max_disorder: 1s * allowed)
+
+  expect found.records.map(record => record.text.utf8_lossy())
+    == written.filter(each => first <= each.0 <= last).map(each => each.1)
+  expect found.has_earlier
+    == (1 < written.size and written[1..].any(each => each.0 < first - allowed))
+  expect found.has_later == written.any(each => each.0 > last + allowed)
+}
+
+test "a record in the window is found beyond any number of others that are outside it" {
+  runs = [("4.0", 2000), ("5.0", 1), ("4.95", 2000), ("6.05", 2000), ("6.0", 1), ("7.0", 2000)]
+  log = runs.map(((stamp, count)) => "[{stamp}] go\n".repeat(count)).join("")
+  found = search_text(log, 5s, 6s, max_disorder: 50ms)
+  expect found.records.map(record => record.mark.uptime) == [5s, 6s]
+}
+
+test "lateness is measured from the highest timestamp so far, to the microsecond" {
+  log = "[5.0] a\n[4.97] b\n[4.94] c\n"
+  expect search_text(log, 0s, 9s, max_disorder: 60ms).records.size == 3
+  expect search_text(log, 0s, 9s, max_disorder: 60ms - 1us) fails Damage.out_of_order(18)
+}
+
+test "the greatest allowance finds every record in the window, and covers neither end" {
+  log = "[9.0] go\n[1.0] go\n[5.0] go\n".repeat(500)
+  found = search_text(log, each(-5s, 2s), 6s, max_disorder: 1us * (1 << 60))
+  expect found.records.count(record => record.mark.uptime == 5s) == 500
+  expect not found.has_earlier and not found.has_later
 }

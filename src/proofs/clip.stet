@@ -11,7 +11,7 @@ spec fn is_cut_before(
   tolerance: Tolerance,
 ) -> Bool {
   (every entry in clip.entries { is_genuine(log, startups, entry) })
-    and if done <= startups.size and are_sorted(log, startups) {
+    and if done <= startups.size and are_in_order(log, startups, tolerance) {
       (every i in 0..done {
         if may_reach(startups, i, window, tolerance) {
           has_all_of(bytes_of(log, startups[i]), startups[i], i, window, clip.entries)
@@ -20,6 +20,7 @@ spec fn is_cut_before(
         and clip.covers_start
           == (began_in_time
             and every i in 0..done { has_its_start(log, startups, i, window, tolerance) })
-        and clip.covers_end == (done < startups.size or goes_after(log, startups, window))
+        and clip.covers_end
+          == (done < startups.size or goes_after(log, startups, window, tolerance))
     }
 }

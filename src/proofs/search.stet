@@ -1,14 +1,26 @@
 // Why what the search learns from slices is true of the whole log.
 part of search
 
-spec fn passes_within(log: [u8], uptime: Duration, start: Int, end: Int) -> Bool {
+spec fn passes_within(
+  log: [u8],
+  uptime: Duration,
+  max_disorder: Disorder,
+  start: Int,
+  end: Int,
+) -> Bool {
   (start == 0 or any at in 1..log.size { uptime_at(log, at) is some(found) and found <= uptime })
-    and if is_sorted_by_uptime(log) {
+    and ((every at in end..log.size { uptime_at(log, at) is none })
+      or any at in 1..log.size { uptime_at(log, at) is some(found) and found > uptime })
+    and if is_in_order(log, max_disorder) {
       (every at in 0..start {
-        if uptime_at(log, at) is some(found) { found <= uptime }
+        if uptime_at(log, at) is some(found) {
+          found.micros() <= uptime.micros() + max_disorder.micros()
+        }
       })
         and every at in end..log.size {
-          if uptime_at(log, at) is some(found) { found > uptime }
+          if uptime_at(log, at) is some(found) {
+            found.micros() > uptime.micros() - max_disorder.micros()
+          }
         }
     }
 }
@@ -65,14 +77,15 @@ pub proof fn window_is_in_slice(
   origin: Int,
   first: Duration,
   last: Duration,
+  max_disorder: Disorder,
   at: Int,
   uptime: Duration,
 ) {
   require 0 <= start <= end <= log.size,
-    is_sorted_by_uptime(log),
-    is_sorted_by_uptime(log[start..end])
-  require start == 0 or has_record_before(log[start..end], first)
-  require end == log.size or has_record_after(log[start..end], origin, last)
+    is_in_order(log, max_disorder),
+    is_in_order(log[start..end], max_disorder)
+  require start == 0 or has_record_before(log[start..end], first, max_disorder)
+  require end == log.size or has_record_after(log[start..end], origin, last, max_disorder)
   require uptime_at(log, at) == uptime, first <= uptime <= last
   claim uptime_at(log[start..end], at - start) == uptime
   claim every text: List<u8> {
