@@ -121,6 +121,51 @@ test "a clip is complete if the log goes past both ends, whatever happened in be
   }
 }
 
+// What happens to the robot, and how late the record that it then writes is.
+data LateEvent { event: Event, lateness: Tens }
+
+type Tens = Int where 0 <= it <= 2
+type LateEvents = List<LateEvent> where it.size <= 25
+
+// A record can't be from before its own startup.
+fn Robot.log_late(edit self, seconds: Int) {
+  now = @now
+  @now = max(now - seconds, @started)
+  @log("late record {@written.size}\n  at lift")
+  @now = now
+}
+
+test "a clip has the late records that the server has, and if it's complete, all that there are" (
+  events: LateEvents,
+  allowed: Tens,
+) {
+  var source = Robot {}
+  for LateEvent { event, lateness } in events {
+    source.undergo(event)
+    source.log_late(10 * min(lateness, allowed))
+  }
+
+  var later = copy source
+  for tens in 0..=allowed { later.log_late(10 * tens) }
+
+  for stop in stops_around(source) {
+    clip = cut_from(source, stop, max_disorder: 10s * allowed)
+    expect clip.contents().utf8_lossy() == clip_of(source.kept(), stop)
+    if clip.is_complete() {
+      expect clip.contents().utf8_lossy() == later.expected_clip(stop)
+    }
+  }
+}
+
+test "a restart that's just past the window covers its end, whatever the disorder" {
+  var source = Robot {}
+  source.run_until(131)
+  source.restart()
+
+  expect cut_from(source, 100, max_disorder: 5s).is_complete()
+  expect not cut_from(source, 101, max_disorder: 5s).covers_end
+}
+
 test "records with the same timestamp get the time of their own startup" {
   var source = Robot {}
   source.write("[0.0] starting up\n[5.25] first\n[6.0] power fai")

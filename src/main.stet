@@ -21,6 +21,8 @@ data Options {
   ids: List<Text>,         // the incidents to clip, if not all of them
   out: cli.File,           // the folder for the clips
   max_drift: Drift = 10m,  // how far past a restart to look for records of the startup before it
+  // how far a record's timestamp may be below the highest one before it
+  max_disorder: search.Disorder = 0s,
   // give up if this many bytes of a log hold no timestamp
   max_probe: search.ProbeBytes = 4_194_304,
 }
@@ -135,7 +137,7 @@ fn run(options: Options) -> Bool {
 
   tolerance = Tolerance {
     max_drift: options.max_drift,
-    max_disorder: 0s,
+    max_disorder: options.max_disorder,
     max_probe_bytes: options.max_probe,
   }
 

@@ -269,6 +269,10 @@ test "a run that can't begin names what's wrong, even if its clip is already com
     ("--out clips A", "INCIDENTS_URL"),
     ("--out clips --max-probe 0", "--max-probe"),
     ("--out clips --max-drift soon", "--max-drift"),
+    ("--out clips --max-disorder 50ms", "INCIDENTS_URL"),
+    ("--out clips --max-disorder 0s --max-drift 5m A", "INCIDENTS_URL"),
+    ("--out clips --max-disorder soon", "--max-disorder"),
+    ("--out clips --max-disorder=-5ms", "--max-disorder"),
   )
 
   scenarios.run(main, autostart: false, () => {
@@ -1197,5 +1201,78 @@ test "wherever the log was restarted and rotated, the place that's given is the 
     Peers.set_robot("r1", source)
     Peers.add_stop("a", "r1", stop)
     expect run_command("--out clips").stderr == "{goes_backward("a", name, offset)}\n"
+  })
+}
+
+// ## Late records
+
+// The lines that a plain robot logs from one uptime to another, both included.
+fn go_lines(first: Int, last: Int) -> Text {
+  List.filled_by(last - first + 1, index => "[{first + index}.000] go\n").join("")
+}
+
+// Serves this as the file f of robot r, whose incident A has a window from uptime 970 to 1030.
+fn serve_log(text: Str, version: Str = `"v1"`) {
+  Peers.set_robot("r", Robot { ..plain_robot(0), files: [File { name: "f", version, text }] })
+  Peers.set_entries([entry("A", "r", "2027-01-01T00:16:40Z")])
+}
+
+fn run_with(max_disorder: Str) -> CommandResult {
+  run_command("--out clips --max-disorder {max_disorder}")
+}
+
+fn partial_result(summary: Str) -> CommandResult {
+  CommandResult { exit_code: 1, stdout: "A: {summary}\n" }
+}
+
+// A clip's lines as the log had them.
+fn logged_in(path: Str) -> Text? {
+  lines = (try read_file(path)).lines().map(line => {
+    if line.starts_with("2027-") and line.cut(' ').1 is some(rest) {
+      "{rest}\n"
+    } else {
+      "{line}\n"
+    }
+  })
+
+  lines.join("")
+}
+
+test "a clip has the late records that are in its window, and none of those between them" {
+  (early, late) = ("[970.000] early\n", "[1030.000] late\n  at b()\n")
+  opening = go_lines(0, 969) + early + "[969.950] out\n  at a()\n"
+  closing = "[1030.050] out\n".repeat(5000) + late + go_lines(1031, 2999)
+  with_site(() => {
+    serve_log(opening + go_lines(970, 1030) + closing)
+    expect run_with("50ms") == CommandResult { stdout: "A: 63 records, complete\n" }
+    expect logged_in("clips/A.log") == early + go_lines(970, 1030) + late
+  })
+}
+
+test "a clip is partial until the log goes more than --max-disorder past each end" {
+  with_site(() => {
+    var log = "[969.000] go\n[969.950] x\n{go_lines(970, 1030)}[1030.050] x\n"
+    serve_log(log)
+    expect run_with("50ms")
+      == partial_result("61 records, partial, as the log goes past neither end of the window")
+
+    log += "[1030.000] late\n[1030.001] x\n"
+    serve_log(log)
+    expect run_with("50ms")
+      == partial_result("62 records, partial, as the log goes past neither end of the window")
+
+    serve_log(log + "[1030.051] x\n")
+    expect run_with("50ms")
+      == partial_result("62 records, partial, as the log doesn't go back far enough")
+  })
+}
+
+test "clips with --max-disorder still probe the log, and share their downloads" {
+  with_site(() => {
+    serve_log(go_lines(0, 29_999))
+    Peers.add_stop("B", "r", new_year + 1010)
+    expect run_with("20s").stdout == "A: 61 records, complete\nB: 61 records, complete\n"
+    expect Peers.downloads.sum(one => one.end - one.start) < 25_000
+    expect_no_repeated_download()
   })
 }
