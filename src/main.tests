@@ -207,7 +207,7 @@ test "the user is told why a clip isn't complete" {
     outcome = run_command("--out clips")
     expect outcome.exit_code == 1
     expect outcome.stderr.lines() == [
-      goes_backward("stop1", "0.log", 32),
+      goes_backward("stop1", "0.log", 32, "49.000000"),
       "logclips: stop2: the manifest of r2 is wrong: it lists no restart",
     ]
     expect outcome.stdout.lines() == [
@@ -1151,8 +1151,8 @@ test "the files of an entry that can't be used are left alone, though it has cha
 
 // ## Timestamps that go backward
 
-fn goes_backward(id: Str, file: Str, offset: Int) -> Text {
-  "logclips: {id}: the log's timestamps go backward where no restart is listed, in {file} at byte offset {offset}"
+fn goes_backward(id: Str, file: Str, offset: Int, seconds: Str) -> Text {
+  "logclips: {id}: the log's timestamps go backward where no restart is listed, in {file} at byte offset {offset}, by {seconds} s (see --max-disorder)"
 }
 
 test "the user is told in which file, and where in it, the timestamps go backward" {
@@ -1165,8 +1165,11 @@ test "the user is told in which file, and where in it, the timestamps go backwar
     Peers.set_robot("r", source)
     Peers.add_stop("A", "r", new_year + 1000)
 
-    expect run_command("--out clips")
-      == CommandResult { exit_code: 1, stderr: "{goes_backward("A", file, offset)}\n" }
+    expect run_command("--out clips") == CommandResult {
+      exit_code: 1,
+      stderr: "{goes_backward("A", file, offset, "999.000000")}\n",
+    }
+
     expect read_file("clips/A.log") is none and read_file("clips/A.log.partial") is none
   })
 }
@@ -1196,11 +1199,12 @@ test "wherever the log was restarted and rotated, the place that's given is the 
 
   some((name, some(offset))) =
     places.last_where(place => place.1 is not none) else panic("the line is in the log")
+  lateness = "{stop - source.started - 2}.500000"
 
   with_site(() => {
     Peers.set_robot("r1", source)
     Peers.add_stop("a", "r1", stop)
-    expect run_command("--out clips").stderr == "{goes_backward("a", name, offset)}\n"
+    expect run_command("--out clips").stderr == "{goes_backward("a", name, offset, lateness)}\n"
   })
 }
 
@@ -1246,6 +1250,27 @@ test "a clip has the late records that are in its window, and none of those betw
     serve_log(opening + go_lines(970, 1030) + closing)
     expect run_with("50ms") == CommandResult { stdout: "A: 63 records, complete\n" }
     expect logged_in("clips/A.log") == early + go_lines(970, 1030) + late
+  })
+}
+
+test "a record that's too late is measured against the highest before it, in any file" {
+  var source = plain_robot(1001)
+  source.write("[999.970] a\n")
+  source.files.push(File { name: "g", text: "[999.940] b\n" })
+  source.run_until(new_year + 3000, "go")
+  with_site(() => {
+    Peers.set_robot("r", source)
+    Peers.add_stop("A", "r", new_year + 1000)
+
+    expect run_command("--out clips")
+      == CommandResult { exit_code: 1, stderr: "{goes_backward("A", "f", 12_904, "0.030000")}\n" }
+    expect run_with("50ms")
+      == CommandResult { exit_code: 1, stderr: "{goes_backward("A", "g", 0, "0.060000")}\n" }
+    expect read_file("clips/A.log") is none and read_file("clips/A.log.partial") is none
+
+    expect run_with("60ms") == CommandResult { stdout: "A: 63 records, complete\n" }
+    expect logged_in("clips/A.log")
+      == go_lines(970, 1000) + "[999.970] a\n[999.940] b\n" + go_lines(1001, 1030)
   })
 }
 

@@ -58,11 +58,13 @@ fn RobotLog.try_cut(edit self, window: Window, tolerance: Tolerance) -> Clip {
 
 fn describe(damage: search.Damage, listed: Manifest) -> LogLine {
   match damage {
-    :out_of_order(position) => {
+    :out_of_order(position, lateness) => {
       [piece] = listed.pieces(Span { start: position, end: position + 1 })
         else panic("each byte of the log is in one file")
       place: LogLine = "in {piece.file.name} at byte offset {piece.span.start}"
-      "the log's timestamps go backward where no restart is listed, {place}"
+      seconds = "{lateness.micros() / 1_000_000}.{(lateness.micros() % 1_000_000).zero_pad(6)}"
+      amount: LogLine = "by {seconds} s (see --max-disorder)"
+      "the log's timestamps go backward where no restart is listed, {place}, {amount}"
     }
     :no_record => "a probe read as much as --max-probe allows, and found no timestamp"
   }

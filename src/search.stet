@@ -34,7 +34,7 @@ pub data Query {
 pub data Excerpt { records: List<Record>, has_earlier: Bool, has_later: Bool }
 
 // `position` is where in the whole log a record begins that's later than is allowed.
-pub type Damage = out_of_order(position: Size) | no_record
+pub type Damage = out_of_order(position: Size, lateness: Duration) | no_record
 
 // A probe begins with enough for a few ordinary lines, and doubles that until it finds a record.
 const first_probe_bytes = 256
@@ -156,8 +156,8 @@ pub fn excerpt<E>(query: Query, read: fn(Span) -> List<u8> fails E) -> Excerpt {
   start = step_back(query, opening.start, read)
   nearby = read_records(query, Span { start, end: beyond?.at else query.log_size }, read)
     .filter(record => query.origin + record.mark.at > 0)
-  if find_too_late(seen + nearby.map(record => record.mark), query.max_disorder) is some(mark) {
-    fail Damage.out_of_order(query.origin + mark.at)
+  if find_too_late(seen + nearby.map(record => record.mark), query.max_disorder) is some(late) {
+    fail Damage.out_of_order(query.origin + late.mark.at, late.lateness)
   }
 
   Excerpt {
@@ -298,18 +298,21 @@ fn read_span<E>(span: Span, read: fn(Span) -> List<u8> fails E) -> List<u8> {
 // Only the byte before a position can tell whether a line begins there.
 fn byte_before(position: Size) -> Size { max(position - 1, 0) }
 
+data Late { mark: Mark, lateness: Duration }
+
 // Finds the first mark in the log that's more than `max_disorder` below one before it.
-fn find_too_late(marks: [Mark], max_disorder: Disorder) -> Mark? {
-  claim if result is some(mark) {
-    marks.has(mark) and any other in marks {
-      other.at <= mark.at and other.uptime - mark.uptime > max_disorder
+fn find_too_late(marks: [Mark], max_disorder: Disorder) -> Late? {
+  claim if result is some(Late { mark, lateness }) {
+    marks.has(mark) and lateness > max_disorder and any other in marks {
+      other.at <= mark.at and other.uptime - mark.uptime == lateness
     }
   }
 
   ordered = marks.sorted_by(mark => mark.at)
   var highest = (try ordered.first()).uptime
   for mark in ordered {
-    if highest - mark.uptime > max_disorder { return mark }
+    lateness = highest - mark.uptime
+    if lateness > max_disorder { return Late { mark, lateness } }
     highest = max(highest, mark.uptime)
   }
 

@@ -85,8 +85,8 @@ test "a terabyte is searched by reading a few dozen kilobytes" {
 
 test "timestamps that start again with no restart are refused" {
   log = "[50.0] first startup\n".repeat(500) + "[1.0] second startup\n".repeat(800)
-  _ = search_text(log, 0s, 30s) catch :out_of_order(position) {
-    expect log[position - 1..].starts_with("[1.0]")
+  _ = search_text(log, 0s, 30s) catch :out_of_order(position, lateness) {
+    expect log[position - 1..].starts_with("[1.0]") and lateness == 49s
     return
   }
 
@@ -96,7 +96,7 @@ test "timestamps that start again with no restart are refused" {
 test "a probe that lands on a message's second line isn't sent past the window" {
   var log = List.filled_by(1000, second => "[{second}.0] driving".pad_end(31) + "\n").join("")
   log.insert(16_384, "[511.5] the wheel's gain is\n[0.5]\n")
-  expect search_text(log, 270s, 330s) fails Damage.out_of_order(16_413)
+  expect search_text(log, 270s, 330s) fails Damage.out_of_order(16_413, 511s)
 }
 
 // The stray one is never the last, as nothing could tell a late one there from a true record.
@@ -108,7 +108,7 @@ test "wherever one timestamp is out of place, the search misses no other record,
   written = List.filled_by(39, index => "[{index / 3}.0]{message(kind)}")
   for index in 0..written.size {
     log = written[..index].join("") + "[{stray}.5]\n" + written[index..].join("")
-    found = search_text(log, 1s * first, 1s * first) catch :out_of_order(_) { continue }
+    found = search_text(log, 1s * first, 1s * first) catch :out_of_order(_, _) { continue }
     expect found.records.map(record => record.text.utf8_lossy()) == written[first * 3..][..3]
   }
 }
@@ -175,7 +175,7 @@ test "a record in the window is found beyond any number of others that are outsi
 test "lateness is measured from the highest timestamp so far, to the microsecond" {
   log = "[5.0] a\n[4.97] b\n[4.94] c\n"
   expect search_text(log, 0s, 9s, max_disorder: 60ms).records.size == 3
-  expect search_text(log, 0s, 9s, max_disorder: 60ms - 1us) fails Damage.out_of_order(18)
+  expect search_text(log, 0s, 9s, max_disorder: 60ms - 1us) fails Damage.out_of_order(18, 60ms)
 }
 
 test "the greatest allowance finds every record in the window, and covers neither end" {
@@ -183,4 +183,52 @@ test "the greatest allowance finds every record in the window, and covers neithe
   found = search_text(log, each(-5s, 2s), 6s, max_disorder: 1us * (1 << 60))
   expect found.records.count(record => record.mark.uptime == 5s) == 500
   expect not found.has_earlier and not found.has_later
+}
+
+type Seconds = List<Second> where it.size <= 20
+
+test "the first record that's too late is reported, with how late it is" (
+  seconds: Seconds,
+  allowed: Lateness,
+) {
+  // The search reads all of so small a log.
+  log = seconds.map(second => "[{second.zero_pad(2)}.0]\n").join("")
+  for index, second in seconds {
+    lateness = (seconds[..index].max() else second) - second
+    if lateness > allowed {
+      expect search_text(log, 5s, 6s, max_disorder: 1s * allowed) fails Damage.out_of_order(
+        1 + 7 * index,
+        1s * lateness,
+      )
+      return
+    }
+  }
+
+  expect search_text(log, 5s, 6s, max_disorder: 1s * allowed).records.size
+    == seconds.count(second => 5 <= second <= 6)
+}
+
+// Each second's records are followed by one from the second before.
+test "a timestamp that's out of place by over twice the allowance hides no other record" (
+  kind: Message,
+  first: Second,
+  is_high: Bool,
+) {
+  seconds = List.filled_by(42, index => 10 + index / 3 - if index % 3 == 2 { 1 } else { 0 })
+  written = seconds.map(second => "[{second}.0]{message(kind)}")
+  wanted = written.filter(record => record.starts_with("[{10 + first}.0]"))
+  for index in 1..written.size {
+    stray = if is_high { seconds[index] + 2 } else { 10 + (index - 1) / 3 - 3 }
+    log = written[..index].join("") + "[{stray}.5]\n" + written[index..].join("")
+    found = search_text(
+      log,
+      10s + 1s * first,
+      10s + 1s * first,
+      max_disorder: 1s,
+    ) catch :out_of_order(_, _) {
+      continue
+    }
+
+    expect found.records.map(record => record.text.utf8_lossy()) == wanted
+  }
 }
