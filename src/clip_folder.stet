@@ -1,22 +1,25 @@
 // The folder of clips. A complete clip is ID.log, and any other is ID.log.partial. Partial clips
 // that had to make way for a later clip are ID.log.earlier-1 and so on. ID.stop.json says which
-// stop all of those were cut for. Clips of any other stop are ID.log.superseded-1 and so on.
+// stop all of those were cut for, and with which --max-disorder ID.log was. Clips of any other stop
+// are ID.log.superseded-1 and so on.
 import error
 import io
 import json { Json }
 import ./clip { Clip }
 import ./clip_text
 import ./incidents { Incident, id_key }
+import ./search { Disorder }
 
 // `earlier_numbers` has the earlier clips that were there when the run began, by `id_key`. They
 // can't be found by counting up from 1, since the user may have deleted some.
 pub type ClipFolder { path: Path, lock: io.Lock, earlier_numbers: Map<Text, Set<Int>> }
 
-data Stop { robot: Text, stopped_at: Moment }
+// `max_disorder_micros` means nothing while there's no complete clip.
+data Stop { robot: Text, stopped_at: Moment, max_disorder_micros: Int = 0 }
 
 Stop is Json { is_saved = true }
 
-pub type Action = written | written_beside_earlier | kept_earlier
+pub type Action = written | written_beside_earlier | kept_earlier | kept_unchecked
 
 pub data Saved { action: Action, is_complete: Bool }
 
@@ -60,9 +63,9 @@ pub fn ClipFolder.record_stop(self, incident: Incident) -> Bool {
   claim before io.rename_new(_, _, _) { io.save never called }
   claim before io.save(_, _, _) { io.rename_new never failed }
 
-  stop = Stop { robot: incident.robot, stopped_at: incident.stopped_at }
+  stop = Stop { robot: incident.robot, stopped_at: incident.stopped_at, max_disorder_micros: 0 }
   recorded = @recorded_stop(incident.id)
-  if recorded == stop { return false }
+  if recorded is some(known) and Stop { ..known, max_disorder_micros: 0 } == stop { return false }
 
   stale = if recorded is none { List<Path>() } else { @clip_paths(incident.id) }
   for path in stale { io.rename_new(path, @unused_path(incident.id, :superseded)) }
@@ -91,9 +94,59 @@ fn ClipFolder.earlier_paths(self, id: Str) -> List<Path> {
 
 pub fn ClipFolder.has_complete(self, id: Str) -> Bool { io.exists(@complete_path(id)) }
 
+// Whether the complete clip was cut with this `max_disorder` or more.
+pub fn ClipFolder.was_cut_with(self, id: Str, max_disorder: Disorder) -> Bool {
+  max_disorder == 0s
+    or (@recorded_stop(id) is some(stop) and stop.max_disorder_micros >= max_disorder.micros())
+}
+
 pub fn ClipFolder.remove_partial(self, id: Str) { io.remove(@partial_path(id)) }
 
-pub fn ClipFolder.save(self, id: Str, found: Clip) -> Saved {
+// Saves a clip that was cut with `max_disorder`, unless a complete one that was cut with less has
+// to stay.
+pub fn ClipFolder.offer(self, incident: Incident, found: Clip, max_disorder: Disorder) -> Saved {
+  // The record changes after the old clip goes and before the new one comes, so that a run that's
+  // killed leaves neither of them under the other's `max_disorder`.
+  claim before ClipFolder.record_disorder(_, _, _) { ClipFolder.make_way returned true }
+  claim before ClipFolder.save(_, _, _) {
+    ClipFolder.make_way returned true
+      and if found.is_complete() { ClipFolder.record_disorder(_, _, max_disorder) returned _ }
+  }
+
+  if not @make_way(incident.id, found) {
+    return Saved { action: :kept_unchecked, is_complete: false }
+  }
+
+  if found.is_complete() { @record_disorder(incident, max_disorder) }
+  @save(incident.id, found)
+}
+
+// Makes any complete clip the partial one, unless `found` confirms it. Returns false, and changes
+// nothing, if `found` can't be called complete and adds nothing to it.
+fn ClipFolder.make_way(self, id: Str, found: Clip) -> Bool {
+  claim if succeeds and not result { io.rename_new never called }
+
+  saved = io.read(@complete_path(id)) catch io.Error { reason: :missing, .. } { return true }
+  contents = found.contents()
+  is_complete =
+    found.is_complete() and clip_text.has_all(contents, saved) and @has_all_earlier(id, contents)
+  if not is_complete and clip_text.has_all(saved, contents) { return false }
+
+  if contents != saved { io.rename_new(@complete_path(id), @partial_path(id)) }
+  true
+}
+
+fn ClipFolder.record_disorder(self, incident: Incident, max_disorder: Disorder) {
+  stop = Stop {
+    robot: incident.robot,
+    stopped_at: incident.stopped_at,
+    max_disorder_micros: max_disorder.micros(),
+  }
+
+  if @recorded_stop(incident.id) != stop { io.save(@stop_path(incident.id), json.encode(stop)) }
+}
+
+fn ClipFolder.save(self, id: Str, found: Clip) -> Saved {
   // Only a clip that's covered at both ends, and lacks nothing that the saved clips have, is given
   // a complete clip's name.
   claim before ClipFolder.complete_path(_, _) { found.covers_start and found.covers_end }

@@ -87,7 +87,9 @@ fn cut_and_save(
 ) -> Outcome {
   if folder.has_complete(incident.id) {
     folder.remove_partial(incident.id)  // An earlier run may have been killed before it did this.
-    return Outcome { summary: "already complete", is_complete: true }
+    if folder.was_cut_with(incident.id, tolerance.max_disorder) {
+      return Outcome { summary: "already complete", is_complete: true }
+    }
   }
 
   found = log.cut(Window.around(incident.stopped_at), tolerance) catch e {
@@ -99,10 +101,11 @@ fn cut_and_save(
     })
   }
 
-  saved = folder.save(incident.id, found)
+  saved = folder.offer(incident, found, tolerance.max_disorder)
   count = found.entries.size.with_noun("record", "records")
   extent = "{count}, {coverage(found.covers_start, found.covers_end)}"
   summary = match saved.action {
+    :kept_unchecked => "kept its clip, which can't be checked with this --max-disorder"
     :kept_earlier => "kept the earlier partial clip, as the log no longer has all of it"
     _ if found.is_complete() and not saved.is_complete =>
       "{count}, partial, as the log has lost records that an earlier clip has"

@@ -1301,3 +1301,165 @@ test "clips with --max-disorder still probe the log, and share their downloads" 
     expect_no_repeated_download()
   })
 }
+
+// ## Clips that were cut with another --max-disorder
+
+const unchecked = "kept its clip, which can't be checked with this --max-disorder"
+
+// The names of the folder's clips, in order.
+fn clip_names() -> List<Text> {
+  main_host()
+    .edit_disk(disk => disk.files.keys().filter(path => path.starts_with("clips/A.log")))
+    .map(path => "{path.trim_prefix("clips/")}")
+    .sorted()
+}
+
+fn expect_already_complete(max_disorder: Str) {
+  calls = Peers.calls
+  expect run_with(max_disorder) == CommandResult { stdout: "A: already complete\n" }
+  expect Peers.calls == calls + 1  // That's the list of incidents.
+}
+
+// Uptime 1030 has a second record, which comes 50 ms late.
+fn log_with_late_record() -> Text {
+  "{go_lines(0, 1030)}[1030.050] x\n[1030.000] late\n{go_lines(1031, 1099)}"
+}
+
+// Leaves a clip that was cut with 10ms, before the late record was logged.
+fn cut_too_soon() {
+  serve_log("{go_lines(0, 1030)}[1030.050] x\n")
+  expect run_with("10ms") == CommandResult { stdout: "A: 61 records, complete\n" }
+}
+
+test "a greater --max-disorder cuts a clip again, but doesn't cost one whose log is gone" {
+  with_site(() => {
+    var log = "{go_lines(0, 1030)}[1030.050] x\n"
+    serve_log(log)
+    expect run_command("--out clips") == CommandResult { stdout: "A: 61 records, complete\n" }
+
+    log += "[1030.000] late\n"
+    serve_log(log)
+    expect run_with("50ms")
+      == partial_result("62 records, partial, as the log doesn't go past the window yet")
+    expect clip_names() == ["A.log.partial"]
+
+    serve_log(log + "[1031.000] go\n")
+    expect run_with("50ms") == CommandResult { stdout: "A: 62 records, complete\n" }
+    expect clip_names() == ["A.log"]
+    expect logged_in("clips/A.log") == go_lines(970, 1030) + "[1030.000] late\n"
+    files = saved_clips()
+
+    serve_log(go_lines(2000, 2999), `"v2"`)
+    expect run_with("1s") == partial_result(unchecked)
+    expect clip_names() == ["A.log"] and saved_clips() == files
+
+    expect_already_complete("50ms")
+    expect run_command("--out clips") == CommandResult { stdout: "A: already complete\n" }
+  })
+}
+
+test "a clip with no --max-disorder on record was cut with 0s" {
+  has_stop = each(false, true)
+  with_site(() => {
+    serve_log(go_lines(0, 1099))
+    write_file("clips/A.log", plain_robot(1100).expected_clip(new_year + 1000))
+    if has_stop {
+      write_file("clips/A.stop.json", `{"robot":"r","stopped_at":"2027-01-01T00:16:40Z"}`)
+    }
+
+    expect_already_complete("0s")
+    expect run_with("1us") == CommandResult { stdout: "A: 61 records, complete\n" }
+    expect clip_names() == ["A.log"]
+  })
+}
+
+test "a clip's --max-disorder is remembered to the microsecond" {
+  (cut_with, greater) = each(("1us", "2us"), ("50001us", "50002us"), ("60000001us", "60000002us"))
+  with_site(() => {
+    serve_log(go_lines(0, 1099))
+    expect run_with(cut_with).exit_code == 0
+    expect_already_complete(cut_with)
+    expect run_with(greater) == CommandResult { stdout: "A: 61 records, complete\n" }
+
+    // A run with less doesn't lower it.
+    expect_already_complete(cut_with)
+    expect_already_complete(greater)
+  })
+}
+
+test "a search that fails leaves a clip and its --max-disorder as they were" {
+  with_site(() => {
+    cut_too_soon()
+    files = saved_clips()
+
+    serve_log(log_with_late_record())
+    expect run_with("20ms")
+      == CommandResult { exit_code: 1, stderr: "{goes_backward("A", "f", 13_337, "0.050000")}\n" }
+    expect clip_names() == ["A.log"] and saved_clips() == files
+    expect_already_complete("10ms")
+  })
+}
+
+test "a clip stays if the log can't confirm it, and has nothing to add" {
+  log = each(
+    "{go_lines(0, 1030)}[1030.050] x\n",      // It doesn't go far enough yet.
+    go_lines(1000, 1099),                     // It has lost the window's start.
+    go_lines(0, 999) + go_lines(1001, 1099),  // It goes past both ends, but has lost a record.
+  )
+
+  with_site(() => {
+    cut_too_soon()
+    files = saved_clips()
+
+    serve_log(log, `"v2"`)
+    expect run_with("50ms") == partial_result(unchecked)
+    expect clip_names() == ["A.log"] and saved_clips() == files
+  })
+}
+
+test "a clip isn't confirmed while an earlier one has a record that the log lacks" {
+  with_site(() => {
+    cut_too_soon()
+    write_file("clips/A.log.earlier-1", "2027-01-01T00:16:40.500000Z [1000.500] lost\n")
+
+    serve_log(go_lines(0, 1099), `"v2"`)
+    expect run_with("50ms") == partial_result(unchecked)
+    expect clip_names() == ["A.log", "A.log.earlier-1"]
+  })
+}
+
+test "a clip is kept as an earlier one if the log has both lost a record and gained a line" {
+  gained = each("[1030.000] late\n", "  at b()\n")
+  with_site(() => {
+    cut_too_soon()
+
+    serve_log(go_lines(0, 999) + go_lines(1001, 1030) + gained + go_lines(1031, 1099), `"v2"`)
+    count = if gained.starts_with("[") { 61 } else { 60 }
+    expect run_with("50ms") == partial_result("{count} records, {has_lost}")
+    expect clip_names() == ["A.log.earlier-1", "A.log.partial"]
+    expect logged_in("clips/A.log.earlier-1") == go_lines(970, 1030)
+  })
+}
+
+test "a clip doesn't inherit the --max-disorder of one that was deleted" {
+  with_site(() => {
+    serve_log(go_lines(0, 1099))
+    expect run_with("1s").exit_code == 0
+    main_host().edit_disk(disk => disk.files.retain((path, _) => path != "clips/A.log"))
+
+    cut_too_soon()
+    expect run_with("1s") == partial_result(unchecked)
+  })
+}
+
+test "a corrected incident is set aside whatever its --max-disorder, which plays no further part" {
+  with_site(() => {
+    serve_log(go_lines(0, 1099))
+    expect run_with("1s").exit_code == 0
+
+    Peers.set_entries([entry("A", "r", "2027-01-01T00:16:00Z")])
+    expect run_with("10ms") == CommandResult { stdout: "A: 61 records, complete{set_aside}\n" }
+    expect run_with("1s") == CommandResult { stdout: "A: 61 records, complete\n" }
+    expect clip_names() == ["A.log", "A.log.superseded-1"]
+  })
+}
