@@ -1463,3 +1463,104 @@ test "a corrected incident is set aside whatever its --max-disorder, which plays
     expect clip_names() == ["A.log", "A.log.superseded-1"]
   })
 }
+
+test "whatever fails while a clip is cut again, it isn't taken for the new one, or lost" {
+  with_site(() => {
+    cut_too_soon()
+    serve_log(log_with_late_record())
+    outcome = simulate(() => run_with("50ms"))
+    expect saved_clips().any(text => text.count("] go") == 61)
+
+    rerun = run_with("50ms")
+    expect rerun.exit_code == 0 and clip_names() == ["A.log"]
+    expect logged_in("clips/A.log") == go_lines(970, 1030) + "[1030.000] late\n"
+    expect outcome.exit_code != 0 or rerun.stdout == "A: already complete\n"
+  })
+}
+
+test "whatever fails while a clip is confirmed, it stays, though the log is then gone" {
+  with_site(() => {
+    cut_too_soon()
+    serve_log(go_lines(0, 1099), `"v2"`)
+    _ = simulate(() => run_with("50ms"))
+
+    serve_log(go_lines(2000, 2099), `"v3"`)
+    expect_already_complete("10ms")
+    expect logged_in("clips/A.log") == go_lines(970, 1030)
+  })
+}
+
+test "whatever fails, a clip that's cut with less isn't taken for one that was cut with more" {
+  with_site(() => {
+    serve_log(go_lines(0, 1099))
+    expect run_with("50ms").exit_code == 0
+    main_host().edit_disk(disk => disk.files.retain((path, _) => path != "clips/A.log"))
+
+    serve_log("{go_lines(0, 1030)}[1030.050] x\n", `"v2"`)
+    _ = simulate(() => run_with("10ms"))
+
+    serve_log(log_with_late_record(), `"v2"`)
+    expect run_with("50ms") == CommandResult { stdout: "A: 62 records, complete\n" }
+  })
+}
+
+test "two runs at once leave the clip that was cut with the greater --max-disorder" {
+  with_site(() => {
+    cut_too_soon()
+    serve_log(log_with_late_record())
+    outcomes =
+      simulate(only: [], () => tasks.map_index(2, index => run_with(["50ms", "1s"][index])))
+
+    expect outcomes[0].exit_code == 0 and outcomes[1].stdout == "A: 62 records, complete\n"
+    expect_already_complete("1s")
+  })
+}
+
+// A run with this many tens of milliseconds, and what the log has gained and lost by then.
+data Rerun { tens: Tens, gains: Tens, has_lost_start: Bool }
+
+test "over any runs, a clip is only reused if it was cut with enough, and no record is lost" (
+  reruns: [Rerun; 5],
+) {
+  // None of these is more than 20 ms late.
+  coming = [
+    "[1030.010] x\n",
+    "[1030.000] late\n",
+    "[1030.020] x\n",
+    "[1030.000] later\n",
+    "[1030.021] x\n",
+  ]
+
+  with_site(() => {
+    var logged = 0, found = Set<Text>(), cut_with: Int? = none
+    for index, rerun in reruns {
+      logged = min(logged + rerun.gains, coming.size)
+      start = if rerun.has_lost_start { 1000 } else { 960 }
+      serve_log(go_lines(start, 1030) + coming[..logged].join(""), "\"v{index}\"")
+      allowed = "{10 * rerun.tens}ms"
+      if cut_with is some(tens) and tens >= rerun.tens {
+        expect_already_complete(allowed)
+        continue
+      }
+
+      // A run on an empty folder shows what there is to find.
+      fresh_exit_code = run_command("--out {index} --max-disorder {allowed}").exit_code
+      fresh = read_file("{index}/A.log") else read_file("{index}/A.log.partial") else ""
+      has_news = fresh.lines().any(line => not found.has(line))
+      for line in fresh.lines() { found.add(line) }
+
+      outcome = run_with(allowed)
+      expect outcome.exit_code == fresh_exit_code and not outcome.stdout.contains("already")
+      if outcome.exit_code == 0 {
+        cut_with = rerun.tens
+        expect read_file("clips/A.log") == fresh
+      } else if has_news {
+        cut_with = none
+      }
+
+      expect (read_file("clips/A.log") is none) == (cut_with is none)
+      saved = saved_clips().join("")
+      expect found.all(line => saved.contains(line))
+    }
+  })
+}
