@@ -308,9 +308,24 @@ fn find_too_late(marks: [Mark], max_disorder: Disorder) -> Late? {
     }
   }
 
+  // None before it is too late, and none at all if it finds none.
+  claim every later in marks {
+    every earlier in marks {
+      if earlier.at < later.at and earlier.uptime - later.uptime > max_disorder {
+        result is some(late) and late.mark.at <= later.at
+      }
+    }
+  }
+
   ordered = marks.sorted_by(mark => mark.at)
   var highest = (try ordered.first()).uptime
-  for mark in ordered {
+  for index, mark in ordered {
+    invariant any i in 0..max(index, 1) { ordered[i].uptime == highest }
+    invariant every i in 0..index { ordered[i].uptime <= highest }
+    invariant every j in 0..index {
+      every i in 0..j { ordered[i].uptime - ordered[j].uptime <= max_disorder }
+    }
+
     lateness = highest - mark.uptime
     if lateness > max_disorder { return Late { mark, lateness } }
     highest = max(highest, mark.uptime)
