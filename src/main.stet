@@ -85,6 +85,16 @@ fn cut_and_save(
   tolerance: Tolerance,
   folder: ClipFolder,
 ) -> Outcome {
+  // A clip is only called complete if it passed the check of its `max_disorder`, or was just cut.
+  claim if succeeds and result.is_complete {
+    ClipFolder.was_cut_with(_, incident.id, tolerance.max_disorder) returned true
+      or (last ClipFolder.offer returned saved and saved.is_complete)
+  }
+
+  claim before ClipFolder.offer(_, _, _, max_disorder) {
+    max_disorder == tolerance.max_disorder and RobotLog.cut(_, _, tolerance) returned _
+  }
+
   if folder.has_complete(incident.id) {
     folder.remove_partial(incident.id)  // An earlier run may have been killed before it did this.
     if folder.was_cut_with(incident.id, tolerance.max_disorder) {
