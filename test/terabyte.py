@@ -22,24 +22,35 @@ STOPS = {
     "overlapping": 40 * CYCLE_MS + 5_010_000,
     "rotation": FILE_SIZE // WIDTH // TIES * TICK_MS,
     "restart": 77 * CYCLE_MS,
+    "late": 60 * CYCLE_MS + 5_999_995,  # Both edges fall on records that may be late.
 }
+
+late_ms = 0  # how late one record in a thousand is
 
 
 def wall_clock(ms):
     return f"{datetime.datetime(2026, 1, 1) + datetime.timedelta(milliseconds=ms):%Y-%m-%dT%H:%M:%S.%fZ}"
 
 
-def record(number):
+def uptime_of(number):
     ms = number % PER_STARTUP // TIES * TICK_MS
+    return ms - late_ms if number % 1000 == 3 and ms > 0 else ms
+
+
+def record(number):
+    ms = uptime_of(number)
     return f"[{ms // 1000:6}.{ms % 1000:03}] record {number}".ljust(WIDTH - 1) + "\n"
 
 
 def records_around(stop):
-    for ms in range(stop - 30_000, stop + 30_001, TICK_MS):
-        startup, uptime = divmod(ms, CYCLE_MS)
+    for tick in range(stop - 31_000, stop + 31_000, TICK_MS):
+        startup, uptime = divmod(tick, CYCLE_MS)
         if uptime < STARTUP_MS:
             for tie in range(TIES):
-                yield ms, startup * PER_STARTUP + uptime // TICK_MS * TIES + tie
+                number = startup * PER_STARTUP + uptime // TICK_MS * TIES + tie
+                ms = startup * CYCLE_MS + uptime_of(number)
+                if abs(ms - stop) <= 30_000:
+                    yield ms, number
 
 
 def manifest():
@@ -95,15 +106,26 @@ threading.Thread(target=server.serve_forever, daemon=True).start()
 
 url = f"http://127.0.0.1:{server.server_port}"
 settings = {**os.environ, "INCIDENTS_URL": url, "LOGS_URL": url}
-subprocess.run([os.environ["PROGRAM"], "--out", "clips"], env=settings, check=True, timeout=60)
 
-needed = set()
-for id, stop in STOPS.items():
-    wanted = list(records_around(stop))
-    expected = "".join(f"{wall_clock(ms)} {record(number)}" for ms, number in wanted)
-    assert pathlib.Path(f"clips/{id}.log").read_text() == expected, f"the clip {id} is wrong"
-    needed.update(wanted)
 
-extra = sum(downloads) - len(needed) * WIDTH
-print(f"{len(downloads)} downloads: {len(needed) * WIDTH:,} bytes of records, and {extra:,} more")
-assert extra < 50_000 * len(STOPS) and len(downloads) < 60 * len(STOPS)
+def check_run(folder, *options):
+    downloads.clear()
+    subprocess.run([os.environ["PROGRAM"], "--out", folder, *options], env=settings, check=True, timeout=60)
+
+    needed = set()
+    for id, stop in STOPS.items():
+        wanted = list(records_around(stop))
+        expected = "".join(f"{wall_clock(ms)} {record(number)}" for ms, number in wanted)
+        assert pathlib.Path(f"{folder}/{id}.log").read_text() == expected, f"the clip {folder}/{id} is wrong"
+        needed.update(wanted)
+
+    extra = sum(downloads) - len(needed) * WIDTH
+    print(f"{len(downloads)} downloads: {len(needed) * WIDTH:,} bytes of records, and {extra:,} more")
+    assert extra < 50_000 * len(STOPS) and len(downloads) < 60 * len(STOPS)
+
+
+check_run("clips")
+
+late_ms = 5
+check_run("disordered", "--max-disorder", "5ms")
+check_run("disordered", "--max-disorder", "50ms")  # This searches for each clip again.
