@@ -153,6 +153,17 @@ pub fn excerpt<E>(query: Query, read: fn(Span) -> List<u8> fails E) -> Excerpt {
     if probe(query, mark.at + 1, read) is some(following) { seen.push(following) }
   }
 
+  // However late they are, the records that are wanted all begin from `opening` to `closing`.
+  prove every log: List<u8> {
+    if is_searching(log, query) and is_in_order(log, query.max_disorder) {
+      every at in 0..log.size {
+        if uptime_at(log, at) is some(uptime) and query.first <= uptime <= query.last {
+          opening.start <= at < closing.end
+        }
+      }
+    }
+  }
+
   start = step_back(query, opening.start, read)
   nearby = read_records(query, Span { start, end: beyond?.at else query.log_size }, read)
     .filter(record => query.origin + record.mark.at > 0)
