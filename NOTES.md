@@ -1,7 +1,9 @@
 # Notes
 
 ## Open questions
-None.
+The ticket for `--before` and `--after` doesn't say what becomes of clips that were cut for another window. The last five rules below are guesses that keep rules 1, 5, 7 and 9.
+
+- Should a complete clip that's longer than a run asks for count as "already complete"? It doesn't, so that `ID.log` has exactly the window of the last run that called it complete. So a run without the options sets aside a clip of five minutes and cuts the usual one, or exits 1 if that log is gone.
 
 ## Rules that must always hold
 These hold within the limits that README.md lists, which the owner has accepted.
@@ -12,12 +14,13 @@ These hold within the limits that README.md lists, which the owner has accepted.
 4. If a file is replaced during a search, nothing that was read from it earlier goes into the clip.
 5. A clip that may be missing records never looks complete.
 6. The slow connection isn't wasted: a large log is probed and not downloaded, and clips that overlap share their downloads.
-7. Running again, with any `--max-disorder`, never loses a record that an earlier run saved, and saves any new ones that it finds.
-8. A run never calls a clip complete if it was cut for another robot or time, even after a run was killed at any point.
+7. Running again, with any window or `--max-disorder`, never loses a record that an earlier run saved, and saves any new ones that it finds.
+8. A run never calls a clip complete if it was cut for another robot, time or window, even after a run was killed at any point.
 9. A new clip is never called complete while another of the same stop, not superseded, has a record that it lacks.
 10. A run never calls a clip complete unless it was cut with that run's `--max-disorder` or more, even after a run was killed at any point.
 
 ## Other rules
+- `--before` and `--after` can each be from 0s to 1h, and the window includes both of its ends.
 - The log goes past a window's start if the first restart is before the window, and each startup that begins where the log does and could reach the window has a record, other than its first line, more than `--max-disorder` before it. It goes past the end if the newest restart is after the window, or a record since that restart is more than `--max-disorder` after it.
 - A record is late by the amount that its timestamp is below the highest one before it in its startup, in any file. The oldest file's first line is compared with nothing.
 - Of the records that a search saw to be too late, the earliest in the log is reported, and is measured against the highest timestamp that the search saw before it.
@@ -42,3 +45,8 @@ These hold within the limits that README.md lists, which the owner has accepted.
 - Clips with no stop on record count as cut for the incident as the next run finds it listed, even if that run names only other incidents.
 - A changed incident's clips are set aside in the order complete, partial, earlier. Its line says so even if its search then fails, but not if it had no clips.
 - An incident whose `ID.stop.json` is damaged fails, and its clips are left alone.
+- A complete clip that was cut for another window, longer or shorter, is searched for again, and stays or counts as the partial one as it would for `--max-disorder`. Clips with no window on record were cut for 30s each way.
+- If it stays because the new clip can't be called complete, the line is "kept its clip of another window, as the log doesn't cover this one", and the run exits 1.
+- Before a clip of a new window is saved, each of the incident's clips that has a record outside that window is set aside as superseded. The line then ends with "; set aside its old clips, as the window has changed".
+- A partial clip of another window stays as it is if the new clip is only a part of it, and lacks some of what it has in the new window.
+- Clips that were set aside for a window still show what the log has lost: a new clip of the same stop is partial if it lacks a record that they have in its window. That ends when they're deleted, or the incident is corrected.
