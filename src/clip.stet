@@ -1,4 +1,4 @@
-// Cuts the minute around a stop out of a robot's log, across all the startups that it touches.
+// Cuts the window around a stop out of a robot's log, across all the startups that it touches.
 import time
 import ./manifest { Startup }
 import ./records { Record, are_ascending, has_record_at, is_whole, is_whole_at, uptime_at }
@@ -6,13 +6,16 @@ import ./search { Disorder, ProbeBytes, Span, is_in_order }
 
 part clip_rules, proofs/clip
 
-const margin: Duration = 30s
+pub type Margin = Duration where 0s <= it <= 1h, "has to be from 0s to 1h"
+
+// How far a window reaches to either side of its stop.
+pub data Margins { before: Margin, after: Margin }
 
 // Both ends are included.
 pub data Window { first: Moment, last: Moment }
 
-pub fn Window.around(stop: Moment) -> Window {
-  Window { first: stop - margin, last: stop + margin }
+pub fn Window.around(stop: Moment, margins: Margins) -> Window {
+  Window { first: stop - margins.before, last: stop + margins.after }
 }
 
 // A robot's uptime drifts from the wall clock, so a startup's last records can have times after the

@@ -5,10 +5,11 @@ fn cut_from(
   stop: Int,
   max_drift: Duration = 10m,
   max_disorder: Disorder = 0s,
+  margins: Margins = Margins { before: 30s, after: 30s },
 ) -> Clip {
   listed = source.manifest()
   tolerance = Tolerance { max_drift, max_disorder, max_probe_bytes: 1 << 20 }
-  cut(listed.startups(), Window.around(at(stop)), tolerance, span => {
+  cut(listed.startups(), Window.around(at(stop), margins), tolerance, span => {
     listed.pieces(span).flat_map(piece => {
       file = source.files.first_where(each => each.name == piece.file.name)
         else panic("a piece is of a listed file")
@@ -153,6 +154,35 @@ test "a clip has the late records that the server has, and if it's complete, all
     expect clip.contents().utf8_lossy() == clip_of(source.kept(), stop)
     if clip.is_complete() {
       expect clip.contents().utf8_lossy() == later.expected_clip(stop)
+    }
+  }
+}
+
+type Reach = Int where 0 <= it <= 12  // in tens of seconds
+
+test "a window of any length has what the server has, and if it's complete, all that there is" (
+  events: LateEvents,
+  allowed: Tens,
+  before: Reach,
+  after: Reach,
+) {
+  var source = Robot {}
+  for LateEvent { event, lateness } in events {
+    source.undergo(event)
+    source.log_late(10 * min(lateness, allowed))
+  }
+
+  var later = copy source
+  for tens in 0..=allowed { later.log_late(10 * tens) }
+  later.undergo(:run_a_while)
+
+  margins = Margins { before: 10s * before, after: 10s * after }
+  for stop in stops_around(source) {
+    clip = cut_from(source, stop, max_disorder: 10s * allowed, margins: margins)
+    text = clip.contents().utf8_lossy()
+    expect text == clip_of(source.kept(), stop, 10 * before, 10 * after)
+    if clip.is_complete() {
+      expect text == clip_of(later.written, stop, 10 * before, 10 * after)
     }
   }
 }

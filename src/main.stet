@@ -1,14 +1,14 @@
 // logclips --out FOLDER [ID...]
 //
-// Writes a minute of logs around each robot stop. INCIDENTS_URL and LOGS_URL say where the two
-// servers are.
+// Writes the logs from around each robot stop. INCIDENTS_URL and LOGS_URL say where the two servers
+// are.
 import cli
 import error
 import io
 import printf
 import settings
 import web
-import ./clip { Tolerance, Window }
+import ./clip { Margin, Margins, Tolerance, Window }
 import ./clip_folder { ClipFolder }
 import ./incidents { Incident }
 import ./log_server { LogServer }
@@ -16,10 +16,12 @@ import ./manifest
 import ./robot_log { RobotLog }
 import ./search
 
-// Writes a minute of logs around each robot stop. Set INCIDENTS_URL and LOGS_URL first.
+// Writes the logs from around each robot stop. Set INCIDENTS_URL and LOGS_URL first.
 data Options {
   ids: List<Text>,         // the incidents to clip, if not all of them
   out: cli.File,           // the folder for the clips
+  before: Margin = 30s,    // how far a clip reaches before the stop, from 0s to 1h
+  after: Margin = 30s,     // how far a clip reaches after the stop, from 0s to 1h
   max_drift: Drift = 10m,  // how far past a restart to look for records of the startup before it
   // how far a record's timestamp may be below the highest one before it
   max_disorder: search.Disorder = 0s,
@@ -55,11 +57,12 @@ table coverage(covers_start: Bool, covers_end: Bool) -> Str {
 fn clip_incident(
   incident: Incident,
   edit log: RobotLog,
+  margins: Margins,
   tolerance: Tolerance,
   folder: ClipFolder,
 ) -> Bool {
   // No clip is looked at or saved until those of any other stop have been set aside.
-  claim before cut_and_save(clipped, _, _, _) { ClipFolder.record_stop(_, clipped) returned _ }
+  claim before cut_and_save(clipped, _, _, _, _) { ClipFolder.record_stop(_, clipped) returned _ }
 
   var ending: LogLine = ""
   outcome = {
@@ -67,7 +70,7 @@ fn clip_incident(
       ending = "; set aside its old clips, as the incident has changed"
     }
 
-    cut_and_save(incident, edit log, tolerance, folder)
+    cut_and_save(incident, edit log, margins, tolerance, folder)
   } catch e {
     Log.line("logclips: {incident.id}: {e}{ending}")
     return false
@@ -82,6 +85,7 @@ data Outcome { summary: Text, is_complete: Bool }
 fn cut_and_save(
   incident: Incident,
   edit log: RobotLog,
+  margins: Margins,
   tolerance: Tolerance,
   folder: ClipFolder,
 ) -> Outcome {
@@ -102,7 +106,7 @@ fn cut_and_save(
     }
   }
 
-  found = log.cut(Window.around(incident.stopped_at), tolerance) catch e {
+  found = log.cut(Window.around(incident.stopped_at, margins), tolerance) catch e {
     fail error.other(match e {
       error.Error(cause) => "can't read the log of {incident.robot}: {cause}"
       manifest.Flaw(flaw) => "the manifest of {incident.robot} is wrong: {flaw.message}"
@@ -148,6 +152,7 @@ fn run(options: Options) -> Bool {
     folder.adopt_clips(incident) catch _ {}
   }
 
+  margins = Margins { before: options.before, after: options.after }
   tolerance = Tolerance {
     max_drift: options.max_drift,
     max_disorder: options.max_disorder,
@@ -158,7 +163,9 @@ fn run(options: Options) -> Bool {
   for robot, stops in selected.incidents.group_by(incident => incident.robot) {
     var log = RobotLog(logs, robot)
     for incident in stops {
-      if not clip_incident(incident, edit log, tolerance, folder) { are_all_complete = false }
+      if not clip_incident(incident, edit log, margins, tolerance, folder) {
+        are_all_complete = false
+      }
     }
   }
 

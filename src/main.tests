@@ -273,6 +273,10 @@ test "a run that can't begin names what's wrong, even if its clip is already com
     ("--out clips --max-disorder 0s --max-drift 5m A", "INCIDENTS_URL"),
     ("--out clips --max-disorder soon", "--max-disorder"),
     ("--out clips --max-disorder=-5ms", "--max-disorder"),
+    ("--out clips --before 5m --after 0s", "INCIDENTS_URL"),
+    ("--out clips --before 1h --after 60m A", "INCIDENTS_URL"),
+    ("--out clips --before=-1s", "--before"),
+    ("--out clips --before 5m --after 3601s", "--after"),
   )
 
   scenarios.run(main, autostart: false, () => {
@@ -1562,5 +1566,95 @@ test "over any runs, a clip is only reused if it was cut with enough, and no rec
       saved = saved_clips().join("")
       expect found.all(line => saved.contains(line))
     }
+  })
+}
+
+// ## Choosing the window
+
+fn run_for(options: Str) -> CommandResult { run_command("--out clips {options}") }
+
+test "--before and --after set the window of every incident" {
+  with_site(() => {
+    serve_log(go_lines(0, 2999))
+    Peers.add_stop("B", "r", new_year + 2000)
+    expect run_for("--before 2m --after 5s")
+      == CommandResult { stdout: "A: 126 records, complete\nB: 126 records, complete\n" }
+    expect logged_in("clips/A.log") == go_lines(880, 1005)
+    expect logged_in("clips/B.log") == go_lines(1880, 2005)
+  })
+}
+
+test "a longer window crosses a restart and a rotation" {
+  var source = plain_robot(900)
+  source.files.push(File { name: "g" })
+  source.now = new_year + 910
+  source.restart()
+  source.write(go_lines(0, 2999))
+  with_site(() => {
+    Peers.set_robot("r", source)
+    Peers.add_stop("A", "r", new_year + 1000)
+    expect run_for("--before 2m") == CommandResult { stdout: "A: 141 records, complete\n" }
+    expect logged_in("clips/A.log") == go_lines(880, 899) + go_lines(0, 120)
+  })
+}
+
+test "a clip is partial until the log goes past --after" {
+  with_site(() => {
+    serve_log(go_lines(0, 1060))
+    expect run_for("--after 1m")
+      == partial_result("91 records, partial, as the log doesn't go past the window yet")
+
+    serve_log(go_lines(0, 1061))
+    expect run_for("--after 1m") == CommandResult { stdout: "A: 91 records, complete\n" }
+    expect clip_names() == ["A.log"]
+  })
+}
+
+test "a window of one instant has its late records" {
+  with_site(() => {
+    serve_log("{go_lines(0, 1000)}[1000.050] out\n[1000.000] late\n{go_lines(1001, 2999)}")
+    expect run_for("--before 0s --after 0s --max-disorder 50ms")
+      == CommandResult { stdout: "A: 2 records, complete\n" }
+    expect logged_in("clips/A.log") == "[1000.000] go\n[1000.000] late\n"
+  })
+}
+
+test "a window includes both of its ends, to the microsecond" {
+  inside = "[999.999999] in\n[1000.000002] in\n"
+  with_site(() => {
+    serve_log("{go_lines(0, 999)}[999.999998] out\n{inside}[1000.000003] out\n")
+    expect run_for("--before 1us --after 2us").exit_code == 0
+    expect logged_in("clips/A.log") == inside
+  })
+}
+
+test "a margin that isn't from 0s to 1h is refused before either server is called" {
+  option = each("--before", "--after")
+  with_site(() => {
+    serve_log(go_lines(0, 1099))
+    for value in ["-1us", "3600000001us", "2h", "30", "soon", ""] {
+      outcome = run_for("{option}={value}")
+      expect outcome.exit_code == 2 and outcome.stdout == "" and outcome.stderr.contains(option)
+    }
+
+    expect Peers.calls == 0
+  })
+}
+
+test "longer windows download little more than the records that they add, and share them" {
+  with_site(() => {
+    serve_log(go_lines(0, 29_999))
+    Peers.set_entries([entry("A", "r", "2027-01-01T04:00:00Z")])
+    Peers.add_stop("B", "r", new_year + 15_000)
+    expect run_command("--out usual").exit_code == 0
+    usual = copy Peers.downloads
+
+    expect run_for("--before 1h").stdout
+      == "A: 3,631 records, complete\nB: 3,631 records, complete\n"
+    longer = Peers.downloads[usual.size..]
+    added = go_lines(10_800, 14_369).size + go_lines(14_431, 14_969).size
+    expect longer.sum(one => one.end - one.start)
+      < usual.sum(one => one.end - one.start) + added + 10_000
+    expect Set.of(longer.map(one => one.start)).size == longer.size
   })
 }

@@ -98,10 +98,10 @@ pub fn Robot.kept(self) -> List<Written> {
   @written.filter(record => record.position > @dropped_bytes)
 }
 
-pub fn clip_of(records: [Written], stop: Int) -> Text {
+pub fn clip_of(records: [Written], stop: Int, before: Int = 30, after: Int = 30) -> Text {
   var text = ""
   for record in records {
-    if (record.second - stop).abs() <= 30 {
+    if -before <= record.second - stop <= after {
       text += "{at(record.second)}".replace("Z", "000Z ") + record.text
     }
   }
