@@ -1,11 +1,11 @@
 // The folder of clips. A complete clip is ID.log, and any other is ID.log.partial. Partial clips
 // that had to make way for a later clip are ID.log.earlier-1 and so on. ID.stop.json says which
-// stop all of those were cut for, and with which --max-disorder ID.log was. Clips of any other stop
-// are ID.log.superseded-1 and so on.
+// stop and window all of those were cut for, and with which --max-disorder ID.log was. Clips of any
+// other stop are ID.log.superseded-1 and so on.
 import error
 import io
 import json { Json }
-import ./clip { Clip }
+import ./clip { Clip, Margins }
 import ./clip_text
 import ./incidents { Incident, id_key }
 import ./search { Disorder }
@@ -14,12 +14,30 @@ import ./search { Disorder }
 // can't be found by counting up from 1, since the user may have deleted some.
 pub type ClipFolder { path: Path, lock: io.Lock, earlier_numbers: Map<Text, Set<Int>> }
 
-// `max_disorder_micros` means nothing while there's no complete clip.
-data Stop { robot: Text, stopped_at: Moment, max_disorder_micros: Int = 0 }
+data Stop {
+  robot: Text,
+  stopped_at: Moment,
+  max_disorder_micros: Int = 0,  // This means nothing while there's no complete clip.
+  before_micros: Int = 30_000_000,
+  after_micros: Int = 30_000_000,
+}
 
 Stop is Json { is_saved = true }
 
-pub type Action = written | written_beside_earlier | kept_earlier | kept_unchecked
+fn Stop.new(incident: Incident) -> Stop {
+  Stop { robot: incident.robot, stopped_at: incident.stopped_at }
+}
+
+fn Stop.has_margins(self, margins: Margins) -> Bool {
+  @before_micros == margins.before.micros() and @after_micros == margins.after.micros()
+}
+
+pub type Action =
+  | written
+  | written_beside_earlier
+  | kept_earlier
+  | kept_unchecked
+  | kept_other_window
 
 pub data Saved { action: Action, is_complete: Bool }
 
@@ -63,9 +81,11 @@ pub fn ClipFolder.record_stop(self, incident: Incident) -> Bool {
   claim before io.rename_new(_, _, _) { io.save never called }
   claim before io.save(_, _, _) { io.rename_new never failed }
 
-  stop = Stop { robot: incident.robot, stopped_at: incident.stopped_at, max_disorder_micros: 0 }
+  stop = Stop(incident)
   recorded = @recorded_stop(incident.id)
-  if recorded is some(known) and Stop { ..known, max_disorder_micros: 0 } == stop { return false }
+  if recorded is some(known) and known.robot == stop.robot and known.stopped_at == stop.stopped_at {
+    return false
+  }
 
   stale = if recorded is none { List<Path>() } else { @clip_paths(incident.id) }
   for path in stale { io.rename_new(path, @unused_path(incident.id, :superseded)) }
@@ -77,6 +97,10 @@ fn ClipFolder.recorded_stop(self, id: Str) -> Stop? {
   path = @stop_path(id)
   saved = io.read(path) catch io.Error { reason: :missing, .. } { return none }
   json.decode<Stop>(saved) catch e { fail error.other("{path} is damaged: {e}") }
+}
+
+fn ClipFolder.stop_of(self, incident: Incident) -> Stop {
+  @recorded_stop(incident.id) else Stop(incident)
 }
 
 // The incident's clips, other than the superseded ones.
@@ -94,30 +118,41 @@ fn ClipFolder.earlier_paths(self, id: Str) -> List<Path> {
 
 pub fn ClipFolder.has_complete(self, id: Str) -> Bool { io.exists(@complete_path(id)) }
 
-// Whether the complete clip was cut with this `max_disorder` or more.
-pub fn ClipFolder.was_cut_with(self, id: Str, max_disorder: Disorder) -> Bool {
-  max_disorder == 0s
-    or (@recorded_stop(id) is some(stop) and stop.max_disorder_micros >= max_disorder.micros())
+// Whether the complete clip was cut with just these margins, and this `max_disorder` or more.
+pub fn ClipFolder.was_cut_with(self, id: Str, margins: Margins, max_disorder: Disorder) -> Bool {
+  @recorded_stop(id) is some(stop)
+    and stop.has_margins(margins)
+    and stop.max_disorder_micros >= max_disorder.micros()
 }
 
 pub fn ClipFolder.remove_partial(self, id: Str) { io.remove(@partial_path(id)) }
 
-// Saves a clip that was cut with `max_disorder`, unless a complete one that was cut with less has
-// to stay.
-pub fn ClipFolder.offer(self, incident: Incident, found: Clip, max_disorder: Disorder) -> Saved {
+// Saves a clip that was cut with `margins` and `max_disorder`, unless one that was cut otherwise
+// has to stay.
+pub fn ClipFolder.offer(
+  self,
+  incident: Incident,
+  found: Clip,
+  margins: Margins,
+  max_disorder: Disorder,
+) -> Saved {
   // The record changes after the old clip goes and before the new one comes, so that a run that's
-  // killed leaves neither of them under the other's `max_disorder`.
-  claim before ClipFolder.record_disorder(_, _, _) { ClipFolder.make_way returned true }
+  // killed leaves neither of them under the other's window or `max_disorder`.
+  claim before ClipFolder.record_cut(_, _, _, _) { ClipFolder.make_way returned true }
   claim before ClipFolder.save(_, _, _) {
     ClipFolder.make_way returned true
-      and if found.is_complete() { ClipFolder.record_disorder(_, _, max_disorder) returned _ }
+      and if found.is_complete() {
+        ClipFolder.record_cut(_, _, margins, max_disorder) returned _
+      }
   }
 
+  is_new_window = not @stop_of(incident).has_margins(margins)
   if not @make_way(incident.id, found) {
-    return Saved { action: :kept_unchecked, is_complete: false }
+    action: Action = if is_new_window { :kept_other_window } else { :kept_unchecked }
+    return Saved { action, is_complete: false }
   }
 
-  if found.is_complete() { @record_disorder(incident, max_disorder) }
+  if found.is_complete() or is_new_window { @record_cut(incident, margins, max_disorder) }
   @save(incident.id, found)
 }
 
@@ -136,14 +171,16 @@ fn ClipFolder.make_way(self, id: Str, found: Clip) -> Bool {
   true
 }
 
-fn ClipFolder.record_disorder(self, incident: Incident, max_disorder: Disorder) {
+fn ClipFolder.record_cut(self, incident: Incident, margins: Margins, max_disorder: Disorder) {
+  recorded = @stop_of(incident)
   stop = Stop {
-    robot: incident.robot,
-    stopped_at: incident.stopped_at,
+    ..recorded,
     max_disorder_micros: max_disorder.micros(),
+    before_micros: margins.before.micros(),
+    after_micros: margins.after.micros(),
   }
 
-  if @recorded_stop(incident.id) != stop { io.save(@stop_path(incident.id), json.encode(stop)) }
+  if stop != recorded { io.save(@stop_path(incident.id), json.encode(stop)) }
 }
 
 fn ClipFolder.save(self, id: Str, found: Clip) -> Saved {

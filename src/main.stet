@@ -89,19 +89,22 @@ fn cut_and_save(
   tolerance: Tolerance,
   folder: ClipFolder,
 ) -> Outcome {
-  // A clip is only called complete if it passed the check of its `max_disorder`, or was just cut.
+  // A clip is only called complete if it passed the check of its window and `max_disorder`, or was
+  // just cut.
   claim if succeeds and result.is_complete {
-    ClipFolder.was_cut_with(_, incident.id, tolerance.max_disorder) returned true
+    ClipFolder.was_cut_with(_, incident.id, margins, tolerance.max_disorder) returned true
       or (last ClipFolder.offer returned saved and saved.is_complete)
   }
 
-  claim before ClipFolder.offer(_, _, _, max_disorder) {
-    max_disorder == tolerance.max_disorder and RobotLog.cut(_, _, tolerance) returned _
+  claim before ClipFolder.offer(_, _, _, recorded, max_disorder) {
+    recorded == margins
+      and max_disorder == tolerance.max_disorder
+      and RobotLog.cut(_, Window.around(incident.stopped_at, margins), tolerance) returned _
   }
 
   if folder.has_complete(incident.id) {
     folder.remove_partial(incident.id)  // An earlier run may have been killed before it did this.
-    if folder.was_cut_with(incident.id, tolerance.max_disorder) {
+    if folder.was_cut_with(incident.id, margins, tolerance.max_disorder) {
       return Outcome { summary: "already complete", is_complete: true }
     }
   }
@@ -115,11 +118,12 @@ fn cut_and_save(
     })
   }
 
-  saved = folder.offer(incident, found, tolerance.max_disorder)
+  saved = folder.offer(incident, found, margins, tolerance.max_disorder)
   count = found.entries.size.with_noun("record", "records")
   extent = "{count}, {coverage(found.covers_start, found.covers_end)}"
   summary = match saved.action {
     :kept_unchecked => "kept its clip, which can't be checked with this --max-disorder"
+    :kept_other_window => "kept its clip of another window, as the log doesn't cover this one"
     :kept_earlier => "kept the earlier partial clip, as the log no longer has all of it"
     _ if found.is_complete() and not saved.is_complete =>
       "{count}, partial, as the log has lost records that an earlier clip has"

@@ -1658,3 +1658,86 @@ test "longer windows download little more than the records that they add, and sh
     expect Set.of(longer.map(one => one.start)).size == longer.size
   })
 }
+
+// ## Clips that were cut for another window
+
+const kept_other_window = "kept its clip of another window, as the log doesn't cover this one"
+
+fn complete_result(count: Int, ending: Str = "") -> CommandResult {
+  CommandResult { stdout: "A: {count} records, complete{ending}\n" }
+}
+
+fn expect_reused(options: Str) {
+  calls = Peers.calls
+  expect run_for(options) == CommandResult { stdout: "A: already complete\n" }
+  expect Peers.calls == calls + 1  // That's the list of incidents.
+}
+
+test "a longer window replaces a complete clip, and is remembered to the microsecond" {
+  with_site(() => {
+    serve_log(go_lines(0, 1099))
+    expect run_for("").exit_code == 0
+    expect_reused("--before 30s --after 30000ms")
+
+    expect run_for("--before 2m") == complete_result(151)
+    expect clip_names() == ["A.log"] and logged_in("clips/A.log") == go_lines(880, 1030)
+    expect_reused("--before 120s")
+
+    for options in ["--before 120000001us", "--before 120000001us --after 30000001us"] {
+      expect run_for(options) == complete_result(151)
+      expect_reused(options)
+    }
+  })
+}
+
+test "a clip with no window on record was cut for 30 seconds each way" {
+  has_stop = each(false, true)
+  with_site(() => {
+    serve_log(go_lines(0, 1099))
+    write_file("clips/A.log", plain_robot(1100).expected_clip(new_year + 1000))
+    if has_stop {
+      stop = `{"robot":"r","stopped_at":"2027-01-01T00:16:40Z","max_disorder_micros":0}`
+      write_file("clips/A.stop.json", stop)
+    }
+
+    expect_reused("")
+    expect run_for("--after 1m") == complete_result(91)
+  })
+}
+
+test "trying another window doesn't cost a clip whose log is gone, or can't be read" {
+  options = each("--before 5m", "--before 5m --after 0s", "--after 5s")
+  with_site(() => {
+    serve_log(go_lines(0, 1099))
+    expect run_for("").exit_code == 0
+    files = saved_clips()
+
+    serve_log(go_lines(2000, 2999), `"v2"`)
+    expect run_for(options) == partial_result(kept_other_window)
+    Peers.set_robot("r", Robot { restarts: [] })
+    expect reported_in(run_for(options)) == ["A"]
+
+    expect clip_names() == ["A.log"] and saved_clips() == files
+    expect_reused("")
+  })
+}
+
+test "a complete clip becomes partial if a longer window adds records, but isn't covered" {
+  with_site(() => {
+    serve_log(go_lines(0, 1040))
+    expect run_for("").exit_code == 0
+    expect run_for("--after 1m")
+      == partial_result("71 records, partial, as the log doesn't go past the window yet")
+    expect clip_names() == ["A.log.partial"]
+  })
+}
+
+test "a clip of a new window doesn't inherit the old one's --max-disorder" {
+  with_site(() => {
+    serve_log(go_lines(0, 1099))
+    expect run_with("1s").exit_code == 0
+    expect run_for("--before 1m") == complete_result(91)
+    expect run_for("--before 1m --max-disorder 1s") == complete_result(91)
+    expect_reused("--before 1m")
+  })
+}
