@@ -1,11 +1,11 @@
 // The folder of clips. A complete clip is ID.log, and any other is ID.log.partial. Partial clips
 // that had to make way for a later clip are ID.log.earlier-1 and so on. ID.stop.json says which
 // stop and window all of those were cut for, and with which --max-disorder ID.log was. Clips of any
-// other stop are ID.log.superseded-1 and so on.
+// other stop, or with records outside that window, are ID.log.superseded-1 and so on.
 import error
 import io
 import json { Json }
-import ./clip { Clip, Margins }
+import ./clip { Clip, Margins, Window }
 import ./clip_text
 import ./incidents { Incident, id_key }
 import ./search { Disorder }
@@ -20,6 +20,7 @@ data Stop {
   max_disorder_micros: Int = 0,  // This means nothing while there's no complete clip.
   before_micros: Int = 30_000_000,
   after_micros: Int = 30_000_000,
+  other_windows: List<Int> = [],  // the numbers of the superseded clips that are of this stop
 }
 
 Stop is Json { is_saved = true }
@@ -39,7 +40,7 @@ pub type Action =
   | kept_unchecked
   | kept_other_window
 
-pub data Saved { action: Action, is_complete: Bool }
+pub data Saved { action: Action, is_complete: Bool, has_set_aside: Bool = false }
 
 fn ClipFolder.complete_path(self, id: Str) -> Path { "{@path}/{id}.log" }
 fn ClipFolder.partial_path(self, id: Str) -> Path { "{@path}/{id}.log.partial" }
@@ -139,36 +140,75 @@ pub fn ClipFolder.offer(
   // The record changes after the old clip goes and before the new one comes, so that a run that's
   // killed leaves neither of them under the other's window or `max_disorder`.
   claim before ClipFolder.record_cut(_, _, _, _) { ClipFolder.make_way returned true }
-  claim before ClipFolder.save(_, _, _) {
+  claim before ClipFolder.save(_, _, _, _) {
     ClipFolder.make_way returned true
       and if found.is_complete() {
         ClipFolder.record_cut(_, _, margins, max_disorder) returned _
       }
   }
 
-  is_new_window = not @stop_of(incident).has_margins(margins)
-  if not @make_way(incident.id, found) {
+  stop = @stop_of(incident)
+  window = Window.around(incident.stopped_at, margins)
+  is_new_window = not stop.has_margins(margins)
+
+  // Until they're set aside, the clips of an old window may have records outside the new one.
+  compared = if is_new_window { window } else { none }
+  has_all_aside = @has_all_aside(incident.id, stop.other_windows, window, found)
+  if not @make_way(incident.id, found, has_all_aside, compared) {
     action: Action = if is_new_window { :kept_other_window } else { :kept_unchecked }
     return Saved { action, is_complete: false }
   }
 
+  if is_new_window and @is_remnant_of_partial(incident.id, found, window) {
+    return Saved { action: :kept_earlier, is_complete: false }
+  }
+
+  moved = if is_new_window { @set_aside_beyond(incident, window) } else { List<Int>() }
   if found.is_complete() or is_new_window { @record_cut(incident, margins, max_disorder) }
-  @save(incident.id, found)
+  saved =
+    @save(incident.id, found, has_all_aside and @has_all_aside(incident.id, moved, window, found))
+  Saved { ..saved, has_set_aside: not moved.is_empty() }
 }
 
 // Makes any complete clip the partial one, unless `found` confirms it. Returns false, and changes
 // nothing, if `found` can't be called complete and adds nothing to it.
-fn ClipFolder.make_way(self, id: Str, found: Clip) -> Bool {
+fn ClipFolder.make_way(self, id: Str, found: Clip, has_all_aside: Bool, compared: Window?) -> Bool {
   claim if succeeds and not result { io.rename_new never called }
 
   saved = io.read(@complete_path(id)) catch io.Error { reason: :missing, .. } { return true }
   contents = found.contents()
-  is_complete =
-    found.is_complete() and clip_text.has_all(contents, saved) and @has_all_earlier(id, contents)
+  is_complete = found.is_complete()
+    and has_all_aside
+    and has_all_in(compared, contents, saved)
+    and @has_all_earlier(id, contents, compared)
   if not is_complete and clip_text.has_all(saved, contents) { return false }
 
   if contents != saved { io.rename_new(@complete_path(id), @partial_path(id)) }
   true
+}
+
+// Whether `found` is only what the log has left of the partial clip.
+fn ClipFolder.is_remnant_of_partial(self, id: Str, found: Clip, window: Window) -> Bool {
+  (earlier, contents) = (@read_partial(id), found.contents())
+  earlier.contains(contents) and not has_all_in(window, contents, earlier)
+}
+
+// Sets aside each clip that has a record outside the window, and returns their new numbers.
+fn ClipFolder.set_aside_beyond(self, incident: Incident, window: Window) -> List<Int> {
+  var stop = @stop_of(incident), numbers = List<Int>()
+  for path in @clip_paths(incident.id) {
+    saved = io.read(path)
+    if clip_text.part_in(window, saved).size == saved.size { continue }
+
+    // The number is recorded first, so that a run that's killed leaves no clip out of comparisons.
+    number = @unused_number(incident.id, :superseded)
+    stop.other_windows.push_unique(number)
+    io.save(@stop_path(incident.id), json.encode(stop))
+    io.rename_new(path, @numbered_path(incident.id, :superseded, number))
+    numbers.push(number)
+  }
+
+  numbers
 }
 
 fn ClipFolder.record_cut(self, incident: Incident, margins: Margins, max_disorder: Disorder) {
@@ -183,12 +223,13 @@ fn ClipFolder.record_cut(self, incident: Incident, margins: Margins, max_disorde
   if stop != recorded { io.save(@stop_path(incident.id), json.encode(stop)) }
 }
 
-fn ClipFolder.save(self, id: Str, found: Clip) -> Saved {
+fn ClipFolder.save(self, id: Str, found: Clip, has_all_aside: Bool) -> Saved {
   // Only a clip that's covered at both ends, and lacks nothing that the saved clips have, is given
   // a complete clip's name.
   claim before ClipFolder.complete_path(_, _) { found.covers_start and found.covers_end }
   claim before ClipFolder.complete_path(_, _) {
-    ClipFolder.has_all_earlier returned true
+    has_all_aside
+      and ClipFolder.has_all_earlier returned true
       and every io.read returned saved { clip_text.has_all(found.contents(), saved) }
   }
 
@@ -219,7 +260,10 @@ fn ClipFolder.save(self, id: Str, found: Clip) -> Saved {
   // sign that it has.
   earlier = @read_partial(id)
   has_all_partial = clip_text.has_all(contents, earlier)
-  is_complete = found.is_complete() and has_all_partial and @has_all_earlier(id, contents)
+  is_complete = found.is_complete()
+    and has_all_aside
+    and has_all_partial
+    and @has_all_earlier(id, contents, none)
 
   must_keep_earlier = not has_all_partial or not contents.contains(earlier)
   if must_keep_earlier {
@@ -249,15 +293,32 @@ fn ClipFolder.read_partial(self, id: Str) -> List<u8> {
   io.read(@partial_path(id)) catch io.Error { reason: :missing, .. } { [] }
 }
 
-fn ClipFolder.has_all_earlier(self, id: Str, contents: [u8]) -> Bool {
-  @earlier_paths(id).all(path => clip_text.has_all(contents, io.read(path)))
+fn ClipFolder.has_all_earlier(self, id: Str, contents: [u8], compared: Window?) -> Bool {
+  @earlier_paths(id).all(path => has_all_in(compared, contents, io.read(path)))
+}
+
+// Whether `found` has all that these superseded clips have in its window.
+fn ClipFolder.has_all_aside(self, id: Str, numbers: [Int], window: Window, found: Clip) -> Bool {
+  paths =
+    numbers.map(number => @numbered_path(id, :superseded, number)).filter(path => io.exists(path))
+  if paths.is_empty() { return true }
+
+  contents = found.contents()
+  paths.all(path => has_all_in(window, contents, io.read(path)))
+}
+
+// With no window, all of the saved clip is compared.
+fn has_all_in(compared: Window?, contents: [u8], saved: [u8]) -> Bool {
+  window = compared else return clip_text.has_all(contents, saved)
+  clip_text.has_all(contents, clip_text.part_in(window, saved))
 }
 
 fn ClipFolder.unused_path(self, id: Str, series: Series) -> Path {
+  @numbered_path(id, series, @unused_number(id, series))
+}
+
+fn ClipFolder.unused_number(self, id: Str, series: Series) -> Int {
   var number = 1
-  loop {
-    path = @numbered_path(id, series, number)
-    if not io.exists(path) { return path }
-    number += 1
-  }
+  while io.exists(@numbered_path(id, series, number)) { number += 1 }
+  number
 }

@@ -1,5 +1,6 @@
 // Compares the texts of clips, as `Clip.contents` writes them, record by record.
 import time
+import ./clip { Window }
 import ./records
 
 // A record's first line, with its time on the wall clock, and the lines after it.
@@ -15,6 +16,19 @@ pub fn has_all(text: [u8], earlier: [u8]) -> Bool {
   records_in(earlier).group_by(record => copy record.first_line).all((first_line, wanted) => {
     present.get(first_line) is some(candidates) and has_in_order(candidates, wanted, has_lines_of)
   })
+}
+
+// Leaves out the records that are outside the window, with their lines.
+pub fn part_in(window: Window, text: [u8]) -> List<u8> {
+  var kept = List<u8>(), is_inside = true, start = 0
+  while start < text.size {
+    line = text[start..min(start + text[start..].find_or_end('\n') + 1, text.size)]
+    if time_of(line) is some(at) { is_inside = window.first <= at <= window.last }
+    if is_inside { kept.extend(line) }
+    start += line.size
+  }
+
+  kept
 }
 
 fn has_lines_of(record: SavedRecord, earlier: SavedRecord) -> Bool {
@@ -35,7 +49,7 @@ fn has_in_order<T>(items: [T], wanted: [T], matches: fn(T, T) -> Bool) -> Bool {
 fn records_in(text: [u8]) -> List<SavedRecord> {
   var found = List<SavedRecord>()
   for line in (text.strip_suffix("\n") else text).split('\n') {
-    if found.is_empty() or begins_record(line) {
+    if found.is_empty() or time_of(line) is not none {
       found.push(SavedRecord { first_line: line, other_lines: [] })
     } else {
       found[found.size - 1].other_lines.push(line)
@@ -45,7 +59,9 @@ fn records_in(text: [u8]) -> List<SavedRecord> {
   found
 }
 
-fn begins_record(line: [u8]) -> Bool {
-  (at, some(rest)) = line.cut(' ') else return false
-  records.parse_uptime(rest) is not none and time.parse(at.utf8_lossy()) is not none
+// This is none unless the line begins a record.
+fn time_of(line: [u8]) -> Moment? {
+  (at, some(rest)) = line.cut(' ') else return none
+  if records.parse_uptime(rest) is none { return none }
+  time.parse(at.utf8_lossy())
 }

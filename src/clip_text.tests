@@ -1,3 +1,5 @@
+import ./robot { at }
+
 const fault = "2027-03-01T08:00:05.000000Z [5.0] fault\n"
 const tie = "2027-03-01T08:00:05.000000Z [5.0] stopping\n"
 
@@ -19,3 +21,16 @@ test "a longer line, or the same one from another startup, is another record" {
 }
 
 expect has_all("", "") and has_all(fault, "") and not has_all("", fault)
+
+test "the part of a clip that's in a window has its records' lines, wherever they are" {
+  window = Window { first: at(5), last: at(5) }
+  outside = each(
+    "2027-03-01T08:00:04.999999Z [4.999999] out\n  at lift\n",
+    "2027-03-01T08:00:05.000001Z [5.000001] out\n",
+  )
+
+  inside = fault + "  at drive\n"
+  expect part_in(window, outside + inside + outside + tie).utf8_lossy() == inside + tie
+  expect part_in(window, outside).is_empty() and part_in(window, "").is_empty()
+  expect part_in(window, "a note\n" + outside + "  unfinished").utf8_lossy() == "a note\n"
+}

@@ -131,7 +131,13 @@ fn cut_and_save(
     :written_beside_earlier => "{extent}; also kept the earlier clip, which has other records"
   }
 
-  Outcome { summary, is_complete: saved.is_complete }
+  ending = if saved.has_set_aside {
+    "; set aside its old clips, as the window has changed"
+  } else {
+    ""
+  }
+
+  Outcome { summary: summary + ending, is_complete: saved.is_complete }
 }
 
 // Returns whether every clip is complete. One incident's failure doesn't stop the others.

@@ -1741,3 +1741,103 @@ test "a clip of a new window doesn't inherit the old one's --max-disorder" {
     expect_reused("--before 1m")
   })
 }
+
+const window_changed = "; set aside its old clips, as the window has changed"
+
+test "a clip with records outside a new window is set aside, and doesn't hold the new one back" {
+  with_site(() => {
+    serve_log(go_lines(0, 1099))
+    expect run_for("").exit_code == 0
+
+    expect run_for("--before 5m --after 0s") == complete_result(301, window_changed)
+    expect logged_in("clips/A.log") == go_lines(700, 1000)
+    expect logged_in("clips/A.log.superseded-1") == go_lines(970, 1030)
+
+    expect run_for("") == complete_result(61, window_changed)
+    expect logged_in("clips/A.log") == go_lines(970, 1030)
+    expect logged_in("clips/A.log.superseded-2") == go_lines(700, 1000)
+    expect clip_names() == ["A.log", "A.log.superseded-1", "A.log.superseded-2"]
+    expect_reused("")
+  })
+}
+
+test "a longer partial clip isn't taken for a sign that the log has lost records" {
+  with_site(() => {
+    serve_log(go_lines(0, 1010))
+    expect run_for("--before 2m").exit_code == 1
+    expect run_for("") == partial_result(
+      "41 records, partial, as the log doesn't go past the window yet{window_changed}"
+    )
+
+    serve_log(go_lines(0, 1099))
+    expect run_for("") == complete_result(61)
+    expect clip_names() == ["A.log", "A.log.superseded-1"]
+    expect logged_in("clips/A.log.superseded-1") == go_lines(880, 1010)
+  })
+}
+
+test "a partial clip of another window stays if the log only has some of it left" {
+  with_site(() => {
+    serve_log(go_lines(0, 1010))
+    expect run_for("").exit_code == 1
+    files = saved_clips()
+
+    serve_log(go_lines(990, 1099), `"v2"`)
+    expect run_for("--before 5m --after 0s")
+      == partial_result("kept the earlier partial clip, as the log no longer has all of it")
+    expect clip_names() == ["A.log.partial"] and saved_clips() == files
+  })
+}
+
+// Leaves a complete clip of ten seconds each way, and a log that has lost uptime 980, which only
+// the clip that was set aside still has.
+fn shorten_and_lose_record() {
+  serve_log(go_lines(0, 1099))
+  expect run_for("").exit_code == 0
+  serve_log(go_lines(0, 979) + go_lines(981, 1099), `"v2"`)
+  expect run_for("--before 10s --after 10s") == complete_result(21, window_changed)
+}
+
+test "a clip that was set aside for its window shows what the log has lost, until it's deleted" {
+  with_site(() => {
+    shorten_and_lose_record()
+    for _ in 0..2 {
+      expect run_for("") == partial_result("60 records, {has_lost}")
+    }
+
+    main_host().edit_disk(disk => {
+      disk.files.retain((path, _) => path != "clips/A.log.superseded-1")
+    })
+
+    expect run_for("") == complete_result(60)
+  })
+}
+
+test "a clip that's being set aside holds back a new one that lacks a record in its window" {
+  with_site(() => {
+    serve_log(go_lines(0, 1099))
+    expect run_for("").exit_code == 0
+
+    serve_log(go_lines(0, 979) + go_lines(981, 1099), `"v2"`)
+    expect run_for("--after 0s") == partial_result(kept_other_window)
+    expect run_for("--before 5m --after 0s")
+      == partial_result("300 records, {has_lost}{window_changed}")
+    expect clip_names() == ["A.log.partial", "A.log.superseded-1"]
+  })
+}
+
+test "a corrected incident's old windows play no further part" {
+  with_site(() => {
+    shorten_and_lose_record()
+    Peers.set_entries([entry("A", "r", "2027-01-01T00:16:41Z")])
+    expect run_for("") == complete_result(60, set_aside)
+  })
+}
+
+test "without the options, all of a saved clip is compared, even what's outside the window" {
+  with_site(() => {
+    serve_log(go_lines(0, 1099))
+    write_file("clips/A.log.partial", plain_robot(1100).expected_clip(new_year + 500))
+    expect run_for("") == partial_result("61 records, {has_lost}")
+  })
+}
