@@ -1841,3 +1841,91 @@ test "without the options, all of a saved clip is compared, even what's outside 
     expect run_for("") == partial_result("61 records, {has_lost}")
   })
 }
+
+test "whatever fails while the window changes, the next run has its own window, and no loss" {
+  (next, first, last) = each(("", 970, 1030), ("--before 2m --after 5s", 880, 1005))
+  with_site(() => {
+    serve_log(go_lines(850, 1099))
+    expect run_for("").exit_code == 0
+    original = read_file("clips/A.log") else panic("the run saved it")
+    _ = simulate(() => run_for("--before 2m --after 5s"))
+
+    expect run_for(next).exit_code == 0 and logged_in("clips/A.log") == go_lines(first, last)
+    expect saved_clips().has(original)
+  })
+}
+
+test "whatever fails while a clip is set aside for its window, it still shows what's lost" {
+  with_site(() => {
+    serve_log(go_lines(950, 1099))
+    expect run_for("").exit_code == 0
+    _ = simulate(() => run_for("--before 10s"))
+
+    serve_log(go_lines(950, 979) + go_lines(981, 1099), `"v2"`)
+    expect run_for("--before 40s") == partial_result("70 records, {has_lost}")
+  })
+}
+
+test "two runs at once with different windows each save their own" {
+  with_site(() => {
+    serve_log(go_lines(850, 1099))
+    options = ["--before 2m --after 0s", "--after 1m"]
+    outcomes = simulate(only: [], () => tasks.map_index(2, index => run_for(options[index])))
+    expect outcomes.all(outcome => outcome.exit_code == 0)
+
+    clips = [go_lines(880, 1000), go_lines(970, 1060)]
+    last = clips.find_where(text => logged_in("clips/A.log") == text) else panic("one is the clip")
+    expect logged_in("clips/A.log.superseded-1") == clips[1 - last]
+    expect_reused(options[last])
+  })
+}
+
+// A run with this many twenties of seconds each way, and what the log has gained and lost by then.
+data WindowRun { before: Tens, after: Tens, gains: Tens, loss: Loss }
+
+type Loss = nothing | start | record
+
+test "over any windows, a complete clip is exactly the run's, and no record is lost" (
+  runs: [WindowRun; 5],
+) {
+  with_site(() => {
+    var end = 1011, found = Set<Int>(), complete_for: (Int, Int)? = none
+    for index, one in runs {
+      end += 15 * one.gains
+      start = if one.loss is :start { 990 } else { 950 }
+      served = List
+        .filled_by(end - start + 1, offset => start + offset)
+        .filter(uptime => uptime != 985 or one.loss is not :record)
+      serve_log(served.map(uptime => go_lines(uptime, uptime)).join(""), "\"v{index}\"")
+
+      (first, last) = (1000 - 20 * one.before, 1000 + 20 * one.after)
+      options = "--before {20 * one.before}s --after {20 * one.after}s"
+      if complete_for == (first, last) {
+        expect_reused(options)
+        continue
+      }
+
+      wanted = served[1..].filter(uptime => first <= uptime <= last)
+      has_news = wanted.any(uptime => not found.has(uptime))
+      found.extend(wanted)
+      is_complete = served[1] < first
+        and last < end
+        and found.all(uptime => wanted.has(uptime) or uptime < first or uptime > last)
+
+      outcome = run_for(options)
+      expect outcome.exit_code == if is_complete { 0 } else { 1 }
+      if is_complete {
+        complete_for = (first, last)
+        expect logged_in("clips/A.log") == wanted.map(uptime => go_lines(uptime, uptime)).join("")
+      } else if outcome.stdout.contains(kept_other_window) {
+        expect complete_for is not none and not has_news
+      } else {
+        complete_for = none
+      }
+
+      expect (read_file("clips/A.log") is none) == (complete_for is none)
+      saved = saved_clips().join("")
+      expect found.all(uptime => saved.contains(go_lines(uptime, uptime)))
+    }
+  })
+}
