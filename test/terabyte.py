@@ -42,14 +42,14 @@ def record(number):
     return f"[{ms // 1000:6}.{ms % 1000:03}] record {number}".ljust(WIDTH - 1) + "\n"
 
 
-def records_around(stop):
-    for tick in range(stop - 31_000, stop + 31_000, TICK_MS):
+def records_around(stop, before_ms, after_ms):
+    for tick in range(stop - before_ms - 1_000, stop + after_ms + 1_000, TICK_MS):
         startup, uptime = divmod(tick, CYCLE_MS)
         if uptime < STARTUP_MS:
             for tie in range(TIES):
                 number = startup * PER_STARTUP + uptime // TICK_MS * TIES + tie
                 ms = startup * CYCLE_MS + uptime_of(number)
-                if abs(ms - stop) <= 30_000:
+                if -before_ms <= ms - stop <= after_ms:
                     yield ms, number
 
 
@@ -108,24 +108,29 @@ url = f"http://127.0.0.1:{server.server_port}"
 settings = {**os.environ, "INCIDENTS_URL": url, "LOGS_URL": url}
 
 
-def check_run(folder, *options):
+def check_run(folder, *options, before_ms=30_000, after_ms=30_000):
     downloads.clear()
     subprocess.run([os.environ["PROGRAM"], "--out", folder, *options], env=settings, check=True, timeout=60)
 
     needed = set()
     for id, stop in STOPS.items():
-        wanted = list(records_around(stop))
+        wanted = list(records_around(stop, before_ms, after_ms))
         expected = "".join(f"{wall_clock(ms)} {record(number)}" for ms, number in wanted)
         assert pathlib.Path(f"{folder}/{id}.log").read_text() == expected, f"the clip {folder}/{id} is wrong"
         needed.update(wanted)
 
     extra = sum(downloads) - len(needed) * WIDTH
     print(f"{len(downloads)} downloads: {len(needed) * WIDTH:,} bytes of records, and {extra:,} more")
-    assert extra < 50_000 * len(STOPS) and len(downloads) < 60 * len(STOPS)
+    minutes = max((before_ms + after_ms) / 60_000, 1)
+    assert extra < 50_000 * len(STOPS) and len(downloads) < (35 + 25 * minutes) * len(STOPS)
 
 
 check_run("clips")
+check_run("clips", "--before", "5m", "--after", "0s", before_ms=300_000, after_ms=0)  # This sets each clip aside.
 
 late_ms = 5
 check_run("disordered", "--max-disorder", "5ms")
 check_run("disordered", "--max-disorder", "50ms")  # This searches for each clip again.
+
+STOPS = {"restart": STOPS["restart"]}  # The longest window has 360 MB of records.
+check_run("longest", "--before", "1h", "--after", "1h", "--max-disorder", "5ms", before_ms=3_600_000, after_ms=3_600_000)
