@@ -15,6 +15,9 @@ pub data Margins { before: Margin, after: Margin }
 pub data Window { first: Moment, last: Moment }
 
 pub fn Window.around(stop: Moment, margins: Margins) -> Window {
+  // The stop itself is always in its window.
+  claim result.first <= stop <= result.last
+
   Window { first: stop - margins.before, last: stop + margins.after }
 }
 

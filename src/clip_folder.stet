@@ -147,6 +147,17 @@ pub fn ClipFolder.offer(
       }
   }
 
+  // A window is only recorded once the clips that go beyond it are set aside.
+  claim before ClipFolder.record_cut(_, _, _, _) {
+    Stop.has_margins(_, margins) returned true
+      or ClipFolder.set_aside_beyond(_, _, Window.around(incident.stopped_at, margins)) returned _
+  }
+
+  // No clip is complete if it failed a comparison with those that were set aside for their window.
+  claim if succeeds and result.is_complete {
+    ClipFolder.has_all_aside called and every ClipFolder.has_all_aside returned has_all { has_all }
+  }
+
   stop = @stop_of(incident)
   window = Window.around(incident.stopped_at, margins)
   is_new_window = not stop.has_margins(margins)
@@ -234,7 +245,7 @@ fn ClipFolder.save(self, id: Str, found: Clip, has_all_aside: Bool) -> Saved {
   }
 
   // A clip is only called complete if it was given that name.
-  claim if succeeds and result.is_complete { ClipFolder.complete_path called }
+  claim if succeeds and result.is_complete { has_all_aside and ClipFolder.complete_path called }
 
   claim before io.save(_, bytes, _) { bytes == found.contents() }
 
