@@ -158,6 +158,13 @@ pub fn ClipFolder.offer(
     ClipFolder.has_all_aside called and every ClipFolder.has_all_aside returned has_all { has_all }
   }
 
+  claim before ClipFolder.save(_, _, _, has_passed) {
+    if has_passed {
+      ClipFolder.has_all_aside called
+        and every ClipFolder.has_all_aside returned has_all { has_all }
+    }
+  }
+
   stop = @stop_of(incident)
   window = Window.around(incident.stopped_at, margins)
   is_new_window = not stop.has_margins(margins)
