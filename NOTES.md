@@ -1,9 +1,7 @@
 # Notes
 
 ## Open questions
-The ticket for `--before` and `--after` doesn't say what becomes of clips that were cut for another window. The last five rules below are guesses that keep rules 1, 5, 7 and 9.
-
-- Should a complete clip that's longer than a run asks for count as "already complete"? It doesn't, so that `ID.log` has exactly the window of the last run that called it complete. So a run without the options sets aside a clip of five minutes and cuts the usual one, or exits 1 if that log is gone.
+None.
 
 ## Rules that must always hold
 These hold within the limits that README.md lists, which the owner has accepted.
@@ -45,7 +43,7 @@ These hold within the limits that README.md lists, which the owner has accepted.
 - Clips with no stop on record count as cut for the incident as the next run finds it listed, even if that run names only other incidents.
 - A changed incident's clips are set aside in the order complete, partial, earlier. Its line says so even if its search then fails, but not if it had no clips.
 - An incident whose `ID.stop.json` is damaged fails, and its clips are left alone.
-- A complete clip that was cut for another window, longer or shorter, is searched for again, and stays or counts as the partial one as it would for `--max-disorder`. Clips with no window on record were cut for 30s each way.
+- A complete clip that was cut for another window, longer or shorter, is searched for again, and stays or counts as the partial one as it would for `--max-disorder`. So a longer one isn't "already complete". Clips with no window on record were cut for 30s each way.
 - If it stays because the new clip can't be called complete, the line is "kept its clip of another window, as the log doesn't cover this one", and the run exits 1.
 - Before a clip of a new window is saved, each of the incident's clips that has a record outside that window is set aside as superseded. The line then ends with "; set aside its old clips, as the window has changed".
 - A partial clip of another window stays as it is if the new clip is only a part of it, and lacks some of what it has in the new window.

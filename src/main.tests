@@ -277,12 +277,27 @@ test "a run that can't begin names what's wrong, even if its clip is already com
     ("--out clips --before 1h --after 60m A", "INCIDENTS_URL"),
     ("--out clips --before=-1s", "--before"),
     ("--out clips --before 5m --after 3601s", "--after"),
+    ("--out clips --max-drift=-1s", "--max-drift"),
+    ("--out clips --max-probe many", "--max-probe"),
   )
 
   scenarios.run(main, autostart: false, () => {
     write_file("clips/A.log", "2027-01-01T00:16:40.000000Z [1000.000] go\n")
     outcome = run_command(command)
     expect outcome.exit_code == 2 and outcome.stdout == "" and outcome.stderr.contains(culprit)
+  })
+}
+
+test "a run that can't begin leaves a complete clip and a partial one as they were" {
+  command = each("--out clips", "--out clips --before 5m --after 0s A")
+  scenarios.run(main, autostart: false, () => {
+    write_file("clips/A.log", "2027-01-01T00:16:40.000000Z [1000.000] go\n")
+    write_file("clips/A.log.partial", "2027-01-01T00:16:41.000000Z [1001.000] go\n")
+    files = saved_clips()
+
+    expect run_command(command)
+      == CommandResult { exit_code: 2, stderr: "logclips: INCIDENTS_URL isn't set\n" }
+    expect saved_clips() == files
   })
 }
 
