@@ -5,6 +5,7 @@ import server/scenarios {
   CommandResult, FakeResponse, PeerRequest, Peers, main_host, peer_address, read_file, run_command,
   set_peer, write_file,
 }
+import ./manifest { Restart }
 import ./robot { File, Robot, at, clip_of }
 
 with scenarios
@@ -50,17 +51,15 @@ fn Site.serve(edit self, name: Str, file_name: Str, range: Str) -> FakeResponse 
     else return FakeResponse { status: 404 }
   [start, last] = range.trim_prefix("bytes=").split('-').filter_map(digits => digits.to_int())
     else panic("a file is only ever asked for by range")
-  if start >= file.text.size { return FakeResponse { status: 416 } }
+  bytes = file.served()
+  if start >= bytes.size { return FakeResponse { status: 416 } }
 
-  end = min(last + 1, file.text.size)
+  end = min(last + 1, bytes.size)
   @downloads.push(Download { robot: name, file: file.name, version: file.version, start, end })
   FakeResponse {
     status: 206,
-    headers: [
-      ("etag", file.version),
-      ("content-range", "bytes {start}-{end - 1}/{file.text.size}"),
-    ],
-    body: file.text[start..end],
+    headers: [("etag", file.version), ("content-range", "bytes {start}-{end - 1}/{bytes.size}")],
+    binary_body: copy bytes[start..end],
   }
 }
 
@@ -1942,5 +1941,69 @@ test "over any windows, a complete clip is exactly the run's, and no record is l
       saved = saved_clips().join("")
       expect found.all(uptime => saved.contains(go_lines(uptime, uptime)))
     }
+  })
+}
+
+// ## Logs that can't be read
+
+fn go_file(name: Str, first: Int, last: Int) -> File { File { name, text: go_lines(first, last) } }
+
+fn restart_at(second: Int, file: Str, offset: Size = 0) -> Restart {
+  Restart { at: at(new_year + second), file, offset }
+}
+
+// Like `serve_log`, for several files.
+fn serve_files(files: [File], restarts: [Restart] = [restart_at(0, "f")]) {
+  Peers.set_robot("r", Robot { files, restarts })
+  Peers.set_entries([entry("A", "r", "2027-01-01T00:16:40Z")])
+}
+
+fn failure(message: Str) -> CommandResult {
+  CommandResult { exit_code: 1, stderr: "logclips: A: {message}\n" }
+}
+
+fn is_gzipped(name: Str) -> Text { "{name} is gzipped, and could hold part of the window" }
+
+fn has_no_record(restart: Str) -> Text {
+  "the stop's startup, from the restart at 2027-01-01T{restart}.000Z, has lines but no record"
+}
+
+test "an incident fails while a gzipped file could hold part of its window" {
+  start = each(900, 990)
+  (f, g, h) = (go_file("f", 0, start - 1), go_file("g", start, 1099), go_file("h", 1100, 2999))
+  with_site(() => {
+    serve_files([f, g.gzipped(), h])
+    Peers.add_stop("B", "r", new_year + 2000)
+    expect run_for("")
+      == CommandResult { ..failure(is_gzipped("g.gz")), stdout: "B: 61 records, complete\n" }
+    expect clip_names().is_empty()
+
+    serve_files([f, g, h])
+    expect run_for("") == complete_result(61)
+  })
+}
+
+test "an incident fails if its stop's startup has lines, but no record" {
+  foreign = File { name: "g", text: go_lines(0, 2999).replace("[", "<6>[") }
+  with_site(() => {
+    serve_files(
+      [go_file("f", 0, 99), foreign, go_file("h", 0, 99)],
+      [restart_at(-3600, "f"), restart_at(0, "g"), restart_at(3600, "h")],
+    )
+
+    expect run_for("") == failure(has_no_record("00:00:00"))
+    expect clip_names().is_empty()
+  })
+}
+
+test "a startup after the stop needn't have a record" {
+  logged = go_lines(0, 1004)
+  with_site(() => {
+    serve_files(
+      [File { name: "f", text: logged + "booting\n" }, go_file("g", 0, 2999)],
+      [restart_at(0, "f"), restart_at(1010, "f", logged.size), restart_at(1020, "g")],
+    )
+
+    expect run_for("") == complete_result(46)
   })
 }

@@ -1,5 +1,6 @@
 // A robot for tests. It notes the real time of each record as it writes it, so it knows what a clip
 // should hold without searching or parsing anything.
+import gzip
 import time
 import ./manifest { LogFile, Manifest, Restart }
 
@@ -8,7 +9,16 @@ pub fn at(second: Int) -> Moment {
   (time.parse("2027-03-01T08:00:00Z") else panic("this is a valid time")) + 1s * second
 }
 
-pub data File { name: Text, version: Text = `"v1"`, text: Text = "" }
+// `packed` is what the server has in place of the text.
+pub data File { name: Text, version: Text = `"v1"`, text: Text = "", packed: List<u8>? = none }
+
+pub fn File.gzipped(self) -> File {
+  File { ..self, name: "{@name}.gz", packed: gzip.compress(@text) }
+}
+
+pub fn File.served(self) -> [u8] {
+  if @packed is some(bytes) { bytes } else { @text.bytes }
+}
 
 // `position` counts every byte that the robot has written, even those in files that are gone.
 pub data Written { second: Int, text: Text, position: Int }
@@ -86,7 +96,7 @@ pub fn Robot.restart(edit self) {
 
 pub fn Robot.manifest(self) -> Manifest {
   files =
-    @files.map(file => LogFile { name: file.name, version: file.version, size: file.text.size })
+    @files.map(file => LogFile { name: file.name, version: file.version, size: file.served().size })
   Manifest { files, restarts: @restarts }
 }
 
