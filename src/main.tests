@@ -2007,3 +2007,81 @@ test "a startup after the stop needn't have a record" {
     expect run_for("") == complete_result(46)
   })
 }
+
+type Format = plain | gzipped | foreign
+
+// A file that has two records or more, ten seconds apart.
+data Stretch { more: Tens, format: Format, has_restarted: Bool }
+
+// `startup` counts from 0, and `seconds` has the times of the file's records.
+data Logged { file: File, format: Format, startup: Int, seconds: List<Int> }
+
+type Place = Int where 0 <= it <= 15  // in tens of seconds
+
+test "whichever files can't be read, an incident fails exactly if its stop could be hidden in them" (
+  stretches: [Stretch; 4],
+  place: Place,
+  reach: Tens,
+  disorder: Tens,
+) {
+  // The log's two ends are plain, and are beyond every window.
+  edge = Stretch { more: 2, format: :plain, has_restarted: false }
+  var source = Robot { files: [], restarts: [], now: new_year }, logged = List<Logged>()
+  for index, stretch in [edge, edge][..] + stretches[..] + List.filled(5, edge) {
+    source.files.push(File { name: "file{index}" })
+    if index == 0 or stretch.has_restarted { source.restart() }
+    seconds = List.filled_by(2 + stretch.more, tens => source.now + 10 * tens)
+    for _ in seconds {
+      source.log("go")
+      source.now += 10
+    }
+
+    edit file = source.files[index]
+    match stretch.format {
+      :plain => {}
+      :gzipped => file.packed = file.gzipped().packed
+      :foreign => file.text = file.text.replace("[", "<6>[")
+    }
+
+    logged.push(Logged { file, format: stretch.format, startup: source.restarts.size - 1, seconds })
+  }
+
+  stop = new_year + 70 + 10 * place
+  (first, last) = (stop - 10 * reach, stop + 10 * reach)
+  readable = logged.filter(one => one.format is :plain)
+  var reasons = List<Text>()
+  for one in logged.filter(one => one.format is :gzipped) {
+    around = readable.filter(other => other.startup == one.startup).flat_map(other => other.seconds)
+    if source.restarts[one.startup].at <= at(last)
+        and (source.restarts.get(one.startup + 1)?.at else at(last)) + 10s >= at(first)
+        and not around.any(second => last + 10 * disorder < second < one.seconds[0])
+        and not around.any(second => one.seconds[0] < second < first - 10 * disorder) {
+      reasons.push(is_gzipped(one.file.name))
+    }
+  }
+
+  own = source.restarts.count(restart => restart.at <= at(stop)) - 1
+  if not readable.any(one => one.startup == own)
+      and logged.any(one => one.startup == own and one.file.served().has('\n')) {
+    reasons.push(has_no_record("{source.restarts[own].at}"[11..19]))
+  }
+
+  with_site(() => {
+    Peers.set_robot("r", source)
+    Peers.add_stop("A", "r", stop)
+    outcome = run_for(
+      "--before {10 * reach}s --after {10 * reach}s --max-disorder {10 * disorder}s --max-drift 10s"
+    )
+
+    if not reasons.is_empty() {
+      expect outcome == failure(reasons.join("; ")) and clip_names().is_empty()
+    } else {
+      expect outcome.exit_code == 0
+    }
+
+    // Whatever the rule above says, no gzipped file costs a complete clip a record.
+    if outcome.exit_code == 0 and logged.all(one => one.format is not :foreign) {
+      expect read_file("clips/A.log") == clip_of(source.written, stop, 10 * reach, 10 * reach)
+    }
+  })
+}
