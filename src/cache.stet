@@ -102,6 +102,9 @@ pub fn Cache.discard_file(edit self, name: Str) {
   @blocks.retain((held, _) => held.name != name)
 }
 
+// Whether the file's first bytes can be read with no download.
+pub fn Cache.has_start(self, file: LogFile) -> Bool { @has(file, 0) }
+
 fn key(file: LogFile, index: Int) -> BlockKey {
   BlockKey { name: file.name, version: file.version, index }
 }

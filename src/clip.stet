@@ -28,9 +28,17 @@ pub data Tolerance { max_drift: Duration, max_disorder: Disorder, max_probe_byte
 // A record of the startup that has this index, with its timestamp translated to the wall clock.
 pub data Entry { at: Moment, startup: Size, record: Record }
 
+// A startup that could reach the window, and where in it the window's records could be.
+pub data Searched { startup: Startup, stretch: search.Stretch }
+
 // A record that's no more than `max_disorder` past an edge doesn't cover that edge, since others
 // inside the window may have come before it and been rotated away, or may not be written yet.
-pub data Clip { entries: List<Entry>, covers_start: Bool, covers_end: Bool }
+pub data Clip {
+  entries: List<Entry>,
+  covers_start: Bool,
+  covers_end: Bool,
+  searched: List<Searched>,
+}
 
 pub fn Clip.is_complete(self) -> Bool { @covers_start and @covers_end }
 
@@ -56,7 +64,7 @@ pub fn cut<E>(
   unlisted_reach = if startups[0].span.start > 0 { tolerance.max_drift } else { 0s }
   covers_start = startups[0].at + unlisted_reach < window.first
 
-  var clip = Clip { entries: [], covers_start, covers_end: true }
+  var clip = Clip { entries: [], covers_start, covers_end: true, searched: [] }
   for index, startup in startups {
     invariant every entry in clip.entries {
       entry.startup < index and window.first <= entry.at <= window.last
@@ -74,6 +82,7 @@ pub fn cut<E>(
     if next is some(later) and later.at + tolerance.max_drift < window.first { continue }
 
     found = search_startup(startup, window, tolerance, read)
+    clip.searched.push(Searched { startup, stretch: found.stretch })
 
     // Several startups may begin where the log does, if their older files are gone.
     may_have_lost_start = startup.span.start == startups[0].span.start

@@ -222,7 +222,8 @@ test "a window in which the robot was off is complete and empty" {
   source.now = 500
   source.restart()
 
-  expect cut_from(source, 300) == Clip { entries: [], covers_start: true, covers_end: true }
+  clip = cut_from(source, 300)
+  expect clip.entries.is_empty() and clip.covers_start and clip.covers_end
 }
 
 test "a startup whose clock ran fast is searched as far as the drift allows" {

@@ -8,7 +8,7 @@ import io
 import printf
 import settings
 import web
-import ./clip { Margin, Margins, Tolerance, Window }
+import ./clip { Margin, Margins, Tolerance }
 import ./clip_folder { ClipFolder }
 import ./incidents { Incident }
 import ./log_server { LogServer }
@@ -99,7 +99,7 @@ fn cut_and_save(
   claim before ClipFolder.offer(_, _, _, recorded, max_disorder) {
     recorded == margins
       and max_disorder == tolerance.max_disorder
-      and RobotLog.cut(_, Window.around(incident.stopped_at, margins), tolerance) returned _
+      and RobotLog.cut(_, incident.stopped_at, margins, tolerance) returned _
   }
 
   if folder.has_complete(incident.id) {
@@ -109,7 +109,7 @@ fn cut_and_save(
     }
   }
 
-  found = log.cut(Window.around(incident.stopped_at, margins), tolerance) catch e {
+  found = log.cut(incident.stopped_at, margins, tolerance) catch e {
     fail error.other(match e {
       error.Error(cause) => "can't read the log of {incident.robot}: {cause}"
       manifest.Flaw(flaw) => "the manifest of {incident.robot} is wrong: {flaw.message}"

@@ -1962,7 +1962,9 @@ fn failure(message: Str) -> CommandResult {
   CommandResult { exit_code: 1, stderr: "logclips: A: {message}\n" }
 }
 
-fn is_gzipped(name: Str) -> Text { "{name} is gzipped, and could hold part of the window" }
+fn is_gzipped(name: Str) -> Text {
+  "the file {name} is gzipped, and could hold part of the window"
+}
 
 fn has_no_record(restart: Str) -> Text {
   "the stop's startup, from the restart at 2027-01-01T{restart}.000Z, has lines but no record"
@@ -2083,5 +2085,101 @@ test "whichever files can't be read, an incident fails exactly if its stop could
     if outcome.exit_code == 0 and logged.all(one => one.format is not :foreign) {
       expect read_file("clips/A.log") == clip_of(source.written, stop, 10 * reach, 10 * reach)
     }
+  })
+}
+
+test "the line after a gzipped file shows where that ends, unless it's out of order" {
+  (line, is_clear) = each(("[969.999] go", true), ("[970.000] go", false), ("[5.0] quoted", false))
+  rest = File { name: "h", text: "{line}\n{go_lines(970, 2999)}" }
+  with_site(() => {
+    serve_files([go_file("f", 0, 899), go_file("g", 900, 968).gzipped(), rest])
+    expect run_for("") == if is_clear { complete_result(61) } else { failure(is_gzipped("g.gz")) }
+  })
+}
+
+test "a gzipped file is found though the stop's startup begins partway into it" {
+  packed = go_file("g", 0, 2999).gzipped()
+  offset = each(3000, packed.served().size - 1)
+  with_site(() => {
+    serve_files(
+      [packed, go_file("h", 1100, 2999)],
+      [restart_at(-9000, "g.gz"), restart_at(0, "g.gz", offset)],
+    )
+    expect run_for("") == failure(is_gzipped("g.gz"))
+  })
+}
+
+test "a file is gzipped if it begins with 1f 8b, whatever its name and its other bytes" {
+  text = go_lines(960, 1099)
+  start: u16 = each(0x1f8b, 0x1f8c, 0x0a8b)
+  middle = File { name: "g", packed: concat([start.be_bytes(), text]) }
+  with_site(() => {
+    serve_files([go_file("f", 0, 959), middle, go_file("h.gz", 1100, 2999)])
+    expect run_for("")
+      == if start == 0x1f8b { failure(is_gzipped("g")) } else { complete_result(61) }
+  })
+}
+
+test "the start of a plain file isn't downloaded to see whether it's gzipped" {
+  (logged, booting) = (go_lines(0, 2999), each("", "booting\n", "\u{0}\n[0.0] booting\n"))
+  with_site(() => {
+    serve_files(
+      [File { name: "f", text: logged + booting }, go_file("g", 1000, 2999)],
+      [restart_at(-9000, "f"), restart_at(0, "f", logged.size)],
+    )
+
+    expect run_for("") == complete_result(31)
+    expect not Peers.downloads.any(one => one.file == "f" and one.start == 0)
+  })
+}
+
+test "a stop's startup that has no whole line logged nothing" {
+  with_site(() => {
+    serve_files(
+      [go_file("f", 0, 99), File { name: "g", text: each("", "booti") }, go_file("h", 0, 99)],
+      [restart_at(-3600, "f"), restart_at(0, "g"), restart_at(3600, "h")],
+    )
+
+    expect run_for("") == complete_result(0)
+  })
+}
+
+test "a clip that the log doesn't cover is still saved as partial beside a gzipped file" {
+  with_site(() => {
+    serve_files([go_file("f", 0, 899), go_file("g", 900, 989).gzipped(), go_file("h", 990, 1009)])
+    expect run_for("")
+      == partial_result("19 records, partial, as the log doesn't go past the window yet")
+  })
+}
+
+test "a saved clip stays as it is once its log has been gzipped" {
+  (f, g, h) = (go_file("f", 0, 899), go_file("g", 900, 1099), go_file("h", 1100, 2999))
+  with_site(() => {
+    serve_files([f, g, h])
+    expect run_for("").exit_code == 0
+    files = saved_clips()
+
+    serve_files([f, g.gzipped(), h])
+    expect run_for("--before 5m") == failure(is_gzipped("g.gz"))
+    expect clip_names() == ["A.log"] and saved_clips() == files
+    expect_reused("")
+  })
+}
+
+test "whenever a gzipped file is unzipped during a search, the plain one is clipped" {
+  (f, g, h) = (go_file("f", 0, 899), go_file("g", 900, 1099), go_file("h", 1100, 2999))
+  with_site(() => {
+    serve_files([f, g.gzipped(), h])
+    expect run_for("").exit_code == 1
+
+    calls = Peers.calls
+    Peers.change_after(calls + each(2..calls), Robot {
+      files: [f, g, h],
+      restarts: [restart_at(0, "f")],
+    })
+
+    Peers.set_robot("r1", Robot { files: [f, g.gzipped(), h], restarts: [restart_at(0, "f")] })
+    Peers.set_entries([entry("A", "r1", "2027-01-01T00:16:40Z")])
+    expect run_for("") == complete_result(61)
   })
 }

@@ -1,10 +1,11 @@
 // One robot's log on the server, with what has been downloaded from it so far.
 import tasks
 import ./cache { Cache, downloads_match }
-import ./clip { Clip, Tolerance, Window }
+import ./clip { Clip, Margins, Tolerance, Window }
 import ./log_server { LogServer, Replaced }
 import ./manifest { Manifest, Stored, are_stored, bytes_in, log_of }
 import ./search { Span }
+import ./unreadable
 
 const max_attempts = 5
 
@@ -18,24 +19,24 @@ pub fn RobotLog.new(server: LogServer, robot: Str) -> RobotLog {
 }
 
 // Starts again whenever a file is replaced, after a pause for the manifest to catch up.
-pub fn RobotLog.cut(edit self, window: Window, tolerance: Tolerance) -> Clip {
+pub fn RobotLog.cut(edit self, stop: Moment, margins: Margins, tolerance: Tolerance) -> Clip {
   // A clip is the last search's, and never one that was given up.
   claim if succeeds { last RobotLog.try_cut returned found and found == result }
 
   for attempt in 1..max_attempts {
-    return @try_cut(window, tolerance) catch Replaced(_) {
+    return @try_cut(stop, margins, tolerance) catch Replaced(_) {
       _ = tasks.sleep(1s * attempt)
       continue
     }
   }
 
-  @try_cut(window, tolerance)
+  @try_cut(stop, margins, tolerance)
 }
 
-fn RobotLog.try_cut(edit self, window: Window, tolerance: Tolerance) -> Clip {
+fn RobotLog.try_cut(edit self, stop: Moment, margins: Margins, tolerance: Tolerance) -> Clip {
   // A clip is only given out if, after it was cut, the server still listed the log that it's from.
   claim if succeeds {
-    any RobotLog.cut_listed(_, listed, _, _) returned found {
+    any RobotLog.cut_listed(_, listed, _, _, _) returned found {
       found == result and last LogServer.manifest returned latest and latest.continues(listed)
     }
   }
@@ -47,9 +48,9 @@ fn RobotLog.try_cut(edit self, window: Window, tolerance: Tolerance) -> Clip {
   claim never uses LogServer.download except [RobotLog.cut_listed]
 
   listed = @confirmed.take() else @list()
-  found = @cut_listed(listed, window, tolerance) catch search.Damage(damage) {
+  found = @cut_listed(listed, stop, margins, tolerance) catch Damaged(damaged) {
     @confirm(listed)  // A log that changed during the search may only have looked damaged.
-    fail Damaged { message: describe(damage, listed) }
+    fail damaged
   }
 
   @confirm(listed)
@@ -77,8 +78,30 @@ fn RobotLog.confirm(edit self, listed: Manifest) {
   @confirmed = latest
 }
 
-fn RobotLog.cut_listed(edit self, listed: Manifest, window: Window, tolerance: Tolerance) -> Clip {
-  clip.cut(listed.startups(), window, tolerance, span => @read(listed, span))
+fn RobotLog.cut_listed(
+  edit self,
+  listed: Manifest,
+  stop: Moment,
+  margins: Margins,
+  tolerance: Tolerance,
+) -> Clip {
+  window = Window.around(stop, margins)
+  found = clip.cut(
+    listed.startups(),
+    window,
+    tolerance,
+    span => @read(listed, span),
+  ) catch search.Damage(damage) {
+    fail Damaged { message: describe(damage, listed) }
+  }
+
+  if not found.is_complete() { return found }
+
+  begun = Set.of(listed.files.filter(file => @cache.has_start(file)).map(file => file.name))
+  context = unreadable.Context { listed, begun, window, max_disorder: tolerance.max_disorder }
+  reasons = unreadable.find(found, stop, context, span => @read(listed, span))
+  if not reasons.is_empty() { fail Damaged { message: unreadable.describe(reasons) } }
+  found
 }
 
 // The cache is shown every manifest, since a file that shrinks may have grown back by the next one.

@@ -31,7 +31,16 @@ pub data Query {
 // either side of them. If an older file is gone, the whole log's first line may be the tail of a
 // message that quotes a timestamp. So it's never among the records, and no startup's first line
 // counts as an earlier one.
-pub data Excerpt { records: List<Record>, has_earlier: Bool, has_later: Bool }
+pub data Excerpt { records: List<Record>, has_earlier: Bool, has_later: Bool, stretch: Stretch }
+
+// The part of the whole log that could hold records in the window, all of which the search has
+// read. It runs from the last record that's more than `max_disorder` before the window to the next
+// that's more than that after it, or else to the startup's ends.
+pub data Stretch {
+  span: Span,
+  earlier: Duration?,   // the timestamp of the record that it begins with, if it's such a one
+  first_record: Size?,  // where the first record is that begins in it or at its end
+}
 
 // `position` is where in the whole log a record begins that's later than is allowed.
 pub type Damage = out_of_order(position: Size, lateness: Duration) | no_record
@@ -176,6 +185,21 @@ pub fn excerpt<E>(query: Query, read: fn(Span) -> List<u8> fails E) -> Excerpt {
       or nearby.any(record => record.mark.at > 0 and record.mark.uptime < low),
     has_later: beyond is not none or nearby.any(record => record.mark.uptime > high),
     records: nearby.filter(record => query.first <= record.mark.uptime <= query.last),
+    stretch: stretch_among(query, nearby, beyond),
+  }
+}
+
+// `beyond` is the record after those that are `nearby`.
+fn stretch_among(query: Query, nearby: [Record], beyond: Mark?) -> Stretch {
+  opening = nearby.find_last_where(record => record.mark.uptime < query.first - query.max_disorder)
+  earlier = opening.map(index => nearby[index].mark)
+  rest = nearby[(opening else 0)..]
+  later = rest.first_where(record => record.mark.uptime > query.last + query.max_disorder)?.mark
+    else beyond
+  Stretch {
+    span: query.in_whole_log(earlier?.at else 0, later?.at else query.log_size),
+    earlier: earlier?.uptime,
+    first_record: (rest.first()?.mark else beyond).map(mark => query.origin + mark.at),
   }
 }
 
