@@ -3,7 +3,7 @@ import json
 import tasks
 import server/scenarios {
   CommandResult, FakeResponse, PeerRequest, Peers, main_host, peer_address, read_file, run_command,
-  set_peer, write_file,
+  read_file_bytes, remove_file, set_peer, write_file,
 }
 import ./manifest { Restart }
 import ./robot { File, Robot, at, clip_of }
@@ -2181,5 +2181,45 @@ test "whenever a gzipped file is unzipped during a search, the plain one is clip
     Peers.set_robot("r1", Robot { files: [f, g.gzipped(), h], restarts: [restart_at(0, "f")] })
     Peers.set_entries([entry("A", "r1", "2027-01-01T00:16:40Z")])
     expect run_for("") == complete_result(61)
+  })
+}
+
+// ## Clips that are put back
+
+const lacks_partial = `"clips/A.log" lacks a record or a line that "clips/A.log.partial" has`
+
+fn rename_clip(from: Str, to: Str) {
+  write_file("clips/{to}", read_file_bytes("clips/{from}") else panic("the clip is there"))
+  remove_file("clips/{from}")
+}
+
+test "a clip that's put back doesn't cost the partial one" {
+  with_site(() => {
+    serve_log(go_lines(0, 1009))
+    expect run_for("--before 5m --after 0s").exit_code == 0
+    expect run_for("").exit_code == 1 and logged_in("clips/A.log.partial") == go_lines(970, 1009)
+    rename_clip("A.log.superseded-1", "A.log")
+    files = saved_clips()
+
+    for options in ["", "--before 5m --after 0s", "--max-disorder 1s"] {
+      expect run_for(options) == failure(lacks_partial)
+      expect clip_names() == ["A.log", "A.log.partial"] and saved_clips() == files
+    }
+
+    Peers.set_entries([entry("A", "r", "2027-01-01T00:15:00Z")])
+    expect run_for("") == complete_result(61, set_aside)
+    expect logged_in("clips/A.log.superseded-1") == go_lines(700, 1000)
+    expect logged_in("clips/A.log.superseded-2") == go_lines(970, 1009)
+  })
+}
+
+test "a partial clip is deleted if the complete one has all of it" {
+  with_site(() => {
+    serve_log(go_lines(0, 1099))
+    expect run_for("").exit_code == 0
+    write_file("clips/A.log.partial", plain_robot(980).expected_clip(new_year + 1000))
+
+    expect_reused("")
+    expect clip_names() == ["A.log"]
   })
 }
