@@ -2223,3 +2223,42 @@ test "a partial clip is deleted if the complete one has all of it" {
     expect clip_names() == ["A.log"]
   })
 }
+
+table Slot   | file: Str {
+  complete   | "A.log"
+  partial    | "A.log.partial"
+  earlier    | "A.log.earlier-1"
+  superseded | "A.log.superseded-1"
+}
+
+// The user gives one of the folder's clips this name, if it's free, and then makes a run.
+data Shuffle { clip: Tens, to: Slot, run: WindowRun, disorder: Tens }
+
+test "however clips are renamed between runs, no run loses a saved record" (
+  shuffles: [Shuffle; 4],
+) {
+  with_site(() => {
+    serve_log(go_lines(950, 1009))
+    expect run_for("--before 40s --after 0s").exit_code == 0 and run_for("").exit_code == 1
+
+    var end = 1009
+    for index, Shuffle { clip, to, run, disorder } in shuffles {
+      names = clip_names()
+      if not names.has(to.file) { rename_clip(names[clip % names.size], to.file) }
+      saved = clip_names()
+        .flat_map(name => (logged_in("clips/{name}") else "").lines().map(line => "{line}"))
+
+      end += 15 * run.gains
+      start = if run.loss is :start { 990 } else { 950 }
+      log = go_lines(start, end)
+        .replace(if run.loss is :record { "[1005.000] go\n" } else { "?" }, "")
+      serve_log(log, "\"v{index + 2}\"")
+      _ = run_for(
+        "--before {20 * run.before}s --after {20 * run.after}s --max-disorder {disorder}ms"
+      )
+
+      kept = saved_clips().join("")
+      expect saved.all(line => kept.contains(line))
+    }
+  })
+}
