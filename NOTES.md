@@ -12,7 +12,7 @@ These hold within the limits that README.md lists, which the owner has accepted.
 4. If a file is replaced during a search, nothing that was read from it earlier goes into the clip.
 5. A clip that may be missing records never looks complete.
 6. The slow connection isn't wasted: a large log is probed and not downloaded, and clips that overlap share their downloads.
-7. Running again, with any window or `--max-disorder`, never loses a record that an earlier run saved, and saves any new ones that it finds.
+7. Running again, with any window or `--max-disorder`, never loses a record that an earlier run saved, even in a clip that the user has put back, and saves any new ones that it finds.
 8. A run never calls a clip complete if it was cut for another robot, time or window, even after a run was killed at any point.
 9. A new clip is never called complete while another of the same stop, not superseded, has a record that it lacks.
 10. A run never calls a clip complete unless it was cut with that run's `--max-disorder` or more, even after a run was killed at any point.

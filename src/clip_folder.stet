@@ -126,7 +126,24 @@ pub fn ClipFolder.was_cut_with(self, id: Str, margins: Margins, max_disorder: Di
     and stop.max_disorder_micros >= max_disorder.micros()
 }
 
-pub fn ClipFolder.remove_partial(self, id: Str) { io.remove(@partial_path(id)) }
+// A run that's killed may leave a partial clip beside the complete one. But so may a user who puts
+// a clip back, and this fails if the partial one is then the only copy of anything.
+pub fn ClipFolder.remove_spare_partial(self, id: Str) {
+  claim before io.remove(_, _) {
+    last ClipFolder.read_partial returned partial
+      and (partial.is_empty() or clip_text.has_all(_, partial) returned true)
+  }
+
+  (complete_path, partial_path) = (@complete_path(id), @partial_path(id))
+  partial = @read_partial(id)
+  if not partial.is_empty() and not clip_text.has_all(io.read(complete_path), partial) {
+    fail error.other(
+      "kept both clips, as {complete_path} lacks a record or a line that {partial_path} has"
+    )
+  }
+
+  io.remove(partial_path)
+}
 
 // Saves a clip that was cut with `margins` and `max_disorder`, unless one that was cut otherwise
 // has to stay.
@@ -294,7 +311,7 @@ fn ClipFolder.save(self, id: Str, found: Clip, has_all_aside: Bool) -> Saved {
 
   if is_complete {
     io.save(@complete_path(id), contents)
-    @remove_partial(id)
+    io.remove(@partial_path(id))
   } else {
     io.save(@partial_path(id), contents)
   }

@@ -103,7 +103,7 @@ fn cut_and_save(
   }
 
   if folder.has_complete(incident.id) {
-    folder.remove_partial(incident.id)  // An earlier run may have been killed before it did this.
+    folder.remove_spare_partial(incident.id)
     if folder.was_cut_with(incident.id, margins, tolerance.max_disorder) {
       return Outcome { summary: "already complete", is_complete: true }
     }

@@ -2186,7 +2186,8 @@ test "whenever a gzipped file is unzipped during a search, the plain one is clip
 
 // ## Clips that are put back
 
-const lacks_partial = `"clips/A.log" lacks a record or a line that "clips/A.log.partial" has`
+const lacks_partial =
+  "kept both clips, as clips/A.log lacks a record or a line that clips/A.log.partial has"
 
 fn rename_clip(from: Str, to: Str) {
   write_file("clips/{to}", read_file_bytes("clips/{from}") else panic("the clip is there"))
