@@ -22,6 +22,7 @@ shared type Site {
   calls: Int = 0,
   // What becomes of r1's files once there have been this many calls.
   changes: Map<Int, Robot> = Map(),
+  lagging: Robot? = none,  // what every manifest lists, if not the files as they are
 }
 
 Site is Peers {
@@ -37,7 +38,7 @@ Site is Peers {
         body: @answer else "\{\"incidents\":[{@stops.join(",")}]\}",
       }
       ["GET", "robots", name, "manifest"] if @robots.get(name) is some(source) => FakeResponse {
-        body: json.encode(source.manifest()),
+        body: json.encode((@lagging else source).manifest()),
       }
       ["GET", "robots", name, "files", file] => @serve(name, file, request.header("range") else "")
       else => FakeResponse { status: 404 }
@@ -78,6 +79,8 @@ fn Site.set_answer(edit self, answer: Str) { @answer = answer }
 fn Site.set_robot(edit self, name: Str, source: Robot) { @robots[name] = source }
 
 fn Site.change_after(edit self, calls: Int, changed: Robot) { @changes[calls] = changed }
+
+fn Site.keep_listing(edit self, listed: Robot) { @lagging = listed }
 
 with Peers = Site {}
 
@@ -2261,5 +2264,42 @@ test "however clips are renamed between runs, no run loses a saved record" (
       kept = saved_clips().join("")
       expect saved.all(line => kept.contains(line))
     }
+  })
+}
+
+// ## Live files that are edited
+
+fn live_robot(text: Str) -> Robot {
+  Robot { ..plain_robot(0), files: [File { name: "f", text }] }
+}
+
+test "a file that grows and then shrinks during a search is read again" {
+  secret = go_lines(0, 2999).replace("\n[5.000] go", "\n[5.000] {each("pin=1234", "pin=1")}")
+  with_site(() => {
+    Peers.set_robot("r1", live_robot(secret))
+    Peers.add_stop("A", "r1", new_year + 960)
+
+    // The incidents and the manifest are fetched first, and then come four downloads.
+    Peers.change_after(2, live_robot(secret + "[3000.000] go\n"))
+    Peers.change_after(6, live_robot(go_lines(0, 3000)))
+
+    expect run_for("") == complete_result(61)
+    expect logged_in("clips/A.log") == go_lines(930, 990)
+  })
+}
+
+test "a manifest that lags behind the downloads of a growing file doesn't show a replacement" {
+  with_site(() => {
+    Peers.keep_listing(live_robot(go_lines(0, 2999)))
+    for calls in 0..20 {
+      Peers.change_after(calls, live_robot(go_lines(0, 2999 + calls)))
+    }
+
+    Peers.add_stop("A", "r1", new_year + 1000)
+    Peers.add_stop("B", "r1", new_year + 1010)
+
+    expect run_for("").stdout == "A: 61 records, complete\nB: 61 records, complete\n"
+    expect Peers.calls == Peers.downloads.size + 4  // That's the list and three manifests.
+    expect_no_repeated_download()
   })
 }
