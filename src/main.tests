@@ -2303,3 +2303,29 @@ test "a manifest that lags behind the downloads of a growing file doesn't show a
     expect_no_repeated_download()
   })
 }
+
+type Excess = Int where 1 <= it <= 20
+
+test "whenever a live file's downloads show it shrinking, each clip has just what was logged" (
+  stops: [Stop; 3],
+  edit_calls: [Call; 2],
+  excesses: [Excess; 2],
+  is_lagging: Bool,
+) {
+  // Each edit shortens an early line, which moves every record, but never to below the listed size.
+  lengths = [excesses[0] + excesses[1], excesses[1], 0]
+  states = lengths.map(length => live_robot("[0.0] {"x".repeat(length)}\n{go_lines(1, 1300)}"))
+  listed = live_robot(go_lines(0, 1299))
+  with_site(() => {
+    Peers.set_robot("r1", listed)
+    if is_lagging { Peers.keep_listing(listed) }
+    Peers.change_after(2, states[0])
+    for index, calls in edit_calls.sorted() { Peers.change_after(2 + calls, states[index + 1]) }
+    for index, stop in stops { Peers.add_stop("stop{index}", "r1", new_year + 3 * stop) }
+
+    expect run_for("").exit_code == 0
+    for index, stop in stops {
+      expect logged_in("clips/stop{index}.log") == go_lines(3 * stop - 30, 3 * stop + 30)
+    }
+  })
+}
