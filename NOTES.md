@@ -35,7 +35,7 @@ These hold within the limits that README.md lists, which the owner has accepted.
 - A complete clip that was cut with less than the run's `--max-disorder` is searched for again. One with none on record was cut with 0s.
 - That clip and its `--max-disorder` stay if the search fails, or if the new clip can't be called complete and has no record or line that it lacks. A new clip can't be called complete if it lacks a record of that clip or an earlier one, even where the log goes past both ends of the window.
 - Otherwise that clip counts as the partial one. If it differs from the new clip, a run that's killed or can't save may leave it as `ID.log.partial`, for a later run to complete.
-- A file that's seen to shrink, in a manifest or a download, counts as replaced, even if its version is the same.
+- A file that's seen to shrink counts as replaced, even if its version is the same. That's when a manifest or a download gives less than the last manifest did, or a download gives less than an earlier one of the run. A manifest that gives less than a download may only be lagging, and doesn't count.
 - A search starts again if a restart is added, or if any file but the newest grows. It keeps its downloads.
 - An incident fails, with no clip, if its files change during five searches in a row. One incident's failure doesn't stop the others.
 - A manifest whose restarts are out of order, by time or by position, fails that robot's incidents.

@@ -1,5 +1,5 @@
 // Keeps what has been downloaded from one robot's files, so that probes and clips share it.
-import ./manifest { LogFile, Piece, Stored, bytes_in, contents_of }
+import ./manifest { LogFile, Piece, Replaced, Stored, bytes_in, contents_of }
 import ./search { Span }
 
 // Downloads are rounded out to whole blocks. A smaller one would be mostly HTTP headers.
@@ -12,8 +12,15 @@ pub const max_download_bytes = block_bytes * max_blocks_at_once
 // The version is part of the key, so a block can't be mistaken for part of a replacement.
 data BlockKey { name: Text, version: Text, index: Int }
 
-// `sizes` has each file's size when it was last listed, by name.
-pub type Cache { blocks: Map<BlockKey, List<u8>>, sizes: Map<Text, Size> }
+// `file_size` is that of the whole file at the time, if the server gave it.
+pub data Download { bytes: List<u8>, file_size: Int? }
+
+// A manifest may lag behind the downloads, so their sizes are kept apart.
+pub type Cache {
+  blocks: Map<BlockKey, List<u8>>,
+  listed_sizes: Map<Text, Size>,             // the latest, by name
+  downloaded_sizes: Map<(Text, Text), Int>,  // the latest, by name and version
+}
 
 // Every block has the bytes that its version of its file has there.
 pub spec fn Cache.agrees_with(self, stored: Stored) -> Bool {
@@ -24,17 +31,22 @@ pub spec fn Cache.agrees_with(self, stored: Stored) -> Bool {
 
 // Every download so far has given the bytes that were asked for.
 pub spec fn downloads_match(stored: Stored) -> Bool {
-  every download_piece(piece, _) returned bytes { bytes == bytes_in(stored, piece) }
+  every download_piece(piece, _) returned sent { sent.bytes == bytes_in(stored, piece) }
 }
 
 pub fn Cache.new() -> Cache {
   claim every stored: Stored { result.agrees_with(stored) }
 
-  Cache { blocks: Map(), sizes: Map() }
+  Cache { blocks: Map(), listed_sizes: Map(), downloaded_sizes: Map() }
 }
 
 // Returns a piece's bytes, and calls `download` for the parts of its file that aren't here yet.
-pub fn Cache.read<E>(edit self, piece: Piece, download: fn(Piece) -> List<u8> fails E) -> List<u8> {
+// Fails if one of those shows that the file has shrunk since an earlier one.
+pub fn Cache.read<E>(
+  edit self,
+  piece: Piece,
+  download: fn(Piece) -> Download fails E | Replaced,
+) -> List<u8> {
   // What was downloaded for other reads, files and versions makes no difference to the bytes.
   claim every stored: Stored {
     if (old self).agrees_with(stored) and downloads_match(stored) {
@@ -58,7 +70,14 @@ pub fn Cache.read<E>(edit self, piece: Piece, download: fn(Piece) -> List<u8> fa
 
     if not @has(file, index) {
       missing = Piece { file, span: @missing_run(file, index, end_index) }
-      @store(file, index, download_piece(missing, download))
+      sent = download_piece(missing, download)
+      if sent.file_size is some(size) {
+        edit known = @downloaded_sizes.get_or_insert((file.name, file.version), size)
+        if size < known { fail Replaced {} }
+        known = size
+      }
+
+      @store(file, index, sent.bytes)
     }
 
     block = @blocks.get(key(file, index)) else panic("a download fills the blocks that it's for")
@@ -70,7 +89,7 @@ pub fn Cache.read<E>(edit self, piece: Piece, download: fn(Piece) -> List<u8> fa
 }
 
 // Every download goes through here, so that the claims can speak of them.
-fn download_piece<E>(piece: Piece, download: fn(Piece) -> List<u8> fails E) -> List<u8> {
+fn download_piece<E>(piece: Piece, download: fn(Piece) -> Download fails E | Replaced) -> Download {
   download(piece)
 }
 
@@ -85,12 +104,15 @@ pub fn Cache.discard_replaced(edit self, files: [LogFile]) {
     if (old self).agrees_with(stored) { @agrees_with(stored) }
   }
 
-  intact = files.filter(file => file.size >= (@sizes.get(file.name) else 0))
+  intact = files.filter(file => file.size >= (@listed_sizes.get(file.name) else 0))
   @blocks.retain(
     (held, _) => intact.any(file => file.name == held.name and file.version == held.version)
   )
 
-  @sizes = Map.of(files, file => (file.name, file.size))
+  @downloaded_sizes.retain(
+    (held, _) => intact.any(file => file.name == held.0 and file.version == held.1)
+  )
+  @listed_sizes = Map.of(files, file => (file.name, file.size))
 }
 
 pub fn Cache.discard_file(edit self, name: Str) {
@@ -100,6 +122,7 @@ pub fn Cache.discard_file(edit self, name: Str) {
   }
 
   @blocks.retain((held, _) => held.name != name)
+  @downloaded_sizes.retain((held, _) => held.0 != name)
 }
 
 // Whether the file's first bytes can be read with no download.

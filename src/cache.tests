@@ -10,7 +10,7 @@ fn Cache.downloads_for(edit self, file: LogFile, start: Size, end: Size) -> List
   var downloads = List<(Int, Int)>()
   bytes = @read(piece, missing => {
     downloads.push((missing.span.start, missing.span.end))
-    bytes_of(missing)
+    Download { bytes: bytes_of(missing), file_size: file.size }
   })
 
   expect bytes == bytes_of(piece)
@@ -70,4 +70,29 @@ test "a file is discarded once it's listed as smaller than it last was" {
   expect cache.downloads_for(file, 0, 10) == []
   cache.discard_replaced([LogFile { ..file, size: 20 }])
   expect cache.downloads_for(file, 0, 10) == [(0, 10)]
+}
+
+fn Cache.read_with_size(edit self, file: LogFile, block: Size, file_size: Int?) {
+  span = Span { start: block * block_bytes, end: block * block_bytes + 1 }
+  _ = @read(Piece { file, span }, missing => Download { bytes: bytes_of(missing), file_size })
+}
+
+test "a download that gives a smaller size shows a replacement, until the file is discarded" {
+  file = LogFile { name: "a", version: "1", size: 10_000 }
+  var cache = Cache()
+  cache.discard_replaced([file])
+  cache.read_with_size(file, 0, 10_001)
+  cache.read_with_size(file, 1, 10_009)
+  cache.read_with_size(file, 2, none)
+  cache.read_with_size(LogFile { ..file, name: "b" }, 0, 10_000)
+  cache.discard_replaced([file])
+  expect cache.read_with_size(file, 3, 10_008) fails Replaced {}
+
+  if each(false, true) {
+    cache.discard_file("a")
+  } else {
+    cache.discard_replaced([LogFile { ..file, size: 9999 }])
+  }
+
+  cache.read_with_size(file, 3, 10_008)
 }

@@ -1,13 +1,10 @@
 // The server that holds the robots' logs.
 import error
 import web
-import ./cache
-import ./manifest { Manifest, Piece }
+import ./cache { Download }
+import ./manifest { Manifest, Piece, Replaced }
 
 pub data LogServer { api: web.Client }
-
-// A file isn't the one that the manifest listed.
-pub data Replaced {}
 
 // A proxy's copy could hide that a file has been replaced.
 const no_cache: (Str, Str) = ("cache-control", "no-cache")
@@ -18,7 +15,7 @@ pub fn LogServer.manifest(self, robot: Str) -> Manifest {
 }
 
 // Returns exactly this piece of this version of its file, or fails.
-pub fn LogServer.download(self, robot: Str, piece: Piece) -> List<u8> {
+pub fn LogServer.download(self, robot: Str, piece: Piece) -> Download {
   // `max_body` stops a server that ignores the range from sending the whole file.
   call = web.Request {
     headers: [("range", "bytes={byte_range(piece)}"), no_cache],
@@ -31,15 +28,16 @@ pub fn LogServer.download(self, robot: Str, piece: Piece) -> List<u8> {
   checked_body(sent.require_success(call), piece)
 }
 
-fn checked_body(take response: web.Response, piece: Piece) -> List<u8> {
+fn checked_body(take response: web.Response, piece: Piece) -> Download {
   claim if succeeds {
-    version_of(old response) == piece.file.version and result.size == piece.span.size()
+    version_of(old response) == piece.file.version and result.bytes.size == piece.span.size()
   }
 
   version =
     version_of(response) else fail error.other("the log server sent neither X-Log-Version nor ETag")
   if version != piece.file.version { fail Replaced {} }
-  if file_size(response, piece) is some(size) and size < piece.file.size { fail Replaced {} }
+  size_now = file_size(response, piece)
+  if size_now is some(size) and size < piece.file.size { fail Replaced {} }
 
   // A server may answer a range that covers the whole file as if none had been asked for.
   is_whole_file = response.status == 200 and piece.span.size() == piece.file.size
@@ -52,7 +50,7 @@ fn checked_body(take response: web.Response, piece: Piece) -> List<u8> {
     fail error.other("the log server sent other bytes of {piece.file.name} than were asked for")
   }
 
-  response.body
+  Download { bytes: response.body, file_size: size_now }
 }
 
 // A file server's ETag changes each time that a file grows, so one that serves a live log needs the

@@ -6,7 +6,7 @@ fn download_with(reply: web.SendResult, span: Span = Span { start: 2, end: 5 }) 
   var http = web.FakeHttp { replies: [reply] }
   server = LogServer { api: web.Client { site: web.site("https://logs.example") } }
   piece = Piece { file: LogFile { name: "a.log", version: "v1", size: 10 }, span }
-  with Http = edit http { server.download("r1", piece).utf8_lossy() }
+  with Http = edit http { server.download("r1", piece).bytes.utf8_lossy() }
 }
 
 fn partial(body: Str, range: Str = "bytes 2-4/10", etag: Str = "v1") -> web.SendResult {

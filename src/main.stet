@@ -114,7 +114,7 @@ fn cut_and_save(
       error.Error(cause) => "can't read the log of {incident.robot}: {cause}"
       manifest.Flaw(flaw) => "the manifest of {incident.robot} is wrong: {flaw.message}"
       robot_log.Damaged(damage) => damage.message
-      log_server.Replaced(_) => "the files of {incident.robot} don't match its manifest"
+      manifest.Replaced(_) => "the files of {incident.robot} don't match its manifest"
     })
   }
 

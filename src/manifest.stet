@@ -23,6 +23,9 @@ pub data Startup { at: Moment, span: Span }
 // A part of one file.
 pub data Piece { file: LogFile, span: Span }
 
+// A file isn't the one that the manifest listed.
+pub data Replaced {}
+
 pub table Flaw  | message: LogLine {
   repeated_file | "it lists a file twice"
   too_large     | "its files' sizes add up to more than any disk holds"

@@ -2,8 +2,8 @@
 import tasks
 import ./cache { Cache, downloads_match }
 import ./clip { Clip, Margins, Tolerance, Window }
-import ./log_server { LogServer, Replaced }
-import ./manifest { Manifest, Stored, are_stored, bytes_in, log_of }
+import ./log_server { LogServer }
+import ./manifest { Manifest, Replaced, Stored, are_stored, bytes_in, log_of }
 import ./search { Span }
 import ./unreadable
 
