@@ -1,9 +1,10 @@
 // These tests run the real main against fakes of the two servers.
+import io
 import json
 import tasks
 import server/scenarios {
-  CommandResult, FakeResponse, PeerRequest, Peers, main_host, peer_address, read_file, run_command,
-  read_file_bytes, remove_file, set_peer, write_file,
+  CommandResult, FakeResponse, PeerRequest, Peers, becomes_true, main_host, peer_address, read_file,
+  read_file_bytes, remove_file, run_command, set_peer, start_command, write_file,
 }
 import ./manifest { Restart }
 import ./robot { File, Robot, at, clip_of }
@@ -2327,5 +2328,34 @@ test "whenever a live file's downloads show it shrinking, each clip has just wha
     for index, stop in stops {
       expect logged_in("clips/stop{index}.log") == go_lines(3 * stop - 30, 3 * stop + 30)
     }
+  })
+}
+
+// ## Folders that are moved
+
+fn move_folder() {
+  main_host().run_function(() => {
+    io.rename("clips", "clips.old") catch e { panic("can't move the folder: {e}") }
+  })
+}
+
+test "a run whose folder is moved saves nothing in the one that takes its name" {
+  with_site(() => {
+    serve_log(go_lines(0, 2999))
+    set_peer("logs", :slow(1s))
+    first = start_command("--out clips")
+    expect becomes_true(1m, () => Peers.downloads.size >= 3)
+
+    move_folder()
+    Peers.set_entries([entry("A", "r", "2027-01-01T00:33:20Z")])
+    second = start_command("--out clips")
+    expect becomes_true(1m, () => read_file("clips/A.stop.json") is not none)
+    second.signal(:stop)
+    expect first.wait_for_exit(1m) == 0
+    second.signal(:kill)
+
+    expect run_for("") == complete_result(61)
+    expect clip_names() == ["A.log"] and logged_in("clips/A.log") == go_lines(1970, 2030)
+    expect logged_in("clips.old/A.log") == go_lines(970, 1030)
   })
 }
