@@ -142,6 +142,13 @@ fn cut_and_save(
 
 // Returns whether every clip is complete. One incident's failure doesn't stop the others.
 fn run(options: Options) -> Bool {
+  // A run only reaches files through the one folder that it opens, whatever that's called later.
+  claim io.Folder.open_or_create.calls.size <= 1
+  claim never uses files except [
+    io.Folder.open_or_create, io.Folder.lock, io.Folder.list_names, io.Folder.exists, io.Folder.read,
+    io.Folder.save, io.Folder.rename_new, io.Folder.remove,
+  ]
+
   (incident_server, logs) = connect()
   folder = ClipFolder.open(options.out.path())
   listed = incidents.fetch(incident_server) catch e {
