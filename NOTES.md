@@ -16,6 +16,7 @@ These hold within the limits that README.md lists, which the owner has accepted.
 8. A run never calls a clip complete if it was cut for another robot, time or window, even after a run was killed at any point.
 9. A new clip is never called complete while another of the same stop, not superseded, has a record that it lacks.
 10. A run never calls a clip complete unless it was cut with that run's `--max-disorder` or more, even after a run was killed at any point.
+11. A run changes only the folder that it began with.
 
 ## Other rules
 - `--before` and `--after` can each be from 0s to 1h, and the window includes both of its ends.
@@ -42,6 +43,8 @@ These hold within the limits that README.md lists, which the owner has accepted.
 - Entries share an id even if it's in another letter case, or codes its accents another way. But an id on the command line only names the entries that spell it exactly so.
 - An entry whose id isn't text has no id. It's reported by its place in the list, counting from 1, and can't be named.
 - A second run on the same folder waits for the first.
+- A run whose folder is moved finishes in it, under its new name.
+- A link in the folder isn't followed. An incident that has to read one fails.
 - Clips with no stop on record count as cut for the incident as the next run finds it listed, even if that run names only other incidents.
 - A changed incident's clips are set aside in the order complete, partial, earlier. Its line says so even if its search then fails, but not if it had no clips.
 - An incident whose `ID.stop.json` is damaged fails, and its clips are left alone.

@@ -10,9 +10,10 @@ import ./clip_text
 import ./incidents { Incident, id_key }
 import ./search { Disorder }
 
+// `files` stays with the folder if that's moved, as the lock does, and paths are relative to it.
 // `earlier_numbers` has the earlier clips that were there when the run began, by `id_key`. They
 // can't be found by counting up from 1, since the user may have deleted some.
-pub type ClipFolder { path: Path, lock: io.Lock, earlier_numbers: Map<Text, Set<Int>> }
+pub type ClipFolder { files: io.Folder, lock: io.Lock, earlier_numbers: Map<Text, Set<Int>> }
 
 data Stop {
   robot: Text,
@@ -42,35 +43,42 @@ pub type Action =
 
 pub data Saved { action: Action, is_complete: Bool, has_set_aside: Bool = false }
 
-fn ClipFolder.complete_path(self, id: Str) -> Path { "{@path}/{id}.log" }
-fn ClipFolder.partial_path(self, id: Str) -> Path { "{@path}/{id}.log.partial" }
-fn ClipFolder.stop_path(self, id: Str) -> Path { "{@path}/{id}.stop.json" }
+// An id can't choose a subfolder.
+fn ClipFolder.path_of(self, id: Str, extension: Str) -> Text {
+  path = "{id}.{extension}"
+  if id.has('/') { fail @files.error(path, :invalid) }
+  path
+}
+
+fn ClipFolder.complete_path(self, id: Str) -> Text { @path_of(id, "log") }
+fn ClipFolder.partial_path(self, id: Str) -> Text { @path_of(id, "log.partial") }
+fn ClipFolder.stop_path(self, id: Str) -> Text { @path_of(id, "stop.json") }
 
 type Series = earlier | superseded
 
-fn ClipFolder.numbered_path(self, id: Str, series: Series, number: Int) -> Path {
-  "{@path}/{id}.log.{series.name}-{number}"
+fn ClipFolder.numbered_path(self, id: Str, series: Series, number: Int) -> Text {
+  @path_of(id, "log.{series.name}-{number}")
 }
 
 // Waits for any other run that's using the folder, so that the two don't download the same clips.
 pub fn ClipFolder.open(path: Path) -> ClipFolder {
-  io.make_folders(path)
-  lock = io.lock("{path}/")
+  files = io.Folder.open_or_create(path)
+  lock = files.lock()
 
   var earlier_numbers = Map<Text, Set<Int>>()
-  for name in io.list_names(path) {
+  for name in files.list_names() {
     (stem, some(digits)) = name.cut_last('-') else continue
     id = stem.strip_suffix(".log.earlier") else continue
     number = digits.parse_digits(10) else continue
     earlier_numbers.get_or_insert(id_key(id), Set()).add(number)
   }
 
-  ClipFolder { path, lock, earlier_numbers }
+  ClipFolder { files, lock, earlier_numbers }
 }
 
 // Clips that have no stop on record count as cut for the incident as it's listed now.
 pub fn ClipFolder.adopt_clips(self, incident: Incident) {
-  if not io.exists(@stop_path(incident.id)) and not @clip_paths(incident.id).is_empty() {
+  if not @files.exists(@stop_path(incident.id)) and not @clip_paths(incident.id).is_empty() {
     _ = @record_stop(incident)
   }
 }
@@ -79,8 +87,8 @@ pub fn ClipFolder.adopt_clips(self, incident: Incident) {
 // were any.
 pub fn ClipFolder.record_stop(self, incident: Incident) -> Bool {
   // The record changes last, so that a run that's killed leaves no clip under the wrong stop.
-  claim before io.rename_new(_, _, _) { io.save never called }
-  claim before io.save(_, _, _) { io.rename_new never failed }
+  claim before io.Folder.rename_new(_, _, _, _, _) { io.Folder.save never called }
+  claim before io.Folder.save(_, _, _, _, _) { io.Folder.rename_new never failed }
 
   stop = Stop(incident)
   recorded = @recorded_stop(incident.id)
@@ -88,16 +96,19 @@ pub fn ClipFolder.record_stop(self, incident: Incident) -> Bool {
     return false
   }
 
-  stale = if recorded is none { List<Path>() } else { @clip_paths(incident.id) }
-  for path in stale { io.rename_new(path, @unused_path(incident.id, :superseded)) }
-  io.save(@stop_path(incident.id), json.encode(stop))
+  stale = if recorded is none { List<Text>() } else { @clip_paths(incident.id) }
+  for path in stale {
+    @files.rename_new(path, @unused_path(incident.id, :superseded))
+  }
+
+  @files.save(@stop_path(incident.id), json.encode(stop))
   not stale.is_empty()
 }
 
 fn ClipFolder.recorded_stop(self, id: Str) -> Stop? {
   path = @stop_path(id)
-  saved = io.read(path) catch io.Error { reason: :missing, .. } { return none }
-  json.decode<Stop>(saved) catch e { fail error.other("{path} is damaged: {e}") }
+  saved = @files.read(path) catch io.Error { reason: :missing, .. } { return none }
+  json.decode<Stop>(saved) catch e { fail error.other("{@files.name_of(path)} is damaged: {e}") }
 }
 
 fn ClipFolder.stop_of(self, incident: Incident) -> Stop {
@@ -105,19 +116,19 @@ fn ClipFolder.stop_of(self, incident: Incident) -> Stop {
 }
 
 // The incident's clips, other than the superseded ones.
-fn ClipFolder.clip_paths(self, id: Str) -> List<Path> {
-  [@complete_path(id), @partial_path(id)].filter(path => io.exists(path)) + @earlier_paths(id)
+fn ClipFolder.clip_paths(self, id: Str) -> List<Text> {
+  [@complete_path(id), @partial_path(id)].filter(path => @files.exists(path)) + @earlier_paths(id)
 }
 
-fn ClipFolder.earlier_paths(self, id: Str) -> List<Path> {
+fn ClipFolder.earlier_paths(self, id: Str) -> List<Text> {
   numbers = @earlier_numbers.get(id_key(id)) else return []
   numbers.keys()
     .sorted()
     .map(number => @numbered_path(id, :earlier, number))
-    .filter(path => io.exists(path))
+    .filter(path => @files.exists(path))
 }
 
-pub fn ClipFolder.has_complete(self, id: Str) -> Bool { io.exists(@complete_path(id)) }
+pub fn ClipFolder.has_complete(self, id: Str) -> Bool { @files.exists(@complete_path(id)) }
 
 // Whether the complete clip was cut with just these margins, and this `max_disorder` or more.
 pub fn ClipFolder.was_cut_with(self, id: Str, margins: Margins, max_disorder: Disorder) -> Bool {
@@ -129,20 +140,18 @@ pub fn ClipFolder.was_cut_with(self, id: Str, margins: Margins, max_disorder: Di
 // A run that's killed may leave a partial clip beside the complete one. But so may a user who puts
 // a clip back, and this fails if the partial one is then the only copy of anything.
 pub fn ClipFolder.remove_spare_partial(self, id: Str) {
-  claim before io.remove(_, _) {
+  claim before io.Folder.remove(_, _, _) {
     last ClipFolder.read_partial returned partial
       and (partial.is_empty() or clip_text.has_all(_, partial) returned true)
   }
 
-  (complete_path, partial_path) = (@complete_path(id), @partial_path(id))
   partial = @read_partial(id)
-  if not partial.is_empty() and not clip_text.has_all(io.read(complete_path), partial) {
-    fail error.other(
-      "kept both clips, as {complete_path} lacks a record or a line that {partial_path} has"
-    )
+  if not partial.is_empty() and not clip_text.has_all(@files.read(@complete_path(id)), partial) {
+    (lacking, other) = (@files.name_of(@complete_path(id)), @files.name_of(@partial_path(id)))
+    fail error.other("kept both clips, as {lacking} lacks a record or a line that {other} has")
   }
 
-  io.remove(partial_path)
+  @files.remove(@partial_path(id))
 }
 
 // Saves a clip that was cut with `margins` and `max_disorder`, unless one that was cut otherwise
@@ -208,9 +217,9 @@ pub fn ClipFolder.offer(
 // Makes any complete clip the partial one, unless `found` confirms it. Returns false, and changes
 // nothing, if `found` can't be called complete and adds nothing to it.
 fn ClipFolder.make_way(self, id: Str, found: Clip, has_all_aside: Bool, compared: Window?) -> Bool {
-  claim if succeeds and not result { io.rename_new never called }
+  claim if succeeds and not result { io.Folder.rename_new never called }
 
-  saved = io.read(@complete_path(id)) catch io.Error { reason: :missing, .. } { return true }
+  saved = @files.read(@complete_path(id)) catch io.Error { reason: :missing, .. } { return true }
   contents = found.contents()
   is_complete = found.is_complete()
     and has_all_aside
@@ -218,7 +227,7 @@ fn ClipFolder.make_way(self, id: Str, found: Clip, has_all_aside: Bool, compared
     and @has_all_earlier(id, contents, compared)
   if not is_complete and clip_text.has_all(saved, contents) { return false }
 
-  if contents != saved { io.rename_new(@complete_path(id), @partial_path(id)) }
+  if contents != saved { @files.rename_new(@complete_path(id), @partial_path(id)) }
   true
 }
 
@@ -232,14 +241,14 @@ fn ClipFolder.is_remnant_of_partial(self, id: Str, found: Clip, window: Window) 
 fn ClipFolder.set_aside_beyond(self, incident: Incident, window: Window) -> List<Int> {
   var stop = @stop_of(incident), numbers = List<Int>()
   for path in @clip_paths(incident.id) {
-    saved = io.read(path)
+    saved = @files.read(path)
     if clip_text.part_in(window, saved).size == saved.size { continue }
 
     // The number is recorded first, so that a run that's killed leaves no clip out of comparisons.
     number = @unused_number(incident.id, :superseded)
     stop.other_windows.push_unique(number)
-    io.save(@stop_path(incident.id), json.encode(stop))
-    io.rename_new(path, @numbered_path(incident.id, :superseded, number))
+    @files.save(@stop_path(incident.id), json.encode(stop))
+    @files.rename_new(path, @numbered_path(incident.id, :superseded, number))
     numbers.push(number)
   }
 
@@ -255,7 +264,7 @@ fn ClipFolder.record_cut(self, incident: Incident, margins: Margins, max_disorde
     after_micros: margins.after.micros(),
   }
 
-  if stop != recorded { io.save(@stop_path(incident.id), json.encode(stop)) }
+  if stop != recorded { @files.save(@stop_path(incident.id), json.encode(stop)) }
 }
 
 fn ClipFolder.save(self, id: Str, found: Clip, has_all_aside: Bool) -> Saved {
@@ -265,23 +274,23 @@ fn ClipFolder.save(self, id: Str, found: Clip, has_all_aside: Bool) -> Saved {
   claim before ClipFolder.complete_path(_, _) {
     has_all_aside
       and ClipFolder.has_all_earlier returned true
-      and every io.read returned saved { clip_text.has_all(found.contents(), saved) }
+      and every io.Folder.read returned saved { clip_text.has_all(found.contents(), saved) }
   }
 
   // A clip is only called complete if it was given that name.
   claim if succeeds and result.is_complete { has_all_aside and ClipFolder.complete_path called }
 
-  claim before io.save(_, bytes, _) { bytes == found.contents() }
+  claim before io.Folder.save(_, _, bytes, _, _) { bytes == found.contents() }
 
   // The partial clip stays until the complete one is saved.
-  claim before io.remove(_, _) {
-    found.is_complete() and ClipFolder.complete_path called and io.save returned _
+  claim before io.Folder.remove(_, _, _) {
+    found.is_complete() and ClipFolder.complete_path called and io.Folder.save returned _
   }
 
   // A partial clip is only replaced by one that has all of it, or else it's renamed first.
-  claim before io.save(_, bytes, _) {
+  claim before io.Folder.save(_, _, bytes, _, _) {
     last ClipFolder.read_partial returned earlier
-      and (bytes.contains(earlier) or io.rename_new returned _)
+      and (bytes.contains(earlier) or io.Folder.rename_new returned _)
   }
 
   // What was found only goes unsaved if the partial clip has all of it.
@@ -306,14 +315,14 @@ fn ClipFolder.save(self, id: Str, found: Clip, has_all_aside: Bool) -> Saved {
       return Saved { action: :kept_earlier, is_complete }
     }
 
-    io.rename_new(@partial_path(id), @unused_path(id, :earlier))
+    @files.rename_new(@partial_path(id), @unused_path(id, :earlier))
   }
 
   if is_complete {
-    io.save(@complete_path(id), contents)
-    io.remove(@partial_path(id))
+    @files.save(@complete_path(id), contents)
+    @files.remove(@partial_path(id))
   } else {
-    io.save(@partial_path(id), contents)
+    @files.save(@partial_path(id), contents)
   }
 
   Saved { action: if must_keep_earlier { :written_beside_earlier } else { :written }, is_complete }
@@ -322,24 +331,25 @@ fn ClipFolder.save(self, id: Str, found: Clip, has_all_aside: Bool) -> Saved {
 // This is empty if there's no partial clip.
 fn ClipFolder.read_partial(self, id: Str) -> List<u8> {
   claim if succeeds {
-    io.read called and every io.read returned saved { result == saved }
+    io.Folder.read called and every io.Folder.read returned saved { result == saved }
   }
 
-  io.read(@partial_path(id)) catch io.Error { reason: :missing, .. } { [] }
+  @files.read(@partial_path(id)) catch io.Error { reason: :missing, .. } { [] }
 }
 
 fn ClipFolder.has_all_earlier(self, id: Str, contents: [u8], compared: Window?) -> Bool {
-  @earlier_paths(id).all(path => has_all_in(compared, contents, io.read(path)))
+  @earlier_paths(id).all(path => has_all_in(compared, contents, @files.read(path)))
 }
 
 // Whether `found` has all that these superseded clips have in its window.
 fn ClipFolder.has_all_aside(self, id: Str, numbers: [Int], window: Window, found: Clip) -> Bool {
-  paths =
-    numbers.map(number => @numbered_path(id, :superseded, number)).filter(path => io.exists(path))
+  paths = numbers
+    .map(number => @numbered_path(id, :superseded, number))
+    .filter(path => @files.exists(path))
   if paths.is_empty() { return true }
 
   contents = found.contents()
-  paths.all(path => has_all_in(window, contents, io.read(path)))
+  paths.all(path => has_all_in(window, contents, @files.read(path)))
 }
 
 // With no window, all of the saved clip is compared.
@@ -348,12 +358,12 @@ fn has_all_in(compared: Window?, contents: [u8], saved: [u8]) -> Bool {
   clip_text.has_all(contents, clip_text.part_in(window, saved))
 }
 
-fn ClipFolder.unused_path(self, id: Str, series: Series) -> Path {
+fn ClipFolder.unused_path(self, id: Str, series: Series) -> Text {
   @numbered_path(id, series, @unused_number(id, series))
 }
 
 fn ClipFolder.unused_number(self, id: Str, series: Series) -> Int {
   var number = 1
-  while io.exists(@numbered_path(id, series, number)) { number += 1 }
+  while @files.exists(@numbered_path(id, series, number)) { number += 1 }
   number
 }

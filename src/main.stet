@@ -145,8 +145,14 @@ fn run(options: Options) -> Bool {
   // A run only reaches files through the one folder that it opens, whatever that's called later.
   claim io.Folder.open_or_create.calls.size <= 1
   claim never uses files except [
-    io.Folder.open_or_create, io.Folder.lock, io.Folder.list_names, io.Folder.exists, io.Folder.read,
-    io.Folder.save, io.Folder.rename_new, io.Folder.remove,
+    io.Folder.open_or_create,
+    io.Folder.lock,
+    io.Folder.list_names,
+    io.Folder.exists,
+    io.Folder.read,
+    io.Folder.save,
+    io.Folder.rename_new,
+    io.Folder.remove,
   ]
 
   (incident_server, logs) = connect()

@@ -1,10 +1,11 @@
 // These tests run the real main against fakes of the two servers.
+import file_details
 import io
 import json
 import tasks
 import server/scenarios {
   CommandResult, FakeResponse, PeerRequest, Peers, becomes_true, main_host, peer_address, read_file,
-  read_file_bytes, remove_file, run_command, set_peer, start_command, write_file,
+  read_file_bytes, remove_file, run_command, set_peer, start_command, wait, write_file,
 }
 import ./manifest { Restart }
 import ./robot { File, Robot, at, clip_of }
@@ -2357,5 +2358,47 @@ test "a run whose folder is moved saves nothing in the one that takes its name" 
     expect run_for("") == complete_result(61)
     expect clip_names() == ["A.log"] and logged_in("clips/A.log") == go_lines(1970, 2030)
     expect logged_in("clips.old/A.log") == go_lines(970, 1030)
+  })
+}
+
+test "a run that's waiting for a folder stays with it when it's moved" {
+  with_site(() => {
+    serve_log(go_lines(0, 2999))
+    set_peer("logs", :slow(1s))
+    runs = ["", "--before 10s"].map(options => {
+      started = start_command("--out clips {options}")
+      wait(2s)
+      started
+    })
+
+    move_folder()
+    write_file("clips/note", "a new folder")
+    for started in runs { expect started.wait_for_exit(1m) == 0 }
+    expect saved_clips() == ["a new folder"]
+    expect logged_in("clips.old/A.log") == go_lines(990, 1030)
+  })
+}
+
+test "an id can't put a clip in a subfolder" {
+  with_site(() => {
+    serve_log(go_lines(0, 1099))
+    Peers.set_entries([entry("old/A", "r", "2027-01-01T00:16:40Z")])
+    write_file("clips/old/note", "a subfolder")
+    expect reported_in(run_for("")) == ["old/A"] and saved_clips() == ["a subfolder"]
+  })
+}
+
+test "a folder that can only be read still has its complete clips" {
+  with_site(() => {
+    serve_log(go_lines(0, 1099))
+    expect run_for("").exit_code == 0
+    main_host().run_function(() => {
+      file_details.set_metadata(io.Folder.open_to_edit("clips"), mode: 0o555) catch e {
+        panic("can't protect the folder: {e}")
+      }
+    })
+
+    expect_reused("")
+    expect reported_in(run_for("--before 1m")) == ["A"]
   })
 }
