@@ -2402,3 +2402,38 @@ test "a folder that can only be read still has its complete clips" {
     expect reported_in(run_for("--before 1m")) == ["A"]
   })
 }
+
+// ## Messages that quote a clip's line
+
+// A plain robot's log, with these lines after the record at this uptime.
+fn log_with(uptime: Int, lines: Str) -> Text {
+  go_lines(0, uptime) + lines + go_lines(uptime + 1, 2999)
+}
+
+test "a line that's lost from a message is noticed, though it came after a quoted one" {
+  report = "[1000.500] report:\n2027-01-01T00:00:05{each(".000000", "")}Z [5.000] map loaded\n"
+  is_lost = each(true, false)
+  with_site(() => {
+    serve_log(log_with(1000, "{report}  cause: battery\n"))
+    expect run_for("") == complete_result(62)
+
+    if is_lost {
+      serve_log(log_with(1000, report), `"v2"`)
+      expect run_for("--before 5m") == partial_result("332 records, {has_lost}")
+      expect clip_names() == ["A.log.earlier-1", "A.log.partial"]
+      expect read_file("clips/A.log.earlier-1") is some(text) and text.contains("cause: battery")
+    } else {
+      expect run_for("--before 5m") == complete_result(332)
+      expect clip_names() == ["A.log"]
+    }
+  })
+}
+
+test "a quoted line isn't taken for a record that the log has lost" {
+  quoted = "2027-01-01T00:16:39{each(".000000", "")}Z [999.000] left wheel stalled\n"
+  with_site(() => {
+    serve_log(log_with(1010, "[1010.500] fault report, last event:\n{quoted}"))
+    expect run_for("") == complete_result(62)
+    expect run_for("--before 5m --after 0s") == complete_result(301, window_changed)
+  })
+}
