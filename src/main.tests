@@ -2437,3 +2437,65 @@ test "a quoted line isn't taken for a record that the log has lost" {
     expect run_for("--before 5m --after 0s") == complete_result(301, window_changed)
   })
 }
+
+// What the log lacks during one run.
+type Lack = nothing | quote | cause | quoted_record | report | start
+
+// The user may first put the oldest set-aside clip back.
+data QuoteRun { before: Tens, after: Tens, gains: Tens, lack: Lack, puts_back: Bool }
+
+type Near = Int where -4 <= it <= 4  // in tens of seconds from the stop
+
+// It has a record every ten seconds, and a report with this line in it.
+fn reporting_log(place: Near, quoted: Near, line: Str, end: Int, lack: Lack) -> Text {
+  var log = ""
+  for tens in (if lack is :start { -1 } else { -6 })..=end {
+    uptime = 1000 + 10 * tens
+    if tens != quoted or lack is not :quoted_record { log += go_lines(uptime, uptime) }
+    if tens != place or lack is :report { continue }
+
+    log += "[{uptime}.500] report:\n"
+    if lack is not :quote { log += line }
+    if lack is not :cause { log += "  cause: battery\n" }
+  }
+
+  log
+}
+
+fn files_in(folder: Str) -> Map<Text, Text> {
+  Map.of_pairs(main_host().edit_disk(disk => disk.files.filter_map((path, bytes) => {
+    ("{try path.strip_prefix("{folder}/A.log")}", bytes.utf8_lossy())
+  })))
+}
+
+test "over any runs, a line that quotes a clip's is treated as any other line would be" (
+  place: Near,
+  quoted: Near,
+  runs: [QuoteRun; 4],
+) {
+  uptime = 1000 + 10 * quoted
+  quote = "{at(new_year + uptime)}".replace("Z", "000Z ") + go_lines(uptime, uptime)
+  with_site(() => {
+    var end = 0
+    for index, one in runs {
+      end += 2 * one.gains
+      outcomes = [("plain", quote.replace("[", "(")), ("quoting", quote)].map(((folder, line)) => {
+        if one.puts_back
+            and read_file("{folder}/A.log") is none
+            and read_file("{folder}/A.log.superseded-1") is some(text) {
+          write_file("{folder}/A.log", text)
+          remove_file("{folder}/A.log.superseded-1")
+        }
+
+        serve_log(reporting_log(place, quoted, line, end, one.lack), "\"v{index}\"")
+        outcome =
+          run_command("--out {folder} --before {20 * one.before}s --after {20 * one.after}s")
+        (CommandResult { ..outcome, stderr: outcome.stderr.replace(folder, "") }, files_in(folder))
+      })
+
+      expect outcomes[1].0 == outcomes[0].0
+      expect outcomes[1].1
+        == Map.of_pairs(outcomes[0].1.map((name, text) => (name, text.replace("(", "["))))
+    }
+  })
+}
