@@ -33,6 +33,7 @@ These hold within the limits that README.md lists, which the owner has accepted.
 - A window in which the robot was off gives an empty clip.
 - A partial clip stays as it is if a later partial one would only be a part of it. The line is then "kept the earlier partial clip", even if the log goes past both ends of the window.
 - A new clip has a saved record if one of its own has the same time and first line, and all of its other lines, in order. Records that share a time and a first line are matched one to one, in order.
+- A line of a message that looks like a clip's line is part of the record above it. But when a clip's text isn't on record in `ID.stop.json`, such lines are taken for records, in it and in any clip that it's compared with. Two clips that have the same text are read the same way, as the later one was.
 - A complete clip that was cut with less than the run's `--max-disorder` is searched for again. One with none on record was cut with 0s.
 - That clip and its `--max-disorder` stay if the search fails, or if the new clip can't be called complete and has no record or line that it lacks. A new clip can't be called complete if it lacks a record of that clip or an earlier one, even where the log goes past both ends of the window.
 - Otherwise that clip counts as the partial one. If it differs from the new clip, a run that's killed or can't save may leave it as `ID.log.partial`, for a later run to complete.

@@ -5,8 +5,9 @@
 import error
 import io
 import json { Json }
+import xxh
 import ./clip { Clip, Margins, Window }
-import ./clip_text
+import ./clip_text { ClipText }
 import ./incidents { Incident, id_key }
 import ./search { Disorder }
 
@@ -22,6 +23,9 @@ data Stop {
   before_micros: Int = 30_000_000,
   after_micros: Int = 30_000_000,
   other_windows: List<Int> = [],  // the numbers of the superseded clips that are of this stop
+  // `ClipText.quotes` for each text that was ever saved under this id, by `fingerprint`. So it
+  // holds for a clip whoever renames it, and whenever a run is killed.
+  quotes: Map<Text, List<Int>> = Map(),
 }
 
 Stop is Json { is_saved = true }
@@ -90,8 +94,8 @@ pub fn ClipFolder.record_stop(self, incident: Incident) -> Bool {
   claim before io.Folder.rename_new(_, _, _, _, _) { io.Folder.save never called }
   claim before io.Folder.save(_, _, _, _, _) { io.Folder.rename_new never failed }
 
-  stop = Stop(incident)
   recorded = @recorded_stop(incident.id)
+  stop = Stop { ..Stop(incident), quotes: recorded?.quotes else Map() }
   if recorded is some(known) and known.robot == stop.robot and known.stopped_at == stop.stopped_at {
     return false
   }
@@ -142,11 +146,11 @@ pub fn ClipFolder.was_cut_with(self, id: Str, margins: Margins, max_disorder: Di
 pub fn ClipFolder.remove_spare_partial(self, id: Str) {
   claim before io.Folder.remove(_, _, _) {
     last ClipFolder.read_partial returned partial
-      and (partial.is_empty() or clip_text.has_all(_, partial) returned true)
+      and (partial.bytes.is_empty() or ClipText.has_all(_, partial) returned true)
   }
 
   partial = @read_partial(id)
-  if not partial.is_empty() and not clip_text.has_all(@files.read(@complete_path(id)), partial) {
+  if not partial.bytes.is_empty() and not @read_clip(id, @complete_path(id)).has_all(partial) {
     (lacking, other) = (@files.name_of(@complete_path(id)), @files.name_of(@partial_path(id)))
     fail error.other("kept both clips, as {lacking} lacks a record or a line that {other} has")
   }
@@ -210,7 +214,7 @@ pub fn ClipFolder.offer(
   moved = if is_new_window { @set_aside_beyond(incident, window) } else { List<Int>() }
   if found.is_complete() or is_new_window { @record_cut(incident, margins, max_disorder) }
   saved =
-    @save(incident.id, found, has_all_aside and @has_all_aside(incident.id, moved, window, found))
+    @save(incident, found, has_all_aside and @has_all_aside(incident.id, moved, window, found))
   Saved { ..saved, has_set_aside: not moved.is_empty() }
 }
 
@@ -219,21 +223,21 @@ pub fn ClipFolder.offer(
 fn ClipFolder.make_way(self, id: Str, found: Clip, has_all_aside: Bool, compared: Window?) -> Bool {
   claim if succeeds and not result { io.Folder.rename_new never called }
 
-  saved = @files.read(@complete_path(id)) catch io.Error { reason: :missing, .. } { return true }
-  contents = found.contents()
+  saved = @read_clip(id, @complete_path(id)) catch io.Error { reason: :missing, .. } { return true }
+  contents = ClipText.of(found)
   is_complete = found.is_complete()
     and has_all_aside
     and has_all_in(compared, contents, saved)
     and @has_all_earlier(id, contents, compared)
-  if not is_complete and clip_text.has_all(saved, contents) { return false }
+  if not is_complete and saved.has_all(contents) { return false }
 
-  if contents != saved { @files.rename_new(@complete_path(id), @partial_path(id)) }
+  if contents.bytes != saved.bytes { @files.rename_new(@complete_path(id), @partial_path(id)) }
   true
 }
 
 // Whether `found` is only what the log has left of the partial clip.
 fn ClipFolder.is_remnant_of_partial(self, id: Str, found: Clip, window: Window) -> Bool {
-  (earlier, contents) = (@read_partial(id), found.contents())
+  (earlier, contents) = (@read_partial(id), ClipText.of(found))
   earlier.contains(contents) and not has_all_in(window, contents, earlier)
 }
 
@@ -241,8 +245,8 @@ fn ClipFolder.is_remnant_of_partial(self, id: Str, found: Clip, window: Window) 
 fn ClipFolder.set_aside_beyond(self, incident: Incident, window: Window) -> List<Int> {
   var stop = @stop_of(incident), numbers = List<Int>()
   for path in @clip_paths(incident.id) {
-    saved = @files.read(path)
-    if clip_text.part_in(window, saved).size == saved.size { continue }
+    saved = @read_clip(incident.id, path)
+    if saved.part_in(window).bytes.size == saved.bytes.size { continue }
 
     // The number is recorded first, so that a run that's killed leaves no clip out of comparisons.
     number = @unused_number(incident.id, :superseded)
@@ -267,43 +271,45 @@ fn ClipFolder.record_cut(self, incident: Incident, margins: Margins, max_disorde
   if stop != recorded { @files.save(@stop_path(incident.id), json.encode(stop)) }
 }
 
-fn ClipFolder.save(self, id: Str, found: Clip, has_all_aside: Bool) -> Saved {
+fn ClipFolder.save(self, incident: Incident, found: Clip, has_all_aside: Bool) -> Saved {
   // Only a clip that's covered at both ends, and lacks nothing that the saved clips have, is given
   // a complete clip's name.
   claim before ClipFolder.complete_path(_, _) { found.covers_start and found.covers_end }
   claim before ClipFolder.complete_path(_, _) {
     has_all_aside
       and ClipFolder.has_all_earlier returned true
-      and every io.Folder.read returned saved { clip_text.has_all(found.contents(), saved) }
+      and every ClipFolder.read_clip returned saved { ClipText.of(found).has_all(saved) }
   }
 
   // A clip is only called complete if it was given that name.
   claim if succeeds and result.is_complete { has_all_aside and ClipFolder.complete_path called }
 
-  claim before io.Folder.save(_, _, bytes, _, _) { bytes == found.contents() }
+  claim before ClipFolder.write_clip(_, _, _, text) { text.bytes == found.contents() }
+  claim never uses io.Folder.save except [ClipFolder.write_clip]
 
   // The partial clip stays until the complete one is saved.
   claim before io.Folder.remove(_, _, _) {
-    found.is_complete() and ClipFolder.complete_path called and io.Folder.save returned _
+    found.is_complete() and ClipFolder.complete_path called and ClipFolder.write_clip returned _
   }
 
   // A partial clip is only replaced by one that has all of it, or else it's renamed first.
-  claim before io.Folder.save(_, _, bytes, _, _) {
+  claim before ClipFolder.write_clip(_, _, _, text) {
     last ClipFolder.read_partial returned earlier
-      and (bytes.contains(earlier) or io.Folder.rename_new returned _)
+      and (text.bytes.contains(earlier.bytes) or io.Folder.rename_new returned _)
   }
 
   // What was found only goes unsaved if the partial clip has all of it.
   claim if succeeds and result.action is :kept_earlier {
-    last ClipFolder.read_partial returned earlier and earlier.contains(found.contents())
+    last ClipFolder.read_partial returned earlier and earlier.bytes.contains(found.contents())
   }
 
-  contents = found.contents()
+  id = incident.id
+  contents = ClipText.of(found)
 
   // An earlier clip may be the only copy of records that the server has lost since, and the only
   // sign that it has.
   earlier = @read_partial(id)
-  has_all_partial = clip_text.has_all(contents, earlier)
+  has_all_partial = contents.has_all(earlier)
   is_complete = found.is_complete()
     and has_all_aside
     and has_all_partial
@@ -319,26 +325,64 @@ fn ClipFolder.save(self, id: Str, found: Clip, has_all_aside: Bool) -> Saved {
   }
 
   if is_complete {
-    @files.save(@complete_path(id), contents)
+    @write_clip(incident, @complete_path(id), contents)
     @files.remove(@partial_path(id))
   } else {
-    @files.save(@partial_path(id), contents)
+    @write_clip(incident, @partial_path(id), contents)
   }
 
   Saved { action: if must_keep_earlier { :written_beside_earlier } else { :written }, is_complete }
 }
 
-// This is empty if there's no partial clip.
-fn ClipFolder.read_partial(self, id: Str) -> List<u8> {
+fn ClipFolder.write_clip(self, incident: Incident, path: Str, text: ClipText) {
+  // The quotes are recorded first, so that a run that's killed leaves no clip without them.
   claim if succeeds {
-    io.Folder.read called and every io.Folder.read returned saved { result == saved }
+    last io.Folder.save(_, saved_path, bytes, _, _) returned _
+      and saved_path == path
+      and bytes == text.bytes
   }
 
-  @files.read(@partial_path(id)) catch io.Error { reason: :missing, .. } { [] }
+  var stop = @stop_of(incident)
+  key = fingerprint(text.bytes)
+  if text.quotes is some(quotes) and stop.quotes.get(key) != quotes {
+    stop.quotes[key] = quotes
+    @files.save(@stop_path(incident.id), json.encode(stop))
+  }
+
+  @files.save(path, text.bytes)
 }
 
-fn ClipFolder.has_all_earlier(self, id: Str, contents: [u8], compared: Window?) -> Bool {
-  @earlier_paths(id).all(path => has_all_in(compared, contents, @files.read(path)))
+// A clip has no quotes on record if it was edited, or is from before they were kept.
+fn ClipFolder.read_clip(self, id: Str, path: Str) -> ClipText {
+  claim if succeeds {
+    any io.Folder.read(_, given, _) returned bytes { given == path and result.bytes == bytes }
+  }
+
+  bytes = @files.read(path)
+  quotes = if @recorded_stop(id) is some(stop) {
+    copy stop.quotes.get(fingerprint(bytes))
+  } else {
+    none
+  }
+
+  ClipText { bytes, quotes }
+}
+
+fn fingerprint(bytes: [u8]) -> Text { xxh.xxh64(bytes).hex(16) }
+
+// This is empty if there's no partial clip.
+fn ClipFolder.read_partial(self, id: Str) -> ClipText {
+  claim if succeeds {
+    ClipFolder.read_clip called and every ClipFolder.read_clip returned saved { result == saved }
+  }
+
+  @read_clip(id, @partial_path(id)) catch io.Error { reason: :missing, .. } {
+    ClipText { bytes: [], quotes: none }
+  }
+}
+
+fn ClipFolder.has_all_earlier(self, id: Str, contents: ClipText, compared: Window?) -> Bool {
+  @earlier_paths(id).all(path => has_all_in(compared, contents, @read_clip(id, path)))
 }
 
 // Whether `found` has all that these superseded clips have in its window.
@@ -348,14 +392,14 @@ fn ClipFolder.has_all_aside(self, id: Str, numbers: [Int], window: Window, found
     .filter(path => @files.exists(path))
   if paths.is_empty() { return true }
 
-  contents = found.contents()
-  paths.all(path => has_all_in(window, contents, @files.read(path)))
+  contents = ClipText.of(found)
+  paths.all(path => has_all_in(window, contents, @read_clip(id, path)))
 }
 
 // With no window, all of the saved clip is compared.
-fn has_all_in(compared: Window?, contents: [u8], saved: [u8]) -> Bool {
-  window = compared else return clip_text.has_all(contents, saved)
-  clip_text.has_all(contents, clip_text.part_in(window, saved))
+fn has_all_in(compared: Window?, contents: ClipText, saved: ClipText) -> Bool {
+  window = compared else return contents.has_all(saved)
+  contents.has_all(saved.part_in(window))
 }
 
 fn ClipFolder.unused_path(self, id: Str, series: Series) -> Text {

@@ -1,34 +1,85 @@
 // Compares the texts of clips, as `Clip.contents` writes them, record by record.
 import time
-import ./clip { Window }
+import ./clip { Clip, Window }
 import ./records
+
+// A line of a message may quote a clip's line, and the bytes alone can't tell it from a record's
+// first. `quotes` has the numbers of such lines, from 0 and in order. If it's none, they aren't
+// known, and each of them is taken for a record.
+pub data ClipText { bytes: List<u8>, quotes: List<Int>? }
+
+pub fn ClipText.of(found: Clip) -> ClipText {
+  claim result.bytes == found.contents()
+
+  var quotes = List<Int>(), number = 0
+  for entry in found.entries {
+    first = number
+    for line in without_last_newline(entry.record.text).split('\n') {
+      if number > first and time_of(line) is not none { quotes.push(number) }
+      number += 1
+    }
+  }
+
+  ClipText { bytes: found.contents(), quotes }
+}
 
 // A record's first line, with its time on the wall clock, and the lines after it.
 data SavedRecord { first_line: [u8], other_lines: List<[u8]> }
 
-// Whether `text` has every record that `earlier` has, each with all of its lines. A record that was
+// Whether this has every record that `earlier` has, each with all of its lines. A record that was
 // logged twice has to be there twice.
-pub fn has_all(text: [u8], earlier: [u8]) -> Bool {
-  // Most clips are new or have only grown, and needn't be split into records.
-  if earlier.is_empty() or (earlier.ends_with("\n") and text.starts_with(earlier)) { return true }
+pub fn ClipText.has_all(self, earlier: ClipText) -> Bool {
+  if earlier.bytes.is_empty() or @bytes == earlier.bytes { return true }
 
-  present = records_in(text).group_by(record => copy record.first_line)
-  records_in(earlier).group_by(record => copy record.first_line).all((first_line, wanted) => {
-    present.get(first_line) is some(candidates) and has_in_order(candidates, wanted, has_lines_of)
-  })
-}
-
-// Leaves out the records that are outside the window, with their lines.
-pub fn part_in(window: Window, text: [u8]) -> List<u8> {
-  var kept = List<u8>(), is_inside = true, start = 0
-  while start < text.size {
-    line = text[start..min(start + text[start..].find_or_end('\n') + 1, text.size)]
-    if time_of(line) is some(at) { is_inside = window.first <= at <= window.last }
-    if is_inside { kept.extend(line) }
-    start += line.size
+  // A quote has to be read the same way in both, or it would look lost.
+  (own_quotes, earlier_quotes) = match (@quotes, earlier.quotes) {
+    (some(own), some(other)) => (Set.of(own), Set.of(other))
+    else => (Set<Int>(), Set<Int>())
   }
 
-  kept
+  // Most clips have only grown, and needn't be split into records.
+  if earlier.bytes.ends_with("\n") and @bytes.starts_with(earlier.bytes) {
+    lines = earlier.bytes.count(byte => byte == '\n')
+    if own_quotes.filter(number => number < lines) == earlier_quotes { return true }
+  }
+
+  present = records_in(@bytes, own_quotes).group_by(record => copy record.first_line)
+  records_in(earlier.bytes, earlier_quotes)
+    .group_by(record => copy record.first_line)
+    .all((first_line, wanted) => {
+      present.get(first_line) is some(candidates) and has_in_order(candidates, wanted, has_lines_of)
+    })
+}
+
+// Whether `part` is a run of this text's lines, and not just of what its messages quote.
+pub fn ClipText.contains(self, part: ClipText) -> Bool {
+  claim if result { @bytes.contains(part.bytes) }
+
+  @bytes.contains(part.bytes) and (not (@has_quotes() or part.has_quotes()) or @has_all(part))
+}
+
+fn ClipText.has_quotes(self) -> Bool { @quotes is some(numbers) and not numbers.is_empty() }
+
+// Leaves out the records that are outside the window, with their lines.
+pub fn ClipText.part_in(self, window: Window) -> ClipText {
+  quotes = Set.of(@quotes else [])
+  var kept = List<u8>(), kept_quotes = List<Int>(), kept_lines = 0
+  var is_inside = true, start = 0, number = 0
+  while start < @bytes.size {
+    line = @bytes[start..min(start + @bytes[start..].find_or_end('\n') + 1, @bytes.size)]
+    is_quote = quotes.has(number)
+    if not is_quote and time_of(line) is some(at) { is_inside = window.first <= at <= window.last }
+    if is_inside {
+      if is_quote { kept_quotes.push(kept_lines) }
+      kept.extend(line)
+      kept_lines += 1
+    }
+
+    start += line.size
+    number += 1
+  }
+
+  ClipText { bytes: kept, quotes: if @quotes is none { none } else { kept_quotes } }
 }
 
 fn has_lines_of(record: SavedRecord, earlier: SavedRecord) -> Bool {
@@ -46,20 +97,24 @@ fn has_in_order<T>(items: [T], wanted: [T], matches: fn(T, T) -> Bool) -> Bool {
 }
 
 // If someone has put other text at the top of a clip, that counts as a record too.
-fn records_in(text: [u8]) -> List<SavedRecord> {
-  var found = List<SavedRecord>()
-  for line in (text.strip_suffix("\n") else text).split('\n') {
-    if found.is_empty() or time_of(line) is not none {
+fn records_in(text: [u8], quotes: Set<Int>) -> List<SavedRecord> {
+  var found = List<SavedRecord>(), number = 0
+  for line in without_last_newline(text).split('\n') {
+    if found.is_empty() or (not quotes.has(number) and time_of(line) is not none) {
       found.push(SavedRecord { first_line: line, other_lines: [] })
     } else {
       found[found.size - 1].other_lines.push(line)
     }
+
+    number += 1
   }
 
   found
 }
 
-// This is none unless the line begins a record.
+fn without_last_newline(text: [u8]) -> [u8] { text.strip_suffix("\n") else text }
+
+// This is none unless the line looks like a record's first.
 fn time_of(line: [u8]) -> Moment? {
   (at, some(rest)) = line.cut(' ') else return none
   if records.parse_uptime(rest) is none { return none }

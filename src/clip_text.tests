@@ -3,6 +3,10 @@ import ./robot { at }
 const fault = "2027-03-01T08:00:05.000000Z [5.0] fault\n"
 const tie = "2027-03-01T08:00:05.000000Z [5.0] stopping\n"
 
+fn has_all(text: Str, earlier: Str) -> Bool { plain(text).has_all(plain(earlier)) }
+fn part_in(window: Window, text: Str) -> List<u8> { plain(text).part_in(window).bytes }
+fn plain(text: Str) -> ClipText { ClipText { bytes: copy text.bytes, quotes: List<Int>() } }
+
 test "a line only counts in its own record" {
   line = each("  at drive\n", "\n", "see [4.0]\n", "2027-03-01T08:00:04Z slipped\n")
   expect has_all(fault + line + tie, fault + tie)
@@ -33,4 +37,16 @@ test "the part of a clip that's in a window has its records' lines, wherever the
   expect part_in(window, outside + inside + outside + tie).utf8_lossy() == inside + tie
   expect part_in(window, outside).is_empty() and part_in(window, "").is_empty()
   expect part_in(window, "a note\n" + outside + "  unfinished").utf8_lossy() == "a note\n"
+}
+
+test "a quote is neither a record nor a run of them, unless a text's quotes aren't known" {
+  quoting = ClipText { ..plain(tie + fault + tie), quotes: [1] }
+  for part in [fault, tie + fault] {
+    expect not quoting.has_all(plain(part)) and not quoting.contains(plain(part))
+
+    unknown = ClipText { ..plain(part), quotes: none }
+    expect quoting.has_all(unknown) and quoting.contains(unknown)
+  }
+
+  expect quoting.contains(ClipText { ..plain(tie + fault), quotes: [1] })
 }

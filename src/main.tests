@@ -2499,3 +2499,50 @@ test "over any runs, a line that quotes a clip's is treated as any other line wo
     }
   })
 }
+
+// The clip of a plain run has this report, whose quote is from before any window's start.
+const early_report =
+  "[1000.500] report:\n2027-01-01T00:00:05.000000Z [5.000] go\n  cause: battery\n"
+
+test "a clip whose quotes aren't on record isn't held against the same text" {
+  with_site(() => {
+    serve_log(go_lines(0, 1000) + early_report)
+    expect run_for("").exit_code == 1
+    write_file("clips/A.stop.json", `{"robot":"r","stopped_at":"2027-01-01T00:16:40Z"}`)
+
+    serve_log(log_with(1000, early_report))
+    expect run_for("") == complete_result(62)
+    expect clip_names() == ["A.log"]
+
+    // This is a copy that was cut short by hand.
+    write_file("clips/A.log.partial", (read_file("clips/A.log") else "").cut_text("  cause").0)
+    expect_reused("")
+  })
+}
+
+test "a clip's quotes are still known when it's put back after two corrections" {
+  with_site(() => {
+    serve_log(log_with(1000, early_report))
+    expect run_for("").exit_code == 0
+    for stopped_at in ["00:33:20", "00:16:40"] {
+      Peers.set_entries([entry("A", "nobody", "2027-01-01T{stopped_at}Z")])
+      expect run_for("").exit_code == 1
+    }
+
+    serve_log(log_with(1000, early_report))
+    expect run_for("--before 0s --after 0s").exit_code == 0
+    remove_file("clips/A.log")
+    rename_clip("A.log.superseded-1", "A.log.partial")
+    expect run_for("--before 5m") == complete_result(332)
+  })
+}
+
+test "whatever fails while a clip with a quote is saved, it isn't misread" {
+  with_site(() => {
+    serve_log(go_lines(930, 1000) + early_report + go_lines(1001, 1099))
+    _ = simulate(() => run_for(""))
+
+    expect run_for("--before 1m") == complete_result(92)
+    expect clip_names() == ["A.log"]
+  })
+}
