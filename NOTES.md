@@ -45,7 +45,6 @@ These hold within the limits that README.md lists, which the owner has accepted.
 - An entry whose id isn't text has no id. It's reported by its place in the list, counting from 1, and can't be named.
 - A second run on the same folder waits for the first.
 - A run whose folder is moved finishes in it, under its new name.
-- A link in the folder isn't followed. An incident that has to read one fails.
 - Clips with no stop on record count as cut for the incident as the next run finds it listed, even if that run names only other incidents.
 - A changed incident's clips are set aside in the order complete, partial, earlier. Its line says so even if its search then fails, but not if it had no clips.
 - An incident whose `ID.stop.json` is damaged fails, and its clips are left alone.
