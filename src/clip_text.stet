@@ -31,16 +31,17 @@ data SavedRecord { first_line: [u8], other_lines: List<[u8]> }
 pub fn ClipText.has_all(self, earlier: ClipText) -> Bool {
   if earlier.bytes.is_empty() or @bytes == earlier.bytes { return true }
 
+  // Most clips have only grown, and needn't be split into records.
+  if earlier.bytes.ends_with("\n")
+      and @bytes.starts_with(earlier.bytes)
+      and @has_quotes_of(earlier, 0) {
+    return true
+  }
+
   // A quote has to be read the same way in both, or it would look lost.
   (own_quotes, earlier_quotes) = match (@quotes, earlier.quotes) {
     (some(own), some(other)) => (Set.of(own), Set.of(other))
     else => (Set<Int>(), Set<Int>())
-  }
-
-  // Most clips have only grown, and needn't be split into records.
-  if earlier.bytes.ends_with("\n") and @bytes.starts_with(earlier.bytes) {
-    lines = earlier.bytes.count(byte => byte == '\n')
-    if own_quotes.filter(number => number < lines) == earlier_quotes { return true }
   }
 
   present = records_in(@bytes, own_quotes).group_by(record => copy record.first_line)
@@ -55,10 +56,27 @@ pub fn ClipText.has_all(self, earlier: ClipText) -> Bool {
 pub fn ClipText.contains(self, part: ClipText) -> Bool {
   claim if result { @bytes.contains(part.bytes) }
 
-  @bytes.contains(part.bytes) and (not (@has_quotes() or part.has_quotes()) or @has_all(part))
+  var from = 0, line = 0
+  while from <= @bytes.size and @bytes[from..].find_bytes(part.bytes) is some(offset) {
+    line += newlines_in(@bytes[from..from + offset])
+    if @has_quotes_of(part, line) { return true }
+
+    line += newlines_in(@bytes[from + offset..].first_items(1))
+    from += offset + 1
+  }
+
+  false
 }
 
-fn ClipText.has_quotes(self) -> Bool { @quotes is some(numbers) and not numbers.is_empty() }
+// Whether the lines from `first` on have their quotes where `part` does, as far as that's known.
+fn ClipText.has_quotes_of(self, part: ClipText, first: Int) -> Bool {
+  (some(own), some(wanted)) = (@quotes, part.quotes) else return true
+  end = first + newlines_in(part.bytes)
+  rest = own[own.partition_point(number => number < first)..]
+  rest[..rest.partition_point(number => number < end)].map(number => number - first) == wanted
+}
+
+fn newlines_in(bytes: [u8]) -> Int { bytes.count(byte => byte == '\n') }
 
 // Leaves out the records that are outside the window, with their lines.
 pub fn ClipText.part_in(self, window: Window) -> ClipText {

@@ -50,3 +50,11 @@ test "a quote is neither a record nor a run of them, unless a text's quotes aren
 
   expect quoting.contains(ClipText { ..plain(tie + fault), quotes: [1] })
 }
+
+test "a run of lines can't begin at a quote, even of a record that the text has" {
+  quoting = ClipText { ..plain(fault + tie + fault + tie + tie), quotes: [2] }
+  expect quoting.has_all(plain(fault + tie + tie))
+    and not quoting.contains(plain(fault + tie + tie))
+  expect ClipText { ..plain(tie + fault + fault), quotes: [1] }.contains(plain(fault))
+  expect quoting.contains(plain("")) and plain("").contains(plain(""))
+}
