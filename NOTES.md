@@ -1,8 +1,5 @@
 # Notes
 
-## Open questions
-- A log may go past both ends of a window that a gzipped file could hold part of, while a saved clip has records that the search didn't find. Is that a clip that "would otherwise be complete"? It's taken to be, so the incident fails and its clips stay. The other choice is to save a partial clip with the file's bytes in it, and say that the log has lost records.
-
 ## Rules that must always hold
 These hold within the limits that README.md lists, which the owner has accepted.
 
@@ -22,6 +19,7 @@ These hold within the limits that README.md lists, which the owner has accepted.
 - `--before` and `--after` can each be from 0s to 1h, and the window includes both of its ends.
 - The log goes past a window's start if the first restart is before the window, and each startup that begins where the log does and could reach the window has a record, other than its first line, more than `--max-disorder` before it. It goes past the end if the newest restart is after the window, or a record since that restart is more than `--max-disorder` after it.
 - A gzipped file could hold part of the window unless its startup can't reach the window, even with `--max-drift`, or has a record before the file that's more than `--max-disorder` after the window, or one after the file that's more than that before it. The next file's first line counts as a record for this, unless it's later than is allowed.
+- If the log goes past both ends of the window, such a file fails the incident and its clips stay, even if a saved clip would have made the new one partial.
 - An incident that fails for a log that can't be read gets one line, with each such file and then its startup.
 - A record is late by the amount that its timestamp is below the highest one before it in its startup, in any file. The oldest file's first line is compared with nothing.
 - Of the records that a search saw to be too late, the earliest in the log is reported, and is measured against the highest timestamp that the search saw before it.
