@@ -259,6 +259,24 @@ test "ids that a laptop's disk would take for one name are refused, in any alpha
   })
 }
 
+test "--help lists the options" {
+  help = """
+    usage: logclips [options] [ID...]
+    Writes the logs from around each robot stop. Set INCIDENTS_URL and LOGS_URL first.
+      ID                   the incidents to clip, if not all of them
+      --out FOLDER         the folder for the clips (required)
+      --before TIME        how far a clip reaches before the stop, from 0s to 1h (30s by default)
+      --after TIME         how far a clip reaches after the stop, from 0s to 1h (30s by default)
+      --max-drift TIME     how far past a restart to look for records of the startup before it (600s by default)
+      --max-disorder TIME  how far a record's timestamp may be below the highest one before it (0s by default)
+      --max-probe N        give up if this many bytes of a log hold no timestamp (4194304 by default)
+      -h, --help
+    """
+  scenarios.run(main, autostart: false, () => {
+    expect run_command("--help") == CommandResult { stdout: "{help}\n" }
+  })
+}
+
 test "a missing setting or a wrong option is refused" {
   scenarios.run(main, autostart: false, () => {
     expect run_command("--out clips")
@@ -283,6 +301,9 @@ test "a run that can't begin names what's wrong, even if its clip is already com
     ("--out clips --before 5m --after 3601s", "--after"),
     ("--out clips --max-drift=-1s", "--max-drift"),
     ("--out clips --max-probe many", "--max-probe"),
+    ("--out clips --max-probe=-1", "--max-probe"),
+    ("--out clips --after", "--after"),
+    ("--out clips --window 1m", "--window"),
   )
 
   scenarios.run(main, autostart: false, () => {
@@ -1751,6 +1772,17 @@ test "a complete clip becomes partial if a longer window adds records, but isn't
   })
 }
 
+test "a clip is kept as an earlier one if a longer window has a late record among its lines" {
+  with_site(() => {
+    serve_log(log_with(970, "[969.990] late\n"))
+    expect run_for("--max-disorder 50ms") == complete_result(61)
+    expect run_for("--max-disorder 50ms --before 5m")
+      == complete_result(332, "; also kept the earlier clip, which has other records")
+    expect clip_names() == ["A.log", "A.log.earlier-1"]
+    expect logged_in("clips/A.log.earlier-1") == go_lines(970, 1030)
+  })
+}
+
 test "a clip of a new window doesn't inherit the old one's --max-disorder" {
   with_site(() => {
     serve_log(go_lines(0, 1099))
@@ -1841,6 +1873,23 @@ test "a clip that's being set aside holds back a new one that lacks a record in 
     expect run_for("--after 0s") == partial_result(kept_other_window)
     expect run_for("--before 5m --after 0s")
       == partial_result("300 records, {has_lost}{window_changed}")
+    expect clip_names() == ["A.log.partial", "A.log.superseded-1"]
+  })
+}
+
+test "a saved ID.stop.json still gives the window, the --max-disorder and the set-aside clips" {
+  written = plain_robot(3000).written
+  with_site(() => {
+    serve_log(go_lines(0, 979) + go_lines(981, 2999))
+    write_file("clips/A.log", clip_of(written, new_year + 1000, 10, 10))
+    write_file("clips/A.log.superseded-1", clip_of(written, new_year + 1000))
+    write_file(
+      "clips/A.stop.json",
+      `{"robot":"r","stopped_at":"2027-01-01T00:16:40.000Z","max_disorder_micros":50000,"before_micros":10000000,"after_micros":10000000,"other_windows":[1],"quotes":{}}`,
+    )
+
+    expect_reused("--before 10s --after 10s --max-disorder 50ms")
+    expect run_for("") == partial_result("60 records, {has_lost}")
     expect clip_names() == ["A.log.partial", "A.log.superseded-1"]
   })
 }
@@ -2168,6 +2217,35 @@ test "a saved clip stays as it is once its log has been gzipped" {
     expect run_for("--before 5m") == failure(is_gzipped("g.gz"))
     expect clip_names() == ["A.log"] and saved_clips() == files
     expect_reused("")
+  })
+}
+
+test "a partial clip stays as it is if a gzipped file could hold the records that it has" {
+  with_site(() => {
+    serve_log(go_lines(0, 1009))
+    expect run_for("").exit_code == 1
+
+    f = File { ..go_file("f", 0, 899), version: `"v2"` }
+    serve_files([f, go_file("g", 900, 1099).gzipped(), go_file("h", 1100, 2999)])
+    expect run_for("") == failure(is_gzipped("g.gz"))
+    expect clip_names() == ["A.log.partial"]
+    expect logged_in("clips/A.log.partial") == go_lines(970, 1009)
+  })
+}
+
+test "a gzipped file that ends the startup before counts as far as --max-drift says" {
+  with_site(() => {
+    serve_files(
+      [go_file("f", 0, 99), go_file("g", 100, 589).gzipped(), go_file("h", 0, 2999)],
+      [restart_at(0, "f"), restart_at(600, "h")],
+    )
+
+    for options in ["", "--max-drift 370s"] {
+      expect run_for(options) == failure(is_gzipped("g.gz")) and clip_names().is_empty()
+    }
+
+    expect run_for("--max-drift 369s") == complete_result(61)
+    expect logged_in("clips/A.log") == go_lines(370, 430)
   })
 }
 
