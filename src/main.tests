@@ -96,6 +96,15 @@ fn with_site(scene: fn()) {
   scenarios.run(main, autostart: false, settings: variables, scene)
 }
 
+// Runs the tool on the folder "clips".
+fn run_tool(options: Str = "") -> CommandResult { run_command("--out clips {options}") }
+
+fn expect_already_complete(options: Str = "") {
+  calls = Peers.calls
+  expect run_tool(options) == CommandResult { stdout: "A: already complete\n" }
+  expect Peers.calls == calls + 1  // That's the list of incidents.
+}
+
 // Its log is rotated inside a record at 290 s, and it loses power at 300 s and is back at 310 s.
 fn busy_robot(message: Str = "driving along aisle 12") -> Robot {
   var source = Robot {}
@@ -149,7 +158,7 @@ test "a clip crosses rotations and a restart" {
     Peers.set_robot("r1", busy_robot())
     Peers.add_stop("a", "r1", 300)
 
-    expect run_command("--out clips") == CommandResult { stdout: "a: 51 records, complete\n" }
+    expect run_tool() == CommandResult { stdout: "a: 51 records, complete\n" }
     expect read_file("clips/a.log") == busy_robot().expected_clip(300)
   })
 }
@@ -162,7 +171,7 @@ test "overlapping clips share their downloads, even when another robot's is list
     Peers.add_stop("b", "r2", 300)
     Peers.add_stop("c", "r1", 280)
 
-    expect run_command("--out clips").exit_code == 0
+    expect run_tool().exit_code == 0
     expect read_file("clips/b.log") == busy_robot("lifting").expected_clip(300)
     expect read_file("clips/c.log") == busy_robot().expected_clip(280)
     expect_no_repeated_download()
@@ -174,7 +183,7 @@ test "a clip that the log doesn't cover is saved under another name" {
     Peers.set_robot("r1", busy_robot())
     Peers.add_stop("a", "r1", 690)
 
-    expect run_command("--out clips") == CommandResult {
+    expect run_tool() == CommandResult {
       exit_code: 1,
       stdout: "a: 40 records, partial, as the log doesn't go past the window yet\n",
     }
@@ -191,7 +200,7 @@ test "an unknown robot or an id that leaves the folder only fails its own incide
     Peers.add_stop("../b", "r1", 300)
     Peers.add_stop("c", "r1", 300)
 
-    outcome = run_command("--out clips")
+    outcome = run_tool()
     expect outcome.exit_code == 1 and outcome.stdout == "c: 51 records, complete\n"
     expect outcome.stderr.contains("logclips: a: ") and outcome.stderr.contains("../b")
     expect read_file("b.log") is none
@@ -208,7 +217,7 @@ test "the user is told why a clip isn't complete" {
     Peers.set_robot("r4", Robot {})
     for number in 1..=4 { Peers.add_stop("stop{number}", "r{number}", 10) }
 
-    outcome = run_command("--out clips")
+    outcome = run_tool()
     expect outcome.exit_code == 1
     expect outcome.stderr.lines() == [
       goes_backward("stop1", "0.log", 32, "49.000000"),
@@ -227,8 +236,8 @@ test "only the incidents that are named are clipped" {
     Peers.add_stop("a", "r1", 300)
     Peers.add_stop("b", "r1", 400)
 
-    expect run_command("--out clips b") == CommandResult { stdout: "b: 61 records, complete\n" }
-    expect run_command("--out clips a c")
+    expect run_tool("b") == CommandResult { stdout: "b: 61 records, complete\n" }
+    expect run_tool("a c")
       == CommandResult { exit_code: 2, stderr: "logclips: there's no incident c\n" }
   })
 }
@@ -237,12 +246,12 @@ test "without a usable list of incidents, nothing is done" {
   with_site(() => {
     for answer in [`{}`, `[]`, `{"incidents": null}`, `{"incidents": {}}`, `{"incidents": [{]}`] {
       Peers.set_answer(answer)
-      outcome = run_command("--out clips")
+      outcome = run_tool()
       expect outcome.exit_code == 2 and reported_in(outcome) == ["can't list the incidents"]
     }
 
     set_peer("incidents", :status(503))
-    expect run_command("--out clips").exit_code == 2
+    expect run_tool().exit_code == 2
   })
 }
 
@@ -253,7 +262,7 @@ test "ids that a laptop's disk would take for one name are refused, in any alpha
     Peers.add_stop(one, "r1", 300)
     Peers.add_stop(other, "r1", 400)
 
-    outcome = run_command("--out clips")
+    outcome = run_tool()
     expect outcome.exit_code == 1 and outcome.stderr.count("is listed more than once") == 2
     expect saved_clips().is_empty()
   })
@@ -279,9 +288,9 @@ test "--help lists the options" {
 
 test "a missing setting or a wrong option is refused" {
   scenarios.run(main, autostart: false, () => {
-    expect run_command("--out clips")
+    expect run_tool()
       == CommandResult { exit_code: 2, stderr: "logclips: INCIDENTS_URL isn't set\n" }
-    expect run_command("--out clips --max-probe 0").stderr.contains("has to be at least 1")
+    expect run_tool("--max-probe 0").stderr.contains("has to be at least 1")
   })
 }
 
@@ -337,8 +346,7 @@ test "records are looked for ten minutes past a restart, or as far as --max-drif
     Peers.add_stop("a", "r1", 730)
     Peers.add_stop("b", "r1", 731)
 
-    expect run_command("--out clips").stdout.lines()
-      == ["a: 122 records, complete", "b: 61 records, complete"]
+    expect run_tool().stdout.lines() == ["a: 122 records, complete", "b: 61 records, complete"]
     expect run_command("--out wider --max-drift 601s b").stdout == "b: 122 records, complete\n"
   })
 }
@@ -348,7 +356,7 @@ test "a probe gives up where --max-probe says" {
     Peers.set_robot("r1", busy_robot())
     Peers.add_stop("a", "r1", 300)
 
-    expect run_command("--out clips --max-probe 10") == CommandResult {
+    expect run_tool("--max-probe 10") == CommandResult {
       exit_code: 1,
       stderr: "logclips: a: a probe read as much as --max-probe allows, and found no timestamp\n",
     }
@@ -401,7 +409,7 @@ test "whenever files are replaced, the clip is cut from the new ones, and the re
     Peers.add_stop("a", "r1", 300)
     Peers.change_after(calls, changed)
 
-    expect run_command("--out clips").exit_code == 0 and Peers.calls > calls
+    expect run_tool().exit_code == 0 and Peers.calls > calls
     expect read_file("clips/a.log") == changed.expected_clip(300)
     expect_no_repeated_download()
   })
@@ -414,7 +422,7 @@ test "a second clip of the same window takes all of its bytes from the first one
     Peers.add_stop("b", "r1", 300)
 
     // The extra call is the manifest that confirms b.
-    expect run_command("--out clips").exit_code == 0 and Peers.calls == undisturbed_calls + 1
+    expect run_tool().exit_code == 0 and Peers.calls == undisturbed_calls + 1
     expect read_file("clips/b.log") == busy_robot().expected_clip(300)
   })
 }
@@ -427,7 +435,7 @@ test "a file that's replaced between two incidents is noticed, though nothing ha
     Peers.add_stop("b", "r1", 300)
     Peers.change_after(undisturbed_calls, changed)
 
-    expect run_command("--out clips").exit_code == 0
+    expect run_tool().exit_code == 0
     expect read_file("clips/a.log") == busy_robot().expected_clip(300)
     expect read_file("clips/b.log") == changed.expected_clip(300)
     expect_no_repeated_download()
@@ -441,7 +449,7 @@ test "a file that has shrunk is read again, even if it has kept its version" {
     Peers.add_stop("a", "r1", 300)
     Peers.change_after(undisturbed_calls - 1, shorter)
 
-    expect run_command("--out clips").exit_code == 0
+    expect run_tool().exit_code == 0
     expect read_file("clips/a.log") == shorter.expected_clip(300)
   })
 }
@@ -459,7 +467,7 @@ test "a file that was seen to be emptied is read again, even if it's soon as lon
     Peers.change_after(calls, emptied)
     Peers.change_after(calls + 1, refilled)
 
-    expect run_command("--out clips").exit_code == 0
+    expect run_tool().exit_code == 0
     expect read_file("clips/a.log") == refilled.expected_clip(250)
   })
 }
@@ -477,7 +485,7 @@ test "a file is read again if only a download shows that it has shrunk" {
     Peers.change_after(6, refilling)
     Peers.change_after(7, refilled)
 
-    expect run_command("--out clips").exit_code == 0
+    expect run_tool().exit_code == 0
     expect read_file("clips/a.log") == refilled.expected_clip(250)
   })
 }
@@ -494,7 +502,7 @@ test "each clip is cut from the files that were there when it was finished" (
     Peers.set_robot("r1", states[0])
     for index, stop in stops { Peers.add_stop("stop{index}", "r1", stop) }
     for index, calls in change_calls.sorted() { Peers.change_after(calls, states[index + 1]) }
-    expect run_command("--out clips").exit_code == 0
+    expect run_tool().exit_code == 0
 
     // No clip mixes two states or goes back to an earlier one, and the last clip has the last one.
     var state = 0
@@ -517,7 +525,7 @@ test "a file that grows with every call doesn't hold up the search" {
     }
 
     Peers.add_stop("a", "r1", 660)
-    expect run_command("--out clips").exit_code == 0
+    expect run_tool().exit_code == 0
     expect read_file("clips/a.log") == source.expected_clip(660)
   })
 }
@@ -531,7 +539,7 @@ test "records that reach a rotated file late aren't left out" {
     Peers.add_stop("a", "r1", 300)
     Peers.change_after(each(2..undisturbed_calls), busy_robot())
 
-    expect run_command("--out clips") == CommandResult { stdout: "a: 51 records, complete\n" }
+    expect run_tool() == CommandResult { stdout: "a: 51 records, complete\n" }
     expect read_file("clips/a.log") == busy_robot().expected_clip(300)
   })
 }
@@ -548,7 +556,7 @@ test "a restart that's only listed once the search has begun doesn't fail the in
     Peers.add_stop("a", "r1", 60)
     Peers.change_after(2, source)
 
-    expect run_command("--out clips") == CommandResult { stdout: "a: 61 records, complete\n" }
+    expect run_tool() == CommandResult { stdout: "a: 61 records, complete\n" }
     expect read_file("clips/a.log") == source.expected_clip(60)
   })
 }
@@ -559,7 +567,7 @@ test "whenever a damaged log is replaced during its search, the new one is clipp
   with_site(() => {
     Peers.set_robot("r1", damaged)
     Peers.add_stop("a", "r1", 300)
-    expect run_command("--out clips --max-probe 1000").exit_code == 1
+    expect run_tool("--max-probe 1000").exit_code == 1
 
     // The incidents and the manifest are fetched first.
     search_downloads = Peers.downloads.size
@@ -577,7 +585,7 @@ test "if the files keep being replaced, no clip is written" {
     for calls in 0..30 { Peers.change_after(calls, rewritten_robot(calls)) }
     Peers.add_stop("a", "r1", 300)
 
-    expect run_command("--out clips") == CommandResult {
+    expect run_tool() == CommandResult {
       exit_code: 1,
       stderr: "logclips: a: the files of r1 don't match its manifest\n",
     }
@@ -594,7 +602,7 @@ test "an incident gets five searches" {
 
     // Each search gets a manifest, and then finds the replacement with its first download.
     for search in 1..=replacements { Peers.change_after(2 * search, rewritten_robot(search + 1)) }
-    expect run_command("--out clips").exit_code == if replacements < 5 { 0 } else { 1 }
+    expect run_tool().exit_code == if replacements < 5 { 0 } else { 1 }
   })
 }
 
@@ -605,16 +613,16 @@ test "a later run completes a partial clip, and downloads nothing for a complete
     var source = busy_robot()
     Peers.set_robot("r1", source)
     Peers.add_stop("a", "r1", 690)
-    expect run_command("--out clips").exit_code == 1
+    expect run_tool().exit_code == 1
 
     source.run_until(800)
     Peers.set_robot("r1", source)
-    expect run_command("--out clips") == CommandResult { stdout: "a: 61 records, complete\n" }
+    expect run_tool() == CommandResult { stdout: "a: 61 records, complete\n" }
     expect read_file("clips/a.log") == source.expected_clip(690)
     expect read_file("clips/a.log.partial") is none
 
     downloads = Peers.downloads.size
-    expect run_command("--out clips") == CommandResult { stdout: "a: already complete\n" }
+    expect run_tool() == CommandResult { stdout: "a: already complete\n" }
     expect Peers.downloads.size == downloads
   })
 }
@@ -623,12 +631,12 @@ test "a partial clip isn't lost when the server drops its records" {
   with_site(() => {
     Peers.set_robot("r1", busy_robot())
     Peers.add_stop("a", "r1", 690)
-    expect run_command("--out clips").exit_code == 1
+    expect run_tool().exit_code == 1
 
     var later = Robot { now: 900 }
     later.run_until(1000)
     Peers.set_robot("r1", later)
-    outcome = run_command("--out clips")
+    outcome = run_tool()
     expect outcome.exit_code == 1 and outcome.stdout.contains("kept the earlier partial clip")
     expect read_file("clips/a.log.partial") == busy_robot().expected_clip(690)
   })
@@ -642,13 +650,13 @@ test "a partial clip isn't given up for a longer one that lacks some of its reco
     source.run_until(105)
     Peers.set_robot("r1", source)
     Peers.add_stop("a", "r1", 120)
-    expect run_command("--out clips").exit_code == 1
+    expect run_tool().exit_code == 1
     earlier = source.expected_clip(120)
 
     source.run_until(200)
     source.drop_oldest_file()
     Peers.set_robot("r1", source)
-    expect run_command("--out clips").stdout.contains("also kept the earlier clip")
+    expect run_tool().stdout.contains("also kept the earlier clip")
     expect read_file("clips/a.log.earlier-1") == earlier and read_file("clips/a.log") is none
     expect read_file("clips/a.log.partial") == clip_of(source.kept(), 120)
   })
@@ -661,7 +669,7 @@ test "a partial clip is replaced by one that has only gained records" {
     for second in [20, 100] {
       source.run_until(second)
       Peers.set_robot("r1", source)
-      expect run_command("--out clips").exit_code == 1
+      expect run_tool().exit_code == 1
       expect read_file("clips/a.log.partial") == clip_of(source.kept(), 10)
     }
   })
@@ -672,7 +680,7 @@ test "a partial clip is replaced if its files were, and nothing has been dropped
     Peers.add_stop("a", "r1", 690)
     for source in [busy_robot(), rewritten_robot()] {
       Peers.set_robot("r1", source)
-      expect run_command("--out clips").exit_code == 1
+      expect run_tool().exit_code == 1
       expect read_file("clips/a.log.partial") == source.expected_clip(690)
     }
   })
@@ -687,13 +695,13 @@ test "a partial clip isn't lost when the robot overwrites its newest file" {
     source.run_until(125)
     Peers.set_robot("r1", source)
     Peers.add_stop("a", "r1", 120)
-    expect run_command("--out clips").exit_code == 1
+    expect run_tool().exit_code == 1
 
     source.empty_newest_file()
     source.now = 200
     if has_restarted { source.restart() }
     Peers.set_robot("r1", source)
-    _ = run_command("--out clips")
+    _ = run_tool()
     expect saved_clips().has(source.expected_clip(120))
   })
 }
@@ -705,13 +713,13 @@ test "the stop itself is saved, though an earlier partial clip has records that 
     source.rotate()
     Peers.set_robot("r1", source)
     Peers.add_stop("a", "r1", 120)
-    expect run_command("--out clips").exit_code == 1
+    expect run_tool().exit_code == 1
 
     source.run_until(120)
     source.log("left wheel stalled")
     source.drop_oldest_file()
     Peers.set_robot("r1", source)
-    expect run_command("--out clips").exit_code == 1
+    expect run_tool().exit_code == 1
     expect saved_clips().any(text => text.contains("left wheel stalled"))
   })
 }
@@ -742,7 +750,7 @@ test "the folder has every record that any run has found, and so does a complete
       for line in fresh.lines() { found.add(line) }
 
       lacks_nothing = found.all(line => fresh.contains(line))
-      expect run_command("--out clips").exit_code == if lacks_nothing { fresh_exit_code } else { 1 }
+      expect run_tool().exit_code == if lacks_nothing { fresh_exit_code } else { 1 }
       saved = saved_clips().join("")
       expect found.all(line => saved.contains(line))
     }
@@ -754,7 +762,7 @@ test "two runs at once take turns" {
     Peers.set_robot("r1", busy_robot())
     Peers.add_stop("a", "r1", 300)
 
-    outputs = simulate(only: [], () => tasks.map_index(2, _ => run_command("--out clips").stdout))
+    outputs = simulate(only: [], () => tasks.map_index(2, _ => run_tool().stdout))
     expect outputs.sorted() == ["a: 51 records, complete\n", "a: already complete\n"]
     expect_no_repeated_download()
   })
@@ -768,11 +776,11 @@ test "whatever fails, a clip is right or absent, and the next run finishes it" {
     Peers.add_stop("a", "r1", 300)
     write_file("clips/a.log.partial", "")
 
-    outcome = simulate(() => run_command("--out clips"))
+    outcome = simulate(() => run_tool())
     saved = read_file("clips/a.log")
     expect saved == expected or (saved is none and outcome.exit_code != 0)
 
-    expect run_command("--out clips").exit_code == 0
+    expect run_tool().exit_code == 0
     expect read_file("clips/a.log") == expected and read_file("clips/a.log.partial") is none
   })
 }
@@ -785,9 +793,8 @@ test "whatever fails, earlier clips with other records are kept" {
     write_file("clips/a.log.earlier-1", "from the first run\n")
     write_file("clips/a.log.partial", "from the second run\n")
 
-    _ = simulate(() => run_command("--out clips"))
-    expect run_command("--out clips")
-      == CommandResult { exit_code: 1, stdout: "a: 51 records, {has_lost}\n" }
+    _ = simulate(() => run_tool())
+    expect run_tool() == CommandResult { exit_code: 1, stdout: "a: 51 records, {has_lost}\n" }
     expect read_file("clips/a.log.partial") == source.expected_clip(300)
     expect read_file("clips/a.log.earlier-1") == "from the first run\n"
     expect read_file("clips/a.log.earlier-2") == "from the second run\n"
@@ -800,7 +807,7 @@ test "a server that takes a minute over each call is waited for" {
     Peers.add_stop("a", "r1", 300)
     set_peer("logs", :slow(1m))
 
-    expect run_command("--out clips") == CommandResult { stdout: "a: 51 records, complete\n" }
+    expect run_tool() == CommandResult { stdout: "a: 51 records, complete\n" }
   })
 }
 
@@ -813,21 +820,20 @@ test "a corrected incident is cut afresh, and its old clip is set aside" {
   with_site(() => {
     Peers.set_robot("r", source)
     Peers.set_entries([entry("A", "r", "2027-01-01T00:16:40Z")])
-    expect run_command("--out clips") == CommandResult { stdout: "A: 61 records, complete\n" }
+    expect run_tool() == CommandResult { stdout: "A: 61 records, complete\n" }
 
     calls = Peers.calls
     Peers.set_entries([entry("A", "r", "2027-01-01T01:16:40+01:00")])
-    expect run_command("--out clips") == CommandResult { stdout: "A: already complete\n" }
+    expect run_tool() == CommandResult { stdout: "A: already complete\n" }
     expect Peers.calls == calls + 1  // That's the list of incidents.
 
     Peers.set_entries([entry("A", "r", "2027-01-01T00:33:20Z")])
-    expect run_command("--out clips")
-      == CommandResult { stdout: "A: 61 records, complete{set_aside}\n" }
+    expect run_tool() == CommandResult { stdout: "A: 61 records, complete{set_aside}\n" }
     expect read_file("clips/A.log") == source.expected_clip(new_year + 2000)
     expect read_file("clips/A.log.superseded-1") == source.expected_clip(new_year + 1000)
 
     Peers.set_entries([entry("A", "nobody", "2027-01-01T00:33:20Z")])
-    outcome = run_command("--out clips")
+    outcome = run_tool()
     expect outcome.exit_code == 1 and outcome.stderr.ends_with("{set_aside}\n")
     expect read_file("clips/A.log") is none
     expect read_file("clips/A.log.superseded-2") == source.expected_clip(new_year + 2000)
@@ -851,7 +857,7 @@ test "however an incident is corrected, its clip is of the listed stop, and no o
       expected = busy_robot(name).expected_clip(stop)
       is_unchanged = clips.last() == expected
 
-      outcome = run_command("--out clips")
+      outcome = run_tool()
       expect outcome.exit_code == 0 and read_file("clips/a.log") == expected
       expect (outcome.stdout == "a: already complete\n") == is_unchanged
       if not is_unchanged { clips.push(expected) }
@@ -869,14 +875,14 @@ test "whatever fails during a correction, the next run has the listed stop, and 
   with_site(() => {
     Peers.set_robot("r1", source)
     Peers.add_stop("a", "r1", 300)
-    expect run_command("--out clips").exit_code == 0
+    expect run_tool().exit_code == 0
     write_file("clips/a.log.earlier-1", earlier)
 
     Peers.set_entries([entry("a", "r1", "{at(400)}")])
-    _ = simulate(() => run_command("--out clips"))
+    _ = simulate(() => run_tool())
 
     Peers.set_entries([entry("a", "r1", "{at(next_stop)}")])
-    expect run_command("--out clips").exit_code == 0
+    expect run_tool().exit_code == 0
     expect read_file("clips/a.log") == source.expected_clip(next_stop)
     expect saved_clips().has(source.expected_clip(300)) and saved_clips().has(earlier)
   })
@@ -887,10 +893,10 @@ test "whatever fails during an incident's first run, its clip isn't taken for a 
   with_site(() => {
     Peers.set_robot("r1", source)
     Peers.add_stop("a", "r1", 300)
-    _ = simulate(() => run_command("--out clips"))
+    _ = simulate(() => run_tool())
 
     Peers.set_entries([entry("a", "r1", "{at(400)}")])
-    expect run_command("--out clips").exit_code == 0
+    expect run_tool().exit_code == 0
     expect read_file("clips/a.log") == source.expected_clip(400)
   })
 }
@@ -899,14 +905,13 @@ test "every kind of clip is set aside under the lowest free number, and plays no
   with_site(() => {
     Peers.set_robot("r1", busy_robot())
     Peers.add_stop("A-1", "r1", 690)
-    expect run_command("--out clips").exit_code == 1
+    expect run_tool().exit_code == 1
     for name in ["earlier-2", "earlier-10", "superseded-2"] {
       write_file("clips/A-1.log.{name}", name)
     }
 
     Peers.set_entries([entry("A-1", "r1", "{at(300)}")])
-    expect run_command("--out clips")
-      == CommandResult { stdout: "A-1: 51 records, complete{set_aside}\n" }
+    expect run_tool() == CommandResult { stdout: "A-1: 51 records, complete{set_aside}\n" }
     expect read_file("clips/A-1.log.superseded-1") == busy_robot().expected_clip(690)
     for index, name in ["superseded-2", "earlier-2", "earlier-10"] {
       expect read_file("clips/A-1.log.superseded-{index + 2}") == name
@@ -922,10 +927,10 @@ test "a corrected incident that had no clips doesn't say that it set any aside" 
   with_site(() => {
     Peers.set_robot("r1", busy_robot())
     Peers.add_stop("a", "nobody", 300)
-    expect run_command("--out clips").exit_code == 1
+    expect run_tool().exit_code == 1
 
     Peers.set_entries([entry("a", "r1", "{at(300)}")])
-    expect run_command("--out clips") == CommandResult { stdout: "a: 51 records, complete\n" }
+    expect run_tool() == CommandResult { stdout: "a: 51 records, complete\n" }
   })
 }
 
@@ -933,11 +938,11 @@ test "a stop is remembered to the microsecond" {
   with_site(() => {
     Peers.set_robot("r1", busy_robot())
     Peers.add_stop("a", "r1", 420)
-    expect run_command("--out clips").exit_code == 0
+    expect run_tool().exit_code == 0
 
     Peers.set_entries([entry("a", "r1", "2027-03-01T08:07:00.000001234Z")])
-    expect run_command("--out clips").stdout == "a: 60 records, complete{set_aside}\n"
-    expect run_command("--out clips").stdout == "a: already complete\n"
+    expect run_tool().stdout == "a: 60 records, complete{set_aside}\n"
+    expect run_tool().stdout == "a: already complete\n"
   })
 }
 
@@ -950,12 +955,11 @@ test "a clip with no stop on record is of the incident as it's next listed, whic
       write_file("clips/{id}.log", "an old clip\n")
     }
 
-    expect run_command("--out clips {named}")
-      == CommandResult { stdout: "{named}: already complete\n" }
+    expect run_tool("{named}") == CommandResult { stdout: "{named}: already complete\n" }
     expect Peers.calls == 1
 
     Peers.set_entries([entry("a", "r1", "{at(400)}")])
-    expect run_command("--out clips").stdout == "a: 61 records, complete{set_aside}\n"
+    expect run_tool().stdout == "a: 61 records, complete{set_aside}\n"
     expect read_file("clips/a.log.superseded-1") == "an old clip\n"
   })
 }
@@ -966,7 +970,7 @@ test "a clip isn't called complete if the record of its stop is damaged" {
     write_file("clips/a.log", "an old clip\n")
     write_file("clips/a.stop.json", "")
 
-    outcome = run_command("--out clips")
+    outcome = run_tool()
     expect outcome.exit_code == 1
       and outcome.stdout == ""
       and outcome.stderr.contains("a.stop.json")
@@ -993,19 +997,18 @@ test "a clip stays partial until the earlier one that has the stop is deleted" {
   with_site(() => {
     Peers.set_robot("r", source)
     Peers.add_stop("A", "r", stop)
-    expect run_command("--out clips").stdout.starts_with("A: 31 records, partial")
+    expect run_tool().stdout.starts_with("A: 31 records, partial")
 
     Peers.set_robot("r", overwritten)
     for _ in 0..2 {
-      expect run_command("--out clips")
-        == CommandResult { exit_code: 1, stdout: "A: 41 records, {has_lost}\n" }
+      expect run_tool() == CommandResult { exit_code: 1, stdout: "A: 41 records, {has_lost}\n" }
       expect read_file("clips/A.log.partial") == overwritten.expected_clip(stop)
       expect read_file("clips/A.log.earlier-1") == source.expected_clip(stop)
       expect read_file("clips/A.log") is none and read_file("clips/A.log.earlier-2") is none
     }
 
     main_host().edit_disk(disk => disk.files.retain((path, _) => path != "clips/A.log.earlier-1"))
-    expect run_command("--out clips") == CommandResult { stdout: "A: 41 records, complete\n" }
+    expect run_tool() == CommandResult { stdout: "A: 41 records, complete\n" }
   })
 }
 
@@ -1049,11 +1052,11 @@ test "a clip is complete exactly if no saved record, and no line of one, has bee
   with_site(() => {
     Peers.set_robot("r1", first)
     Peers.add_stop("a", "r1", 110)
-    expect run_command("--out clips").exit_code == 1
+    expect run_tool().exit_code == 1
 
     Peers.set_robot("r1", later)
     for _ in 0..2 {
-      expect run_command("--out clips").exit_code == if is_whole { 0 } else { 1 }
+      expect run_tool().exit_code == if is_whole { 0 } else { 1 }
       if is_whole {
         expect read_file("clips/a.log") == later.expected_clip(110)
       } else {
@@ -1068,10 +1071,10 @@ test "a partial clip that has all of the new one is kept, though the log goes pa
   with_site(() => {
     Peers.set_robot("r1", fated_robot(fates, false))
     Peers.add_stop("a", "r1", 110)
-    expect run_command("--out clips").exit_code == 1
+    expect run_tool().exit_code == 1
 
     Peers.set_robot("r1", fated_robot(fates, true))
-    expect run_command("--out clips") == CommandResult {
+    expect run_tool() == CommandResult {
       exit_code: 1,
       stdout: "a: kept the earlier partial clip, as the log no longer has all of it\n",
     }
@@ -1082,13 +1085,13 @@ test "an earlier clip with any number holds back its own incident, unless that's
   with_site(() => {
     Peers.set_robot("r1", busy_robot())
     for id in ["a", "b", "c"] { Peers.add_stop(id, "r1", 300) }
-    expect run_command("--out clips b").exit_code == 0
+    expect run_tool("b").exit_code == 0
     for id in ["a", "b"] {
       write_file("clips/{id}.log.earlier-2", busy_robot().expected_clip(300))
       write_file("clips/{id}.log.earlier-7", busy_robot("lifting").expected_clip(300))
     }
 
-    expect run_command("--out clips").stdout.lines()
+    expect run_tool().stdout.lines()
       == ["a: 51 records, {has_lost}", "b: already complete", "c: 51 records, complete"]
   })
 }
@@ -1106,18 +1109,18 @@ test "entries that can't be read, or that share an id, fail alone" {
       entry("c", "r", "2027-01-01T00:16:40Z"),
     ])
 
-    outcome = run_command("--out clips")
+    outcome = run_tool()
     expect outcome.exit_code == 1 and outcome.stdout == "A: 61 records, complete\n"
     expect reported_in(outcome) == ["B", "entry 3 of the list", "C", "c"]
     expect saved_clips().count(text => text.contains("] go")) == 1
 
-    expect run_command("--out clips A") == CommandResult { stdout: "A: already complete\n" }
+    expect run_tool("A") == CommandResult { stdout: "A: already complete\n" }
     for id in ["B", "C"] {
-      named = run_command("--out clips {id}")
+      named = run_tool("{id}")
       expect named.exit_code == 1 and named.stdout == "" and reported_in(named) == [id]
     }
 
-    for id in ["D", "a", "7"] { expect run_command("--out clips {id}").exit_code == 2 }
+    for id in ["D", "a", "7"] { expect run_tool("{id}").exit_code == 2 }
   })
 }
 
@@ -1171,7 +1174,7 @@ test "whatever else is listed, each entry that's asked for is clipped or else re
       one.form.json.replace("ID", json.quote(one.name.id)).replace("TIME", json.encode(at(300)))
     }))
 
-    outcome = run_command("--out clips {named.join(" ")}")
+    outcome = run_tool("{named.join(" ")}")
     expect outcome.exit_code == if reported.is_empty() { 0 } else { 1 }
     expect outcome.stdout == clipped.map(id => "{id}: 51 records, complete\n").join("")
     expect reported_in(outcome) == reported
@@ -1184,11 +1187,11 @@ test "the files of an entry that can't be used are left alone, though it has cha
   with_site(() => {
     Peers.set_robot("r1", busy_robot())
     Peers.add_stop("a", "r1", 300)
-    expect run_command("--out clips").exit_code == 0
+    expect run_tool().exit_code == 0
     files = saved_clips()
 
     Peers.set_entries([each("{changed},{changed}", entry("a", "r2", "noon"))])
-    expect run_command("--out clips").exit_code == 1
+    expect run_tool().exit_code == 1
     expect saved_clips() == files and read_file("clips/a.log") is not none
   })
 }
@@ -1209,7 +1212,7 @@ test "the user is told in which file, and where in it, the timestamps go backwar
     Peers.set_robot("r", source)
     Peers.add_stop("A", "r", new_year + 1000)
 
-    expect run_command("--out clips") == CommandResult {
+    expect run_tool() == CommandResult {
       exit_code: 1,
       stderr: "{goes_backward("A", file, offset, "999.000000")}\n",
     }
@@ -1248,7 +1251,7 @@ test "wherever the log was restarted and rotated, the place that's given is the 
   with_site(() => {
     Peers.set_robot("r1", source)
     Peers.add_stop("a", "r1", stop)
-    expect run_command("--out clips").stderr == "{goes_backward("a", name, offset, lateness)}\n"
+    expect run_tool().stderr == "{goes_backward("a", name, offset, lateness)}\n"
   })
 }
 
@@ -1263,10 +1266,6 @@ fn go_lines(first: Int, last: Int) -> Text {
 fn serve_log(text: Str, version: Str = `"v1"`) {
   Peers.set_robot("r", Robot { ..plain_robot(0), files: [File { name: "f", version, text }] })
   Peers.set_entries([entry("A", "r", "2027-01-01T00:16:40Z")])
-}
-
-fn run_with(max_disorder: Str) -> CommandResult {
-  run_command("--out clips --max-disorder {max_disorder}")
 }
 
 fn partial_result(summary: Str) -> CommandResult {
@@ -1292,7 +1291,7 @@ test "a clip has the late records that are in its window, and none of those betw
   closing = "[1030.050] out\n".repeat(5000) + late + go_lines(1031, 2999)
   with_site(() => {
     serve_log(opening + go_lines(970, 1030) + closing)
-    expect run_with("50ms") == CommandResult { stdout: "A: 63 records, complete\n" }
+    expect run_tool("--max-disorder 50ms") == CommandResult { stdout: "A: 63 records, complete\n" }
     expect logged_in("clips/A.log") == early + go_lines(970, 1030) + late
   })
 }
@@ -1306,13 +1305,13 @@ test "a record that's too late is measured against the highest before it, in any
     Peers.set_robot("r", source)
     Peers.add_stop("A", "r", new_year + 1000)
 
-    expect run_command("--out clips")
+    expect run_tool()
       == CommandResult { exit_code: 1, stderr: "{goes_backward("A", "f", 12_904, "0.030000")}\n" }
-    expect run_with("50ms")
+    expect run_tool("--max-disorder 50ms")
       == CommandResult { exit_code: 1, stderr: "{goes_backward("A", "g", 0, "0.060000")}\n" }
     expect read_file("clips/A.log") is none and read_file("clips/A.log.partial") is none
 
-    expect run_with("60ms") == CommandResult { stdout: "A: 63 records, complete\n" }
+    expect run_tool("--max-disorder 60ms") == CommandResult { stdout: "A: 63 records, complete\n" }
     expect logged_in("clips/A.log")
       == go_lines(970, 1000) + "[999.970] a\n[999.940] b\n" + go_lines(1001, 1030)
   })
@@ -1322,16 +1321,16 @@ test "a clip is partial until the log goes more than --max-disorder past each en
   with_site(() => {
     var log = "[969.000] go\n[969.950] x\n{go_lines(970, 1030)}[1030.050] x\n"
     serve_log(log)
-    expect run_with("50ms")
+    expect run_tool("--max-disorder 50ms")
       == partial_result("61 records, partial, as the log goes past neither end of the window")
 
     log += "[1030.000] late\n[1030.001] x\n"
     serve_log(log)
-    expect run_with("50ms")
+    expect run_tool("--max-disorder 50ms")
       == partial_result("62 records, partial, as the log goes past neither end of the window")
 
     serve_log(log + "[1030.051] x\n")
-    expect run_with("50ms")
+    expect run_tool("--max-disorder 50ms")
       == partial_result("62 records, partial, as the log doesn't go back far enough")
   })
 }
@@ -1340,7 +1339,8 @@ test "clips with --max-disorder still probe the log, and share their downloads" 
   with_site(() => {
     serve_log(go_lines(0, 29_999))
     Peers.add_stop("B", "r", new_year + 1010)
-    expect run_with("20s").stdout == "A: 61 records, complete\nB: 61 records, complete\n"
+    expect run_tool("--max-disorder 20s").stdout
+      == "A: 61 records, complete\nB: 61 records, complete\n"
     expect Peers.downloads.sum(one => one.end - one.start) < 25_000
     expect_no_repeated_download()
   })
@@ -1358,12 +1358,6 @@ fn clip_names() -> List<Text> {
     .sorted()
 }
 
-fn expect_already_complete(max_disorder: Str) {
-  calls = Peers.calls
-  expect run_with(max_disorder) == CommandResult { stdout: "A: already complete\n" }
-  expect Peers.calls == calls + 1  // That's the list of incidents.
-}
-
 // Uptime 1030 has a second record, which comes 50 ms late.
 fn log_with_late_record() -> Text {
   "{go_lines(0, 1030)}[1030.050] x\n[1030.000] late\n{go_lines(1031, 1099)}"
@@ -1372,33 +1366,33 @@ fn log_with_late_record() -> Text {
 // Leaves a clip that was cut with 10ms, before the late record was logged.
 fn cut_too_soon() {
   serve_log("{go_lines(0, 1030)}[1030.050] x\n")
-  expect run_with("10ms") == CommandResult { stdout: "A: 61 records, complete\n" }
+  expect run_tool("--max-disorder 10ms") == CommandResult { stdout: "A: 61 records, complete\n" }
 }
 
 test "a greater --max-disorder cuts a clip again, but doesn't cost one whose log is gone" {
   with_site(() => {
     var log = "{go_lines(0, 1030)}[1030.050] x\n"
     serve_log(log)
-    expect run_command("--out clips") == CommandResult { stdout: "A: 61 records, complete\n" }
+    expect run_tool() == CommandResult { stdout: "A: 61 records, complete\n" }
 
     log += "[1030.000] late\n"
     serve_log(log)
-    expect run_with("50ms")
+    expect run_tool("--max-disorder 50ms")
       == partial_result("62 records, partial, as the log doesn't go past the window yet")
     expect clip_names() == ["A.log.partial"]
 
     serve_log(log + "[1031.000] go\n")
-    expect run_with("50ms") == CommandResult { stdout: "A: 62 records, complete\n" }
+    expect run_tool("--max-disorder 50ms") == CommandResult { stdout: "A: 62 records, complete\n" }
     expect clip_names() == ["A.log"]
     expect logged_in("clips/A.log") == go_lines(970, 1030) + "[1030.000] late\n"
     files = saved_clips()
 
     serve_log(go_lines(2000, 2999), `"v2"`)
-    expect run_with("1s") == partial_result(unchecked)
+    expect run_tool("--max-disorder 1s") == partial_result(unchecked)
     expect clip_names() == ["A.log"] and saved_clips() == files
 
-    expect_already_complete("50ms")
-    expect run_command("--out clips") == CommandResult { stdout: "A: already complete\n" }
+    expect_already_complete("--max-disorder 50ms")
+    expect run_tool() == CommandResult { stdout: "A: already complete\n" }
   })
 }
 
@@ -1411,8 +1405,8 @@ test "a clip with no --max-disorder on record was cut with 0s" {
       write_file("clips/A.stop.json", `{"robot":"r","stopped_at":"2027-01-01T00:16:40Z"}`)
     }
 
-    expect_already_complete("0s")
-    expect run_with("1us") == CommandResult { stdout: "A: 61 records, complete\n" }
+    expect_already_complete("--max-disorder 0s")
+    expect run_tool("--max-disorder 1us") == CommandResult { stdout: "A: 61 records, complete\n" }
     expect clip_names() == ["A.log"]
   })
 }
@@ -1421,13 +1415,14 @@ test "a clip's --max-disorder is remembered to the microsecond" {
   (cut_with, greater) = each(("1us", "2us"), ("50001us", "50002us"), ("60000001us", "60000002us"))
   with_site(() => {
     serve_log(go_lines(0, 1099))
-    expect run_with(cut_with).exit_code == 0
-    expect_already_complete(cut_with)
-    expect run_with(greater) == CommandResult { stdout: "A: 61 records, complete\n" }
+    expect run_tool("--max-disorder {cut_with}").exit_code == 0
+    expect_already_complete("--max-disorder {cut_with}")
+    expect run_tool("--max-disorder {greater}")
+      == CommandResult { stdout: "A: 61 records, complete\n" }
 
     // A run with less doesn't lower it.
-    expect_already_complete(cut_with)
-    expect_already_complete(greater)
+    expect_already_complete("--max-disorder {cut_with}")
+    expect_already_complete("--max-disorder {greater}")
   })
 }
 
@@ -1437,10 +1432,10 @@ test "a search that fails leaves a clip and its --max-disorder as they were" {
     files = saved_clips()
 
     serve_log(log_with_late_record())
-    expect run_with("20ms")
+    expect run_tool("--max-disorder 20ms")
       == CommandResult { exit_code: 1, stderr: "{goes_backward("A", "f", 13_337, "0.050000")}\n" }
     expect clip_names() == ["A.log"] and saved_clips() == files
-    expect_already_complete("10ms")
+    expect_already_complete("--max-disorder 10ms")
   })
 }
 
@@ -1456,7 +1451,7 @@ test "a clip stays if the log can't confirm it, and has nothing to add" {
     files = saved_clips()
 
     serve_log(log, `"v2"`)
-    expect run_with("50ms") == partial_result(unchecked)
+    expect run_tool("--max-disorder 50ms") == partial_result(unchecked)
     expect clip_names() == ["A.log"] and saved_clips() == files
   })
 }
@@ -1467,7 +1462,7 @@ test "a clip isn't confirmed while an earlier one has a record that the log lack
     write_file("clips/A.log.earlier-1", "2027-01-01T00:16:40.500000Z [1000.500] lost\n")
 
     serve_log(go_lines(0, 1099), `"v2"`)
-    expect run_with("50ms") == partial_result(unchecked)
+    expect run_tool("--max-disorder 50ms") == partial_result(unchecked)
     expect clip_names() == ["A.log", "A.log.earlier-1"]
   })
 }
@@ -1479,7 +1474,7 @@ test "a clip is kept as an earlier one if the log has both lost a record and gai
 
     serve_log(go_lines(0, 999) + go_lines(1001, 1030) + gained + go_lines(1031, 1099), `"v2"`)
     count = if gained.starts_with("[") { 61 } else { 60 }
-    expect run_with("50ms") == partial_result("{count} records, {has_lost}")
+    expect run_tool("--max-disorder 50ms") == partial_result("{count} records, {has_lost}")
     expect clip_names() == ["A.log.earlier-1", "A.log.partial"]
     expect logged_in("clips/A.log.earlier-1") == go_lines(970, 1030)
   })
@@ -1488,22 +1483,23 @@ test "a clip is kept as an earlier one if the log has both lost a record and gai
 test "a clip doesn't inherit the --max-disorder of one that was deleted" {
   with_site(() => {
     serve_log(go_lines(0, 1099))
-    expect run_with("1s").exit_code == 0
+    expect run_tool("--max-disorder 1s").exit_code == 0
     main_host().edit_disk(disk => disk.files.retain((path, _) => path != "clips/A.log"))
 
     cut_too_soon()
-    expect run_with("1s") == partial_result(unchecked)
+    expect run_tool("--max-disorder 1s") == partial_result(unchecked)
   })
 }
 
 test "a corrected incident is set aside whatever its --max-disorder, which plays no further part" {
   with_site(() => {
     serve_log(go_lines(0, 1099))
-    expect run_with("1s").exit_code == 0
+    expect run_tool("--max-disorder 1s").exit_code == 0
 
     Peers.set_entries([entry("A", "r", "2027-01-01T00:16:00Z")])
-    expect run_with("10ms") == CommandResult { stdout: "A: 61 records, complete{set_aside}\n" }
-    expect run_with("1s") == CommandResult { stdout: "A: 61 records, complete\n" }
+    expect run_tool("--max-disorder 10ms")
+      == CommandResult { stdout: "A: 61 records, complete{set_aside}\n" }
+    expect run_tool("--max-disorder 1s") == CommandResult { stdout: "A: 61 records, complete\n" }
     expect clip_names() == ["A.log", "A.log.superseded-1"]
   })
 }
@@ -1512,10 +1508,10 @@ test "whatever fails while a clip is cut again, it isn't taken for the new one, 
   with_site(() => {
     cut_too_soon()
     serve_log(log_with_late_record())
-    outcome = simulate(() => run_with("50ms"))
+    outcome = simulate(() => run_tool("--max-disorder 50ms"))
     expect saved_clips().any(text => text.count("] go") == 61)
 
-    rerun = run_with("50ms")
+    rerun = run_tool("--max-disorder 50ms")
     expect rerun.exit_code == 0 and clip_names() == ["A.log"]
     expect logged_in("clips/A.log") == go_lines(970, 1030) + "[1030.000] late\n"
     expect outcome.exit_code != 0 or rerun.stdout == "A: already complete\n"
@@ -1526,10 +1522,10 @@ test "whatever fails while a clip is confirmed, it stays, though the log is then
   with_site(() => {
     cut_too_soon()
     serve_log(go_lines(0, 1099), `"v2"`)
-    _ = simulate(() => run_with("50ms"))
+    _ = simulate(() => run_tool("--max-disorder 50ms"))
 
     serve_log(go_lines(2000, 2099), `"v3"`)
-    expect_already_complete("10ms")
+    expect_already_complete("--max-disorder 10ms")
     expect logged_in("clips/A.log") == go_lines(970, 1030)
   })
 }
@@ -1537,14 +1533,14 @@ test "whatever fails while a clip is confirmed, it stays, though the log is then
 test "whatever fails, a clip that's cut with less isn't taken for one that was cut with more" {
   with_site(() => {
     serve_log(go_lines(0, 1099))
-    expect run_with("50ms").exit_code == 0
+    expect run_tool("--max-disorder 50ms").exit_code == 0
     main_host().edit_disk(disk => disk.files.retain((path, _) => path != "clips/A.log"))
 
     serve_log("{go_lines(0, 1030)}[1030.050] x\n", `"v2"`)
-    _ = simulate(() => run_with("10ms"))
+    _ = simulate(() => run_tool("--max-disorder 10ms"))
 
     serve_log(log_with_late_record(), `"v2"`)
-    expect run_with("50ms") == CommandResult { stdout: "A: 62 records, complete\n" }
+    expect run_tool("--max-disorder 50ms") == CommandResult { stdout: "A: 62 records, complete\n" }
   })
 }
 
@@ -1552,11 +1548,13 @@ test "two runs at once leave the clip that was cut with the greater --max-disord
   with_site(() => {
     cut_too_soon()
     serve_log(log_with_late_record())
-    outcomes =
-      simulate(only: [], () => tasks.map_index(2, index => run_with(["50ms", "1s"][index])))
+    outcomes = simulate(
+      only: [],
+      () => tasks.map_index(2, index => run_tool("--max-disorder {["50ms", "1s"][index]}")),
+    )
 
     expect outcomes[0].exit_code == 0 and outcomes[1].stdout == "A: 62 records, complete\n"
-    expect_already_complete("1s")
+    expect_already_complete("--max-disorder 1s")
   })
 }
 
@@ -1583,7 +1581,7 @@ test "over any runs, a clip is only reused if it was cut with enough, and no rec
       serve_log(go_lines(start, 1030) + coming[..logged].join(""), "\"v{index}\"")
       allowed = "{10 * rerun.tens}ms"
       if cut_with is some(tens) and tens >= rerun.tens {
-        expect_already_complete(allowed)
+        expect_already_complete("--max-disorder {allowed}")
         continue
       }
 
@@ -1593,7 +1591,7 @@ test "over any runs, a clip is only reused if it was cut with enough, and no rec
       has_news = fresh.lines().any(line => not found.has(line))
       for line in fresh.lines() { found.add(line) }
 
-      outcome = run_with(allowed)
+      outcome = run_tool("--max-disorder {allowed}")
       expect outcome.exit_code == fresh_exit_code and not outcome.stdout.contains("already")
       if outcome.exit_code == 0 {
         cut_with = rerun.tens
@@ -1611,13 +1609,11 @@ test "over any runs, a clip is only reused if it was cut with enough, and no rec
 
 // ## Choosing the window
 
-fn run_for(options: Str) -> CommandResult { run_command("--out clips {options}") }
-
 test "--before and --after set the window of every incident" {
   with_site(() => {
     serve_log(go_lines(0, 2999))
     Peers.add_stop("B", "r", new_year + 2000)
-    expect run_for("--before 2m --after 5s")
+    expect run_tool("--before 2m --after 5s")
       == CommandResult { stdout: "A: 126 records, complete\nB: 126 records, complete\n" }
     expect logged_in("clips/A.log") == go_lines(880, 1005)
     expect logged_in("clips/B.log") == go_lines(1880, 2005)
@@ -1633,7 +1629,7 @@ test "a longer window crosses a restart and a rotation" {
   with_site(() => {
     Peers.set_robot("r", source)
     Peers.add_stop("A", "r", new_year + 1000)
-    expect run_for("--before 2m") == CommandResult { stdout: "A: 141 records, complete\n" }
+    expect run_tool("--before 2m") == CommandResult { stdout: "A: 141 records, complete\n" }
     expect logged_in("clips/A.log") == go_lines(880, 899) + go_lines(0, 120)
   })
 }
@@ -1641,11 +1637,11 @@ test "a longer window crosses a restart and a rotation" {
 test "a clip is partial until the log goes past --after" {
   with_site(() => {
     serve_log(go_lines(0, 1060))
-    expect run_for("--after 1m")
+    expect run_tool("--after 1m")
       == partial_result("91 records, partial, as the log doesn't go past the window yet")
 
     serve_log(go_lines(0, 1061))
-    expect run_for("--after 1m") == CommandResult { stdout: "A: 91 records, complete\n" }
+    expect run_tool("--after 1m") == CommandResult { stdout: "A: 91 records, complete\n" }
     expect clip_names() == ["A.log"]
   })
 }
@@ -1653,7 +1649,7 @@ test "a clip is partial until the log goes past --after" {
 test "a window of one instant has its late records" {
   with_site(() => {
     serve_log("{go_lines(0, 1000)}[1000.050] out\n[1000.000] late\n{go_lines(1001, 2999)}")
-    expect run_for("--before 0s --after 0s --max-disorder 50ms")
+    expect run_tool("--before 0s --after 0s --max-disorder 50ms")
       == CommandResult { stdout: "A: 2 records, complete\n" }
     expect logged_in("clips/A.log") == "[1000.000] go\n[1000.000] late\n"
   })
@@ -1663,7 +1659,7 @@ test "a window includes both of its ends, to the microsecond" {
   inside = "[999.999999] in\n[1000.000002] in\n"
   with_site(() => {
     serve_log("{go_lines(0, 999)}[999.999998] out\n{inside}[1000.000003] out\n")
-    expect run_for("--before 1us --after 2us").exit_code == 0
+    expect run_tool("--before 1us --after 2us").exit_code == 0
     expect logged_in("clips/A.log") == inside
   })
 }
@@ -1673,7 +1669,7 @@ test "a margin that isn't from 0s to 1h is refused before either server is calle
   with_site(() => {
     serve_log(go_lines(0, 1099))
     for value in ["-1us", "3600000001us", "2h", "30", "soon", ""] {
-      outcome = run_for("{option}={value}")
+      outcome = run_tool("{option}={value}")
       expect outcome.exit_code == 2 and outcome.stdout == "" and outcome.stderr.contains(option)
     }
 
@@ -1689,7 +1685,7 @@ test "longer windows download little more than the records that they add, and sh
     expect run_command("--out usual").exit_code == 0
     usual = copy Peers.downloads
 
-    expect run_for("--before 1h").stdout
+    expect run_tool("--before 1h").stdout
       == "A: 3,631 records, complete\nB: 3,631 records, complete\n"
     longer = Peers.downloads[usual.size..]
     added = go_lines(10_800, 14_369).size + go_lines(14_431, 14_969).size
@@ -1707,25 +1703,19 @@ fn complete_result(count: Int, ending: Str = "") -> CommandResult {
   CommandResult { stdout: "A: {count} records, complete{ending}\n" }
 }
 
-fn expect_reused(options: Str) {
-  calls = Peers.calls
-  expect run_for(options) == CommandResult { stdout: "A: already complete\n" }
-  expect Peers.calls == calls + 1  // That's the list of incidents.
-}
-
 test "a longer window replaces a complete clip, and is remembered to the microsecond" {
   with_site(() => {
     serve_log(go_lines(0, 1099))
-    expect run_for("").exit_code == 0
-    expect_reused("--before 30s --after 30000ms")
+    expect run_tool().exit_code == 0
+    expect_already_complete("--before 30s --after 30000ms")
 
-    expect run_for("--before 2m") == complete_result(151)
+    expect run_tool("--before 2m") == complete_result(151)
     expect clip_names() == ["A.log"] and logged_in("clips/A.log") == go_lines(880, 1030)
-    expect_reused("--before 120s")
+    expect_already_complete("--before 120s")
 
     for options in ["--before 120000001us", "--before 120000001us --after 30000001us"] {
-      expect run_for(options) == complete_result(151)
-      expect_reused(options)
+      expect run_tool(options) == complete_result(151)
+      expect_already_complete(options)
     }
   })
 }
@@ -1740,8 +1730,8 @@ test "a clip with no window on record was cut for 30 seconds each way" {
       write_file("clips/A.stop.json", stop)
     }
 
-    expect_reused("")
-    expect run_for("--after 1m") == complete_result(91)
+    expect_already_complete()
+    expect run_tool("--after 1m") == complete_result(91)
   })
 }
 
@@ -1749,24 +1739,24 @@ test "trying another window doesn't cost a clip whose log is gone, or can't be r
   options = each("--before 5m", "--before 5m --after 0s", "--after 5s")
   with_site(() => {
     serve_log(go_lines(0, 1099))
-    expect run_for("").exit_code == 0
+    expect run_tool().exit_code == 0
     files = saved_clips()
 
     serve_log(go_lines(2000, 2999), `"v2"`)
-    expect run_for(options) == partial_result(kept_other_window)
+    expect run_tool(options) == partial_result(kept_other_window)
     Peers.set_robot("r", Robot { restarts: [] })
-    expect reported_in(run_for(options)) == ["A"]
+    expect reported_in(run_tool(options)) == ["A"]
 
     expect clip_names() == ["A.log"] and saved_clips() == files
-    expect_reused("")
+    expect_already_complete()
   })
 }
 
 test "a complete clip becomes partial if a longer window adds records, but isn't covered" {
   with_site(() => {
     serve_log(go_lines(0, 1040))
-    expect run_for("").exit_code == 0
-    expect run_for("--after 1m")
+    expect run_tool().exit_code == 0
+    expect run_tool("--after 1m")
       == partial_result("71 records, partial, as the log doesn't go past the window yet")
     expect clip_names() == ["A.log.partial"]
   })
@@ -1775,8 +1765,8 @@ test "a complete clip becomes partial if a longer window adds records, but isn't
 test "a clip is kept as an earlier one if a longer window has a late record among its lines" {
   with_site(() => {
     serve_log(log_with(970, "[969.990] late\n"))
-    expect run_for("--max-disorder 50ms") == complete_result(61)
-    expect run_for("--max-disorder 50ms --before 5m")
+    expect run_tool("--max-disorder 50ms") == complete_result(61)
+    expect run_tool("--max-disorder 50ms --before 5m")
       == complete_result(332, "; also kept the earlier clip, which has other records")
     expect clip_names() == ["A.log", "A.log.earlier-1"]
     expect logged_in("clips/A.log.earlier-1") == go_lines(970, 1030)
@@ -1786,10 +1776,10 @@ test "a clip is kept as an earlier one if a longer window has a late record amon
 test "a clip of a new window doesn't inherit the old one's --max-disorder" {
   with_site(() => {
     serve_log(go_lines(0, 1099))
-    expect run_with("1s").exit_code == 0
-    expect run_for("--before 1m") == complete_result(91)
-    expect run_for("--before 1m --max-disorder 1s") == complete_result(91)
-    expect_reused("--before 1m")
+    expect run_tool("--max-disorder 1s").exit_code == 0
+    expect run_tool("--before 1m") == complete_result(91)
+    expect run_tool("--before 1m --max-disorder 1s") == complete_result(91)
+    expect_already_complete("--before 1m")
   })
 }
 
@@ -1798,30 +1788,30 @@ const window_changed = "; set aside its old clips, as the window has changed"
 test "a clip with records outside a new window is set aside, and doesn't hold the new one back" {
   with_site(() => {
     serve_log(go_lines(0, 1099))
-    expect run_for("").exit_code == 0
+    expect run_tool().exit_code == 0
 
-    expect run_for("--before 5m --after 0s") == complete_result(301, window_changed)
+    expect run_tool("--before 5m --after 0s") == complete_result(301, window_changed)
     expect logged_in("clips/A.log") == go_lines(700, 1000)
     expect logged_in("clips/A.log.superseded-1") == go_lines(970, 1030)
 
-    expect run_for("") == complete_result(61, window_changed)
+    expect run_tool() == complete_result(61, window_changed)
     expect logged_in("clips/A.log") == go_lines(970, 1030)
     expect logged_in("clips/A.log.superseded-2") == go_lines(700, 1000)
     expect clip_names() == ["A.log", "A.log.superseded-1", "A.log.superseded-2"]
-    expect_reused("")
+    expect_already_complete()
   })
 }
 
 test "a longer partial clip isn't taken for a sign that the log has lost records" {
   with_site(() => {
     serve_log(go_lines(0, 1010))
-    expect run_for("--before 2m").exit_code == 1
-    expect run_for("") == partial_result(
+    expect run_tool("--before 2m").exit_code == 1
+    expect run_tool() == partial_result(
       "41 records, partial, as the log doesn't go past the window yet{window_changed}"
     )
 
     serve_log(go_lines(0, 1099))
-    expect run_for("") == complete_result(61)
+    expect run_tool() == complete_result(61)
     expect clip_names() == ["A.log", "A.log.superseded-1"]
     expect logged_in("clips/A.log.superseded-1") == go_lines(880, 1010)
   })
@@ -1830,11 +1820,11 @@ test "a longer partial clip isn't taken for a sign that the log has lost records
 test "a partial clip of another window stays if the log only has some of it left" {
   with_site(() => {
     serve_log(go_lines(0, 1010))
-    expect run_for("").exit_code == 1
+    expect run_tool().exit_code == 1
     files = saved_clips()
 
     serve_log(go_lines(990, 1099), `"v2"`)
-    expect run_for("--before 5m --after 0s")
+    expect run_tool("--before 5m --after 0s")
       == partial_result("kept the earlier partial clip, as the log no longer has all of it")
     expect clip_names() == ["A.log.partial"] and saved_clips() == files
   })
@@ -1844,34 +1834,34 @@ test "a partial clip of another window stays if the log only has some of it left
 // the clip that was set aside still has.
 fn shorten_and_lose_record() {
   serve_log(go_lines(0, 1099))
-  expect run_for("").exit_code == 0
+  expect run_tool().exit_code == 0
   serve_log(go_lines(0, 979) + go_lines(981, 1099), `"v2"`)
-  expect run_for("--before 10s --after 10s") == complete_result(21, window_changed)
+  expect run_tool("--before 10s --after 10s") == complete_result(21, window_changed)
 }
 
 test "a clip that was set aside for its window shows what the log has lost, until it's deleted" {
   with_site(() => {
     shorten_and_lose_record()
     for _ in 0..2 {
-      expect run_for("") == partial_result("60 records, {has_lost}")
+      expect run_tool() == partial_result("60 records, {has_lost}")
     }
 
     main_host().edit_disk(disk => {
       disk.files.retain((path, _) => path != "clips/A.log.superseded-1")
     })
 
-    expect run_for("") == complete_result(60)
+    expect run_tool() == complete_result(60)
   })
 }
 
 test "a clip that's being set aside holds back a new one that lacks a record in its window" {
   with_site(() => {
     serve_log(go_lines(0, 1099))
-    expect run_for("").exit_code == 0
+    expect run_tool().exit_code == 0
 
     serve_log(go_lines(0, 979) + go_lines(981, 1099), `"v2"`)
-    expect run_for("--after 0s") == partial_result(kept_other_window)
-    expect run_for("--before 5m --after 0s")
+    expect run_tool("--after 0s") == partial_result(kept_other_window)
+    expect run_tool("--before 5m --after 0s")
       == partial_result("300 records, {has_lost}{window_changed}")
     expect clip_names() == ["A.log.partial", "A.log.superseded-1"]
   })
@@ -1888,8 +1878,8 @@ test "a saved ID.stop.json still gives the window, the --max-disorder and the se
       `{"robot":"r","stopped_at":"2027-01-01T00:16:40.000Z","max_disorder_micros":50000,"before_micros":10000000,"after_micros":10000000,"other_windows":[1],"quotes":{}}`,
     )
 
-    expect_reused("--before 10s --after 10s --max-disorder 50ms")
-    expect run_for("") == partial_result("60 records, {has_lost}")
+    expect_already_complete("--before 10s --after 10s --max-disorder 50ms")
+    expect run_tool() == partial_result("60 records, {has_lost}")
     expect clip_names() == ["A.log.partial", "A.log.superseded-1"]
   })
 }
@@ -1898,7 +1888,7 @@ test "a corrected incident's old windows play no further part" {
   with_site(() => {
     shorten_and_lose_record()
     Peers.set_entries([entry("A", "r", "2027-01-01T00:16:41Z")])
-    expect run_for("") == complete_result(60, set_aside)
+    expect run_tool() == complete_result(60, set_aside)
   })
 }
 
@@ -1906,7 +1896,7 @@ test "without the options, all of a saved clip is compared, even what's outside 
   with_site(() => {
     serve_log(go_lines(0, 1099))
     write_file("clips/A.log.partial", plain_robot(1100).expected_clip(new_year + 500))
-    expect run_for("") == partial_result("61 records, {has_lost}")
+    expect run_tool() == partial_result("61 records, {has_lost}")
   })
 }
 
@@ -1914,11 +1904,11 @@ test "whatever fails while the window changes, the next run has its own window, 
   (next, first, last) = each(("", 970, 1030), ("--before 2m --after 5s", 880, 1005))
   with_site(() => {
     serve_log(go_lines(850, 1099))
-    expect run_for("").exit_code == 0
+    expect run_tool().exit_code == 0
     original = read_file("clips/A.log") else panic("the run saved it")
-    _ = simulate(() => run_for("--before 2m --after 5s"))
+    _ = simulate(() => run_tool("--before 2m --after 5s"))
 
-    expect run_for(next).exit_code == 0 and logged_in("clips/A.log") == go_lines(first, last)
+    expect run_tool(next).exit_code == 0 and logged_in("clips/A.log") == go_lines(first, last)
     expect saved_clips().has(original)
   })
 }
@@ -1926,11 +1916,11 @@ test "whatever fails while the window changes, the next run has its own window, 
 test "whatever fails while a clip is set aside for its window, it still shows what's lost" {
   with_site(() => {
     serve_log(go_lines(950, 1099))
-    expect run_for("").exit_code == 0
-    _ = simulate(() => run_for("--before 10s"))
+    expect run_tool().exit_code == 0
+    _ = simulate(() => run_tool("--before 10s"))
 
     serve_log(go_lines(950, 979) + go_lines(981, 1099), `"v2"`)
-    expect run_for("--before 40s") == partial_result("70 records, {has_lost}")
+    expect run_tool("--before 40s") == partial_result("70 records, {has_lost}")
   })
 }
 
@@ -1938,13 +1928,13 @@ test "two runs at once with different windows each save their own" {
   with_site(() => {
     serve_log(go_lines(850, 1099))
     options = ["--before 2m --after 0s", "--after 1m"]
-    outcomes = simulate(only: [], () => tasks.map_index(2, index => run_for(options[index])))
+    outcomes = simulate(only: [], () => tasks.map_index(2, index => run_tool(options[index])))
     expect outcomes.all(outcome => outcome.exit_code == 0)
 
     clips = [go_lines(880, 1000), go_lines(970, 1060)]
     last = clips.find_where(text => logged_in("clips/A.log") == text) else panic("one is the clip")
     expect logged_in("clips/A.log.superseded-1") == clips[1 - last]
-    expect_reused(options[last])
+    expect_already_complete(options[last])
   })
 }
 
@@ -1969,7 +1959,7 @@ test "over any windows, a complete clip is exactly the run's, and no record is l
       (first, last) = (1000 - 20 * one.before, 1000 + 20 * one.after)
       options = "--before {20 * one.before}s --after {20 * one.after}s"
       if complete_for == (first, last) {
-        expect_reused(options)
+        expect_already_complete(options)
         continue
       }
 
@@ -1980,7 +1970,7 @@ test "over any windows, a complete clip is exactly the run's, and no record is l
         and last < end
         and found.all(uptime => wanted.has(uptime) or uptime < first or uptime > last)
 
-      outcome = run_for(options)
+      outcome = run_tool(options)
       expect outcome.exit_code == if is_complete { 0 } else { 1 }
       if is_complete {
         complete_for = (first, last)
@@ -2030,12 +2020,12 @@ test "an incident fails while a gzipped file could hold part of its window" {
   with_site(() => {
     serve_files([f, g.gzipped(), h])
     Peers.add_stop("B", "r", new_year + 2000)
-    expect run_for("")
+    expect run_tool()
       == CommandResult { ..failure(is_gzipped("g.gz")), stdout: "B: 61 records, complete\n" }
     expect clip_names().is_empty()
 
     serve_files([f, g, h])
-    expect run_for("") == complete_result(61)
+    expect run_tool() == complete_result(61)
   })
 }
 
@@ -2047,7 +2037,7 @@ test "an incident fails if its stop's startup has lines, but no record" {
       [restart_at(-3600, "f"), restart_at(0, "g"), restart_at(3600, "h")],
     )
 
-    expect run_for("") == failure(has_no_record("00:00:00"))
+    expect run_tool() == failure(has_no_record("00:00:00"))
     expect clip_names().is_empty()
   })
 }
@@ -2060,7 +2050,7 @@ test "a startup after the stop needn't have a record" {
       [restart_at(0, "f"), restart_at(1010, "f", logged.size), restart_at(1020, "g")],
     )
 
-    expect run_for("") == complete_result(46)
+    expect run_tool() == complete_result(46)
   })
 }
 
@@ -2125,7 +2115,7 @@ test "whichever files can't be read, an incident fails exactly if its stop could
   with_site(() => {
     Peers.set_robot("r", source)
     Peers.add_stop("A", "r", stop)
-    outcome = run_for(
+    outcome = run_tool(
       "--before {10 * reach}s --after {10 * reach}s --max-disorder {10 * disorder}s --max-drift 10s"
     )
 
@@ -2147,7 +2137,7 @@ test "the line after a gzipped file shows where that ends, unless it's out of or
   rest = File { name: "h", text: "{line}\n{go_lines(970, 2999)}" }
   with_site(() => {
     serve_files([go_file("f", 0, 899), go_file("g", 900, 968).gzipped(), rest])
-    expect run_for("") == if is_clear { complete_result(61) } else { failure(is_gzipped("g.gz")) }
+    expect run_tool() == if is_clear { complete_result(61) } else { failure(is_gzipped("g.gz")) }
   })
 }
 
@@ -2159,7 +2149,7 @@ test "a gzipped file is found though the stop's startup begins partway into it" 
       [packed, go_file("h", 1100, 2999)],
       [restart_at(-9000, "g.gz"), restart_at(0, "g.gz", offset)],
     )
-    expect run_for("") == failure(is_gzipped("g.gz"))
+    expect run_tool() == failure(is_gzipped("g.gz"))
   })
 }
 
@@ -2169,7 +2159,7 @@ test "a file is gzipped if it begins with 1f 8b, whatever its name and its other
   middle = File { name: "g", packed: concat([start.be_bytes(), text]) }
   with_site(() => {
     serve_files([go_file("f", 0, 959), middle, go_file("h.gz", 1100, 2999)])
-    expect run_for("")
+    expect run_tool()
       == if start == 0x1f8b { failure(is_gzipped("g")) } else { complete_result(61) }
   })
 }
@@ -2182,7 +2172,7 @@ test "the start of a plain file isn't downloaded to see whether it's gzipped" {
       [restart_at(-9000, "f"), restart_at(0, "f", logged.size)],
     )
 
-    expect run_for("") == complete_result(31)
+    expect run_tool() == complete_result(31)
     expect not Peers.downloads.any(one => one.file == "f" and one.start == 0)
   })
 }
@@ -2194,14 +2184,14 @@ test "a stop's startup that has no whole line logged nothing" {
       [restart_at(-3600, "f"), restart_at(0, "g"), restart_at(3600, "h")],
     )
 
-    expect run_for("") == complete_result(0)
+    expect run_tool() == complete_result(0)
   })
 }
 
 test "a clip that the log doesn't cover is still saved as partial beside a gzipped file" {
   with_site(() => {
     serve_files([go_file("f", 0, 899), go_file("g", 900, 989).gzipped(), go_file("h", 990, 1009)])
-    expect run_for("")
+    expect run_tool()
       == partial_result("19 records, partial, as the log doesn't go past the window yet")
   })
 }
@@ -2210,24 +2200,24 @@ test "a saved clip stays as it is once its log has been gzipped" {
   (f, g, h) = (go_file("f", 0, 899), go_file("g", 900, 1099), go_file("h", 1100, 2999))
   with_site(() => {
     serve_files([f, g, h])
-    expect run_for("").exit_code == 0
+    expect run_tool().exit_code == 0
     files = saved_clips()
 
     serve_files([f, g.gzipped(), h])
-    expect run_for("--before 5m") == failure(is_gzipped("g.gz"))
+    expect run_tool("--before 5m") == failure(is_gzipped("g.gz"))
     expect clip_names() == ["A.log"] and saved_clips() == files
-    expect_reused("")
+    expect_already_complete()
   })
 }
 
 test "a partial clip stays as it is if a gzipped file could hold the records that it has" {
   with_site(() => {
     serve_log(go_lines(0, 1009))
-    expect run_for("").exit_code == 1
+    expect run_tool().exit_code == 1
 
     f = File { ..go_file("f", 0, 899), version: `"v2"` }
     serve_files([f, go_file("g", 900, 1099).gzipped(), go_file("h", 1100, 2999)])
-    expect run_for("") == failure(is_gzipped("g.gz"))
+    expect run_tool() == failure(is_gzipped("g.gz"))
     expect clip_names() == ["A.log.partial"]
     expect logged_in("clips/A.log.partial") == go_lines(970, 1009)
   })
@@ -2241,10 +2231,10 @@ test "a gzipped file that ends the startup before counts as far as --max-drift s
     )
 
     for options in ["", "--max-drift 370s"] {
-      expect run_for(options) == failure(is_gzipped("g.gz")) and clip_names().is_empty()
+      expect run_tool(options) == failure(is_gzipped("g.gz")) and clip_names().is_empty()
     }
 
-    expect run_for("--max-drift 369s") == complete_result(61)
+    expect run_tool("--max-drift 369s") == complete_result(61)
     expect logged_in("clips/A.log") == go_lines(370, 430)
   })
 }
@@ -2253,7 +2243,7 @@ test "whenever a gzipped file is unzipped during a search, the plain one is clip
   (f, g, h) = (go_file("f", 0, 899), go_file("g", 900, 1099), go_file("h", 1100, 2999))
   with_site(() => {
     serve_files([f, g.gzipped(), h])
-    expect run_for("").exit_code == 1
+    expect run_tool().exit_code == 1
 
     calls = Peers.calls
     Peers.change_after(calls + each(2..calls), Robot {
@@ -2263,7 +2253,7 @@ test "whenever a gzipped file is unzipped during a search, the plain one is clip
 
     Peers.set_robot("r1", Robot { files: [f, g.gzipped(), h], restarts: [restart_at(0, "f")] })
     Peers.set_entries([entry("A", "r1", "2027-01-01T00:16:40Z")])
-    expect run_for("") == complete_result(61)
+    expect run_tool() == complete_result(61)
   })
 }
 
@@ -2280,18 +2270,18 @@ fn rename_clip(from: Str, to: Str) {
 test "a clip that's put back doesn't cost the partial one" {
   with_site(() => {
     serve_log(go_lines(0, 1009))
-    expect run_for("--before 5m --after 0s").exit_code == 0
-    expect run_for("").exit_code == 1 and logged_in("clips/A.log.partial") == go_lines(970, 1009)
+    expect run_tool("--before 5m --after 0s").exit_code == 0
+    expect run_tool().exit_code == 1 and logged_in("clips/A.log.partial") == go_lines(970, 1009)
     rename_clip("A.log.superseded-1", "A.log")
     files = saved_clips()
 
     for options in ["", "--before 5m --after 0s", "--max-disorder 1s"] {
-      expect run_for(options) == failure(lacks_partial)
+      expect run_tool(options) == failure(lacks_partial)
       expect clip_names() == ["A.log", "A.log.partial"] and saved_clips() == files
     }
 
     Peers.set_entries([entry("A", "r", "2027-01-01T00:15:00Z")])
-    expect run_for("") == complete_result(61, set_aside)
+    expect run_tool() == complete_result(61, set_aside)
     expect logged_in("clips/A.log.superseded-1") == go_lines(700, 1000)
     expect logged_in("clips/A.log.superseded-2") == go_lines(970, 1009)
   })
@@ -2300,10 +2290,10 @@ test "a clip that's put back doesn't cost the partial one" {
 test "a partial clip is deleted if the complete one has all of it" {
   with_site(() => {
     serve_log(go_lines(0, 1099))
-    expect run_for("").exit_code == 0
+    expect run_tool().exit_code == 0
     write_file("clips/A.log.partial", plain_robot(980).expected_clip(new_year + 1000))
 
-    expect_reused("")
+    expect_already_complete()
     expect clip_names() == ["A.log"]
   })
 }
@@ -2323,7 +2313,7 @@ test "however clips are renamed between runs, no run loses a saved record" (
 ) {
   with_site(() => {
     serve_log(go_lines(950, 1009))
-    expect run_for("--before 40s --after 0s").exit_code == 0 and run_for("").exit_code == 1
+    expect run_tool("--before 40s --after 0s").exit_code == 0 and run_tool().exit_code == 1
 
     var end = 1009
     for index, Shuffle { clip, to, run, disorder } in shuffles {
@@ -2337,7 +2327,7 @@ test "however clips are renamed between runs, no run loses a saved record" (
       log = go_lines(start, end)
         .replace(if run.loss is :record { "[1005.000] go\n" } else { "?" }, "")
       serve_log(log, "\"v{index + 2}\"")
-      _ = run_for(
+      _ = run_tool(
         "--before {20 * run.before}s --after {20 * run.after}s --max-disorder {disorder}ms"
       )
 
@@ -2363,7 +2353,7 @@ test "a file that grows and then shrinks during a search is read again" {
     Peers.change_after(2, live_robot(secret + "[3000.000] go\n"))
     Peers.change_after(6, live_robot(go_lines(0, 3000)))
 
-    expect run_for("") == complete_result(61)
+    expect run_tool() == complete_result(61)
     expect logged_in("clips/A.log") == go_lines(930, 990)
   })
 }
@@ -2378,7 +2368,7 @@ test "a manifest that lags behind the downloads of a growing file doesn't show a
     Peers.add_stop("A", "r1", new_year + 1000)
     Peers.add_stop("B", "r1", new_year + 1010)
 
-    expect run_for("").stdout == "A: 61 records, complete\nB: 61 records, complete\n"
+    expect run_tool().stdout == "A: 61 records, complete\nB: 61 records, complete\n"
     expect Peers.calls == Peers.downloads.size + 4  // That's the list and three manifests.
     expect_no_repeated_download()
   })
@@ -2403,7 +2393,7 @@ test "whenever a live file's downloads show it shrinking, each clip has just wha
     for index, calls in edit_calls.sorted() { Peers.change_after(2 + calls, states[index + 1]) }
     for index, stop in stops { Peers.add_stop("stop{index}", "r1", new_year + 3 * stop) }
 
-    expect run_for("").exit_code == 0
+    expect run_tool().exit_code == 0
     for index, stop in stops {
       expect logged_in("clips/stop{index}.log") == go_lines(3 * stop - 30, 3 * stop + 30)
     }
@@ -2433,7 +2423,7 @@ test "a run whose folder is moved saves nothing in the one that takes its name" 
     expect first.wait_for_exit(1m) == 0
     second.signal(:kill)
 
-    expect run_for("") == complete_result(61)
+    expect run_tool() == complete_result(61)
     expect clip_names() == ["A.log"] and logged_in("clips/A.log") == go_lines(1970, 2030)
     expect logged_in("clips.old/A.log") == go_lines(970, 1030)
   })
@@ -2462,22 +2452,22 @@ test "an id can't put a clip in a subfolder" {
     serve_log(go_lines(0, 1099))
     Peers.set_entries([entry("old/A", "r", "2027-01-01T00:16:40Z")])
     write_file("clips/old/note", "a subfolder")
-    expect reported_in(run_for("")) == ["old/A"] and saved_clips() == ["a subfolder"]
+    expect reported_in(run_tool()) == ["old/A"] and saved_clips() == ["a subfolder"]
   })
 }
 
 test "a folder that can only be read still has its complete clips" {
   with_site(() => {
     serve_log(go_lines(0, 1099))
-    expect run_for("").exit_code == 0
+    expect run_tool().exit_code == 0
     main_host().run_function(() => {
       file_details.set_metadata(io.Folder.open_to_edit("clips"), mode: 0o555) catch e {
         panic("can't protect the folder: {e}")
       }
     })
 
-    expect_reused("")
-    expect reported_in(run_for("--before 1m")) == ["A"]
+    expect_already_complete()
+    expect reported_in(run_tool("--before 1m")) == ["A"]
   })
 }
 
@@ -2493,15 +2483,15 @@ test "a line that's lost from a message is noticed, though it came after a quote
   is_lost = each(true, false)
   with_site(() => {
     serve_log(log_with(1000, "{report}  cause: battery\n"))
-    expect run_for("") == complete_result(62)
+    expect run_tool() == complete_result(62)
 
     if is_lost {
       serve_log(log_with(1000, report), `"v2"`)
-      expect run_for("--before 5m") == partial_result("332 records, {has_lost}")
+      expect run_tool("--before 5m") == partial_result("332 records, {has_lost}")
       expect clip_names() == ["A.log.earlier-1", "A.log.partial"]
       expect read_file("clips/A.log.earlier-1") is some(text) and text.contains("cause: battery")
     } else {
-      expect run_for("--before 5m") == complete_result(332)
+      expect run_tool("--before 5m") == complete_result(332)
       expect clip_names() == ["A.log"]
     }
   })
@@ -2511,8 +2501,8 @@ test "a quoted line isn't taken for a record that the log has lost" {
   quoted = "2027-01-01T00:16:39{each(".000000", "")}Z [999.000] left wheel stalled\n"
   with_site(() => {
     serve_log(log_with(1010, "[1010.500] fault report, last event:\n{quoted}"))
-    expect run_for("") == complete_result(62)
-    expect run_for("--before 5m --after 0s") == complete_result(301, window_changed)
+    expect run_tool() == complete_result(62)
+    expect run_tool("--before 5m --after 0s") == complete_result(301, window_changed)
   })
 }
 
@@ -2585,42 +2575,42 @@ const early_report =
 test "a clip whose quotes aren't on record isn't held against the same text" {
   with_site(() => {
     serve_log(go_lines(0, 1000) + early_report)
-    expect run_for("").exit_code == 1
+    expect run_tool().exit_code == 1
     write_file("clips/A.stop.json", `{"robot":"r","stopped_at":"2027-01-01T00:16:40Z"}`)
 
     serve_log(log_with(1000, early_report))
-    expect run_for("") == complete_result(62)
+    expect run_tool() == complete_result(62)
     expect clip_names() == ["A.log"]
 
     // This is a copy that was cut short by hand.
     write_file("clips/A.log.partial", (read_file("clips/A.log") else "").cut_text("  cause").0)
-    expect_reused("")
+    expect_already_complete()
   })
 }
 
 test "a clip's quotes are still known when it's put back after two corrections" {
   with_site(() => {
     serve_log(log_with(1000, early_report))
-    expect run_for("").exit_code == 0
+    expect run_tool().exit_code == 0
     for stopped_at in ["00:33:20", "00:16:40"] {
       Peers.set_entries([entry("A", "nobody", "2027-01-01T{stopped_at}Z")])
-      expect run_for("").exit_code == 1
+      expect run_tool().exit_code == 1
     }
 
     serve_log(log_with(1000, early_report))
-    expect run_for("--before 0s --after 0s").exit_code == 0
+    expect run_tool("--before 0s --after 0s").exit_code == 0
     remove_file("clips/A.log")
     rename_clip("A.log.superseded-1", "A.log.partial")
-    expect run_for("--before 5m") == complete_result(332)
+    expect run_tool("--before 5m") == complete_result(332)
   })
 }
 
 test "whatever fails while a clip with a quote is saved, it isn't misread" {
   with_site(() => {
     serve_log(go_lines(930, 1000) + early_report + go_lines(1001, 1099))
-    _ = simulate(() => run_for(""))
+    _ = simulate(() => run_tool())
 
-    expect run_for("--before 1m") == complete_result(92)
+    expect run_tool("--before 1m") == complete_result(92)
     expect clip_names() == ["A.log"]
   })
 }
