@@ -22,14 +22,14 @@ shared type Site {
   robots: Map<Text, Robot> = Map(),
   downloads: List<Download> = [],
   calls: Int = 0,
-  // What becomes of r1's files once there have been this many calls.
-  changes: Map<Int, Robot> = Map(),
+  // Which robot changes once there have been this many calls, and what it becomes.
+  changes: Map<Int, (Text, Robot)> = Map(),
   lagging: Robot? = none,  // what every manifest lists, if not the files as they are
 }
 
 Site is Peers {
   fn respond(edit self, request: PeerRequest) -> FakeResponse {
-    if @changes.get(@calls) is some(changed) { @robots["r1"] = changed }
+    if @changes.get(@calls) is some((name, changed)) { @robots[name] = changed }
     @calls += 1
     if request.peer == "logs" and request.header("cache-control") != "no-cache" {
       panic("a proxy's copy could hide a replacement")
@@ -80,7 +80,9 @@ fn Site.set_answer(edit self, answer: Str) { @answer = answer }
 
 fn Site.set_robot(edit self, name: Str, source: Robot) { @robots[name] = source }
 
-fn Site.change_after(edit self, calls: Int, changed: Robot) { @changes[calls] = changed }
+fn Site.change_after(edit self, calls: Int, name: Str, changed: Robot) {
+  @changes[calls] = (name, changed)
+}
 
 fn Site.keep_listing(edit self, listed: Robot) { @lagging = listed }
 
@@ -129,6 +131,24 @@ fn plain_robot(seconds: Int) -> Robot {
   source.run_until(new_year + seconds, "go")
   source
 }
+
+fn robot_with_files(files: [File], restarts: [Restart] = [restart_at(0, "f")]) -> Robot {
+  Robot { files, restarts }
+}
+
+// It starts up at the new year, and its whole log is the file f.
+fn robot_with_log(text: Str, version: Str = `"v1"`) -> Robot {
+  robot_with_files([File { name: "f", version, text }])
+}
+
+// Serves robot r and its one incident, A, which is 1000 s after the new year.
+fn serve(source: Robot) {
+  Peers.set_robot("r", source)
+  Peers.set_entries([entry("A", "r", "2027-01-01T00:16:40Z")])
+}
+
+// A's window is from uptime 970 to 1030 of this log.
+fn serve_log(text: Str, version: Str = `"v1"`) { serve(robot_with_log(text, version)) }
 
 // The text of every file in the folder, whatever its name.
 fn saved_clips() -> List<Text> {
@@ -407,7 +427,7 @@ test "whenever files are replaced, the clip is cut from the new ones, and the re
   with_site(() => {
     Peers.set_robot("r1", busy_robot())
     Peers.add_stop("a", "r1", 300)
-    Peers.change_after(calls, changed)
+    Peers.change_after(calls, "r1", changed)
 
     expect run_tool().exit_code == 0 and Peers.calls > calls
     expect read_file("clips/a.log") == changed.expected_clip(300)
@@ -433,7 +453,7 @@ test "a file that's replaced between two incidents is noticed, though nothing ha
     Peers.set_robot("r1", busy_robot())
     Peers.add_stop("a", "r1", 300)
     Peers.add_stop("b", "r1", 300)
-    Peers.change_after(undisturbed_calls, changed)
+    Peers.change_after(undisturbed_calls, "r1", changed)
 
     expect run_tool().exit_code == 0
     expect read_file("clips/a.log") == busy_robot().expected_clip(300)
@@ -447,7 +467,7 @@ test "a file that has shrunk is read again, even if it has kept its version" {
   with_site(() => {
     Peers.set_robot("r1", busy_robot())
     Peers.add_stop("a", "r1", 300)
-    Peers.change_after(undisturbed_calls - 1, shorter)
+    Peers.change_after(undisturbed_calls - 1, "r1", shorter)
 
     expect run_tool().exit_code == 0
     expect read_file("clips/a.log") == shorter.expected_clip(300)
@@ -464,8 +484,8 @@ test "a file that was seen to be emptied is read again, even if it's soon as lon
   with_site(() => {
     Peers.set_robot("r1", busy_robot())
     Peers.add_stop("a", "r1", 250)
-    Peers.change_after(calls, emptied)
-    Peers.change_after(calls + 1, refilled)
+    Peers.change_after(calls, "r1", emptied)
+    Peers.change_after(calls + 1, "r1", refilled)
 
     expect run_tool().exit_code == 0
     expect read_file("clips/a.log") == refilled.expected_clip(250)
@@ -482,8 +502,8 @@ test "a file is read again if only a download shows that it has shrunk" {
   with_site(() => {
     Peers.set_robot("r1", busy_robot())
     Peers.add_stop("a", "r1", 250)
-    Peers.change_after(6, refilling)
-    Peers.change_after(7, refilled)
+    Peers.change_after(6, "r1", refilling)
+    Peers.change_after(7, "r1", refilled)
 
     expect run_tool().exit_code == 0
     expect read_file("clips/a.log") == refilled.expected_clip(250)
@@ -501,7 +521,7 @@ test "each clip is cut from the files that were there when it was finished" (
   with_site(() => {
     Peers.set_robot("r1", states[0])
     for index, stop in stops { Peers.add_stop("stop{index}", "r1", stop) }
-    for index, calls in change_calls.sorted() { Peers.change_after(calls, states[index + 1]) }
+    for index, calls in change_calls.sorted() { Peers.change_after(calls, "r1", states[index + 1]) }
     expect run_tool().exit_code == 0
 
     // No clip mixes two states or goes back to an earlier one, and the last clip has the last one.
@@ -521,7 +541,7 @@ test "a file that grows with every call doesn't hold up the search" {
     var source = busy_robot()
     for calls in 0..30 {
       source.run_until(source.now + 1)
-      Peers.change_after(calls, source)
+      Peers.change_after(calls, "r1", source)
     }
 
     Peers.add_stop("a", "r1", 660)
@@ -537,7 +557,7 @@ test "records that reach a rotated file late aren't left out" {
   with_site(() => {
     Peers.set_robot("r1", lagging)
     Peers.add_stop("a", "r1", 300)
-    Peers.change_after(each(2..undisturbed_calls), busy_robot())
+    Peers.change_after(each(2..undisturbed_calls), "r1", busy_robot())
 
     expect run_tool() == CommandResult { stdout: "a: 51 records, complete\n" }
     expect read_file("clips/a.log") == busy_robot().expected_clip(300)
@@ -554,7 +574,7 @@ test "a restart that's only listed once the search has begun doesn't fail the in
   with_site(() => {
     Peers.set_robot("r1", lagging)
     Peers.add_stop("a", "r1", 60)
-    Peers.change_after(2, source)
+    Peers.change_after(2, "r1", source)
 
     expect run_tool() == CommandResult { stdout: "a: 61 records, complete\n" }
     expect read_file("clips/a.log") == source.expected_clip(60)
@@ -573,7 +593,7 @@ test "whenever a damaged log is replaced during its search, the new one is clipp
     search_downloads = Peers.downloads.size
     for downloads in 0..=search_downloads {
       Peers.set_robot("r1", damaged)
-      Peers.change_after(Peers.calls + 2 + downloads, rewritten_robot())
+      Peers.change_after(Peers.calls + 2 + downloads, "r1", rewritten_robot())
       expect run_command("--out {downloads} --max-probe 1000").exit_code == 0
       expect read_file("{downloads}/a.log") == rewritten_robot().expected_clip(300)
     }
@@ -582,7 +602,7 @@ test "whenever a damaged log is replaced during its search, the new one is clipp
 
 test "if the files keep being replaced, no clip is written" {
   with_site(() => {
-    for calls in 0..30 { Peers.change_after(calls, rewritten_robot(calls)) }
+    for calls in 0..30 { Peers.change_after(calls, "r1", rewritten_robot(calls)) }
     Peers.add_stop("a", "r1", 300)
 
     expect run_tool() == CommandResult {
@@ -601,7 +621,10 @@ test "an incident gets five searches" {
     Peers.add_stop("a", "r1", 300)
 
     // Each search gets a manifest, and then finds the replacement with its first download.
-    for search in 1..=replacements { Peers.change_after(2 * search, rewritten_robot(search + 1)) }
+    for search in 1..=replacements {
+      Peers.change_after(2 * search, "r1", rewritten_robot(search + 1))
+    }
+
     expect run_tool().exit_code == if replacements < 5 { 0 } else { 1 }
   })
 }
@@ -1209,8 +1232,7 @@ test "the user is told in which file, and where in it, the timestamps go backwar
   source.write("[999.5] gains:\n[0.5]\n")
   source.run_until(new_year + 3000, "go")
   with_site(() => {
-    Peers.set_robot("r", source)
-    Peers.add_stop("A", "r", new_year + 1000)
+    serve(source)
 
     expect run_tool() == CommandResult {
       exit_code: 1,
@@ -1262,12 +1284,6 @@ fn go_lines(first: Int, last: Int) -> Text {
   List.filled_by(last - first + 1, index => "[{first + index}.000] go\n").join("")
 }
 
-// Serves this as the file f of robot r, whose incident A has a window from uptime 970 to 1030.
-fn serve_log(text: Str, version: Str = `"v1"`) {
-  Peers.set_robot("r", Robot { ..plain_robot(0), files: [File { name: "f", version, text }] })
-  Peers.set_entries([entry("A", "r", "2027-01-01T00:16:40Z")])
-}
-
 fn partial_result(summary: Str) -> CommandResult {
   CommandResult { exit_code: 1, stdout: "A: {summary}\n" }
 }
@@ -1302,8 +1318,7 @@ test "a record that's too late is measured against the highest before it, in any
   source.files.push(File { name: "g", text: "[999.940] b\n" })
   source.run_until(new_year + 3000, "go")
   with_site(() => {
-    Peers.set_robot("r", source)
-    Peers.add_stop("A", "r", new_year + 1000)
+    serve(source)
 
     expect run_tool()
       == CommandResult { exit_code: 1, stderr: "{goes_backward("A", "f", 12_904, "0.030000")}\n" }
@@ -1627,8 +1642,7 @@ test "a longer window crosses a restart and a rotation" {
   source.restart()
   source.write(go_lines(0, 2999))
   with_site(() => {
-    Peers.set_robot("r", source)
-    Peers.add_stop("A", "r", new_year + 1000)
+    serve(source)
     expect run_tool("--before 2m") == CommandResult { stdout: "A: 141 records, complete\n" }
     expect logged_in("clips/A.log") == go_lines(880, 899) + go_lines(0, 120)
   })
@@ -1996,12 +2010,6 @@ fn restart_at(second: Int, file: Str, offset: Size = 0) -> Restart {
   Restart { at: at(new_year + second), file, offset }
 }
 
-// Like `serve_log`, for several files.
-fn serve_files(files: [File], restarts: [Restart] = [restart_at(0, "f")]) {
-  Peers.set_robot("r", Robot { files, restarts })
-  Peers.set_entries([entry("A", "r", "2027-01-01T00:16:40Z")])
-}
-
 fn failure(message: Str) -> CommandResult {
   CommandResult { exit_code: 1, stderr: "logclips: A: {message}\n" }
 }
@@ -2018,13 +2026,13 @@ test "an incident fails while a gzipped file could hold part of its window" {
   start = each(900, 990)
   (f, g, h) = (go_file("f", 0, start - 1), go_file("g", start, 1099), go_file("h", 1100, 2999))
   with_site(() => {
-    serve_files([f, g.gzipped(), h])
+    serve(robot_with_files([f, g.gzipped(), h]))
     Peers.add_stop("B", "r", new_year + 2000)
     expect run_tool()
       == CommandResult { ..failure(is_gzipped("g.gz")), stdout: "B: 61 records, complete\n" }
     expect clip_names().is_empty()
 
-    serve_files([f, g, h])
+    serve(robot_with_files([f, g, h]))
     expect run_tool() == complete_result(61)
   })
 }
@@ -2032,9 +2040,11 @@ test "an incident fails while a gzipped file could hold part of its window" {
 test "an incident fails if its stop's startup has lines, but no record" {
   foreign = File { name: "g", text: go_lines(0, 2999).replace("[", "<6>[") }
   with_site(() => {
-    serve_files(
-      [go_file("f", 0, 99), foreign, go_file("h", 0, 99)],
-      [restart_at(-3600, "f"), restart_at(0, "g"), restart_at(3600, "h")],
+    serve(
+      robot_with_files(
+        [go_file("f", 0, 99), foreign, go_file("h", 0, 99)],
+        [restart_at(-3600, "f"), restart_at(0, "g"), restart_at(3600, "h")],
+      )
     )
 
     expect run_tool() == failure(has_no_record("00:00:00"))
@@ -2045,9 +2055,11 @@ test "an incident fails if its stop's startup has lines, but no record" {
 test "a startup after the stop needn't have a record" {
   logged = go_lines(0, 1004)
   with_site(() => {
-    serve_files(
-      [File { name: "f", text: logged + "booting\n" }, go_file("g", 0, 2999)],
-      [restart_at(0, "f"), restart_at(1010, "f", logged.size), restart_at(1020, "g")],
+    serve(
+      robot_with_files(
+        [File { name: "f", text: logged + "booting\n" }, go_file("g", 0, 2999)],
+        [restart_at(0, "f"), restart_at(1010, "f", logged.size), restart_at(1020, "g")],
+      )
     )
 
     expect run_tool() == complete_result(46)
@@ -2136,7 +2148,7 @@ test "the line after a gzipped file shows where that ends, unless it's out of or
   (line, is_clear) = each(("[969.999] go", true), ("[970.000] go", false), ("[5.0] quoted", false))
   rest = File { name: "h", text: "{line}\n{go_lines(970, 2999)}" }
   with_site(() => {
-    serve_files([go_file("f", 0, 899), go_file("g", 900, 968).gzipped(), rest])
+    serve(robot_with_files([go_file("f", 0, 899), go_file("g", 900, 968).gzipped(), rest]))
     expect run_tool() == if is_clear { complete_result(61) } else { failure(is_gzipped("g.gz")) }
   })
 }
@@ -2145,9 +2157,11 @@ test "a gzipped file is found though the stop's startup begins partway into it" 
   packed = go_file("g", 0, 2999).gzipped()
   offset = each(3000, packed.served().size - 1)
   with_site(() => {
-    serve_files(
-      [packed, go_file("h", 1100, 2999)],
-      [restart_at(-9000, "g.gz"), restart_at(0, "g.gz", offset)],
+    serve(
+      robot_with_files(
+        [packed, go_file("h", 1100, 2999)],
+        [restart_at(-9000, "g.gz"), restart_at(0, "g.gz", offset)],
+      )
     )
     expect run_tool() == failure(is_gzipped("g.gz"))
   })
@@ -2158,7 +2172,7 @@ test "a file is gzipped if it begins with 1f 8b, whatever its name and its other
   start: u16 = each(0x1f8b, 0x1f8c, 0x0a8b)
   middle = File { name: "g", packed: concat([start.be_bytes(), text]) }
   with_site(() => {
-    serve_files([go_file("f", 0, 959), middle, go_file("h.gz", 1100, 2999)])
+    serve(robot_with_files([go_file("f", 0, 959), middle, go_file("h.gz", 1100, 2999)]))
     expect run_tool()
       == if start == 0x1f8b { failure(is_gzipped("g")) } else { complete_result(61) }
   })
@@ -2167,9 +2181,11 @@ test "a file is gzipped if it begins with 1f 8b, whatever its name and its other
 test "the start of a plain file isn't downloaded to see whether it's gzipped" {
   (logged, booting) = (go_lines(0, 2999), each("", "booting\n", "\u{0}\n[0.0] booting\n"))
   with_site(() => {
-    serve_files(
-      [File { name: "f", text: logged + booting }, go_file("g", 1000, 2999)],
-      [restart_at(-9000, "f"), restart_at(0, "f", logged.size)],
+    serve(
+      robot_with_files(
+        [File { name: "f", text: logged + booting }, go_file("g", 1000, 2999)],
+        [restart_at(-9000, "f"), restart_at(0, "f", logged.size)],
+      )
     )
 
     expect run_tool() == complete_result(31)
@@ -2179,9 +2195,11 @@ test "the start of a plain file isn't downloaded to see whether it's gzipped" {
 
 test "a stop's startup that has no whole line logged nothing" {
   with_site(() => {
-    serve_files(
-      [go_file("f", 0, 99), File { name: "g", text: each("", "booti") }, go_file("h", 0, 99)],
-      [restart_at(-3600, "f"), restart_at(0, "g"), restart_at(3600, "h")],
+    serve(
+      robot_with_files(
+        [go_file("f", 0, 99), File { name: "g", text: each("", "booti") }, go_file("h", 0, 99)],
+        [restart_at(-3600, "f"), restart_at(0, "g"), restart_at(3600, "h")],
+      )
     )
 
     expect run_tool() == complete_result(0)
@@ -2190,7 +2208,11 @@ test "a stop's startup that has no whole line logged nothing" {
 
 test "a clip that the log doesn't cover is still saved as partial beside a gzipped file" {
   with_site(() => {
-    serve_files([go_file("f", 0, 899), go_file("g", 900, 989).gzipped(), go_file("h", 990, 1009)])
+    serve(robot_with_files([
+      go_file("f", 0, 899),
+      go_file("g", 900, 989).gzipped(),
+      go_file("h", 990, 1009),
+    ]))
     expect run_tool()
       == partial_result("19 records, partial, as the log doesn't go past the window yet")
   })
@@ -2199,11 +2221,11 @@ test "a clip that the log doesn't cover is still saved as partial beside a gzipp
 test "a saved clip stays as it is once its log has been gzipped" {
   (f, g, h) = (go_file("f", 0, 899), go_file("g", 900, 1099), go_file("h", 1100, 2999))
   with_site(() => {
-    serve_files([f, g, h])
+    serve(robot_with_files([f, g, h]))
     expect run_tool().exit_code == 0
     files = saved_clips()
 
-    serve_files([f, g.gzipped(), h])
+    serve(robot_with_files([f, g.gzipped(), h]))
     expect run_tool("--before 5m") == failure(is_gzipped("g.gz"))
     expect clip_names() == ["A.log"] and saved_clips() == files
     expect_already_complete()
@@ -2216,7 +2238,7 @@ test "a partial clip stays as it is if a gzipped file could hold the records tha
     expect run_tool().exit_code == 1
 
     f = File { ..go_file("f", 0, 899), version: `"v2"` }
-    serve_files([f, go_file("g", 900, 1099).gzipped(), go_file("h", 1100, 2999)])
+    serve(robot_with_files([f, go_file("g", 900, 1099).gzipped(), go_file("h", 1100, 2999)]))
     expect run_tool() == failure(is_gzipped("g.gz"))
     expect clip_names() == ["A.log.partial"]
     expect logged_in("clips/A.log.partial") == go_lines(970, 1009)
@@ -2225,9 +2247,11 @@ test "a partial clip stays as it is if a gzipped file could hold the records tha
 
 test "a gzipped file that ends the startup before counts as far as --max-drift says" {
   with_site(() => {
-    serve_files(
-      [go_file("f", 0, 99), go_file("g", 100, 589).gzipped(), go_file("h", 0, 2999)],
-      [restart_at(0, "f"), restart_at(600, "h")],
+    serve(
+      robot_with_files(
+        [go_file("f", 0, 99), go_file("g", 100, 589).gzipped(), go_file("h", 0, 2999)],
+        [restart_at(0, "f"), restart_at(600, "h")],
+      )
     )
 
     for options in ["", "--max-drift 370s"] {
@@ -2242,17 +2266,11 @@ test "a gzipped file that ends the startup before counts as far as --max-drift s
 test "whenever a gzipped file is unzipped during a search, the plain one is clipped" {
   (f, g, h) = (go_file("f", 0, 899), go_file("g", 900, 1099), go_file("h", 1100, 2999))
   with_site(() => {
-    serve_files([f, g.gzipped(), h])
+    serve(robot_with_files([f, g.gzipped(), h]))
     expect run_tool().exit_code == 1
 
     calls = Peers.calls
-    Peers.change_after(calls + each(2..calls), Robot {
-      files: [f, g, h],
-      restarts: [restart_at(0, "f")],
-    })
-
-    Peers.set_robot("r1", Robot { files: [f, g.gzipped(), h], restarts: [restart_at(0, "f")] })
-    Peers.set_entries([entry("A", "r1", "2027-01-01T00:16:40Z")])
+    Peers.change_after(calls + each(2..calls), "r", robot_with_files([f, g, h]))
     expect run_tool() == complete_result(61)
   })
 }
@@ -2339,19 +2357,15 @@ test "however clips are renamed between runs, no run loses a saved record" (
 
 // ## Live files that are edited
 
-fn live_robot(text: Str) -> Robot {
-  Robot { ..plain_robot(0), files: [File { name: "f", text }] }
-}
-
 test "a file that grows and then shrinks during a search is read again" {
   secret = go_lines(0, 2999).replace("\n[5.000] go", "\n[5.000] {each("pin=1234", "pin=1")}")
   with_site(() => {
-    Peers.set_robot("r1", live_robot(secret))
-    Peers.add_stop("A", "r1", new_year + 960)
+    Peers.set_robot("r", robot_with_log(secret))
+    Peers.add_stop("A", "r", new_year + 960)
 
     // The incidents and the manifest are fetched first, and then come four downloads.
-    Peers.change_after(2, live_robot(secret + "[3000.000] go\n"))
-    Peers.change_after(6, live_robot(go_lines(0, 3000)))
+    Peers.change_after(2, "r", robot_with_log(secret + "[3000.000] go\n"))
+    Peers.change_after(6, "r", robot_with_log(go_lines(0, 3000)))
 
     expect run_tool() == complete_result(61)
     expect logged_in("clips/A.log") == go_lines(930, 990)
@@ -2360,13 +2374,13 @@ test "a file that grows and then shrinks during a search is read again" {
 
 test "a manifest that lags behind the downloads of a growing file doesn't show a replacement" {
   with_site(() => {
-    Peers.keep_listing(live_robot(go_lines(0, 2999)))
+    Peers.keep_listing(robot_with_log(go_lines(0, 2999)))
     for calls in 0..20 {
-      Peers.change_after(calls, live_robot(go_lines(0, 2999 + calls)))
+      Peers.change_after(calls, "r", robot_with_log(go_lines(0, 2999 + calls)))
     }
 
-    Peers.add_stop("A", "r1", new_year + 1000)
-    Peers.add_stop("B", "r1", new_year + 1010)
+    Peers.add_stop("A", "r", new_year + 1000)
+    Peers.add_stop("B", "r", new_year + 1010)
 
     expect run_tool().stdout == "A: 61 records, complete\nB: 61 records, complete\n"
     expect Peers.calls == Peers.downloads.size + 4  // That's the list and three manifests.
@@ -2384,14 +2398,17 @@ test "whenever a live file's downloads show it shrinking, each clip has just wha
 ) {
   // Each edit shortens an early line, which moves every record, but never to below the listed size.
   lengths = [excesses[0] + excesses[1], excesses[1], 0]
-  states = lengths.map(length => live_robot("[0.0] {"x".repeat(length)}\n{go_lines(1, 1300)}"))
-  listed = live_robot(go_lines(0, 1299))
+  states = lengths.map(length => robot_with_log("[0.0] {"x".repeat(length)}\n{go_lines(1, 1300)}"))
+  listed = robot_with_log(go_lines(0, 1299))
   with_site(() => {
-    Peers.set_robot("r1", listed)
+    Peers.set_robot("r", listed)
     if is_lagging { Peers.keep_listing(listed) }
-    Peers.change_after(2, states[0])
-    for index, calls in edit_calls.sorted() { Peers.change_after(2 + calls, states[index + 1]) }
-    for index, stop in stops { Peers.add_stop("stop{index}", "r1", new_year + 3 * stop) }
+    Peers.change_after(2, "r", states[0])
+    for index, calls in edit_calls.sorted() {
+      Peers.change_after(2 + calls, "r", states[index + 1])
+    }
+
+    for index, stop in stops { Peers.add_stop("stop{index}", "r", new_year + 3 * stop) }
 
     expect run_tool().exit_code == 0
     for index, stop in stops {
