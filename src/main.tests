@@ -150,12 +150,21 @@ fn serve(source: Robot) {
 // A's window is from uptime 970 to 1030 of this log.
 fn serve_log(text: Str, version: Str = `"v1"`) { serve(robot_with_log(text, version)) }
 
-// The text of every file in the folder, whatever its name.
-fn saved_clips() -> List<Text> {
-  main_host().edit_disk(disk => disk.files.filter_map((path, bytes) => {
-    if path.starts_with("clips/") { bytes.utf8_lossy() } else { none }
-  }))
+// The text of every file in a folder, by name.
+fn files_in(folder: Str) -> Map<Text, Text> {
+  Map.of_pairs(main_host().edit_disk(disk => disk.files.filter_map((path, bytes) => {
+    ("{try path.strip_prefix("{folder}/")}", bytes.utf8_lossy())
+  })))
 }
+
+// The same, for just an incident's clips.
+fn clips_of(id: Str, folder: Str = "clips") -> Map<Text, Text> {
+  var files = files_in(folder)
+  files.retain((name, _) => name.starts_with("{id}.log"))
+  files
+}
+
+fn clip_names() -> List<Text> { clips_of("A").keys().sorted() }
 
 fn expect_no_repeated_download() {
   // The download that reveals a replacement is thrown away, so that one may be made again.
@@ -284,7 +293,7 @@ test "ids that a laptop's disk would take for one name are refused, in any alpha
 
     outcome = run_tool()
     expect outcome.exit_code == 1 and outcome.stderr.count("is listed more than once") == 2
-    expect saved_clips().is_empty()
+    expect files_in("clips").is_empty()
   })
 }
 
@@ -347,11 +356,11 @@ test "a run that can't begin leaves a complete clip and a partial one as they we
   scenarios.run(main, autostart: false, () => {
     write_file("clips/A.log", "2027-01-01T00:16:40.000000Z [1000.000] go\n")
     write_file("clips/A.log.partial", "2027-01-01T00:16:41.000000Z [1001.000] go\n")
-    files = saved_clips()
+    files = files_in("clips")
 
     expect run_command(command)
       == CommandResult { exit_code: 2, stderr: "logclips: INCIDENTS_URL isn't set\n" }
-    expect saved_clips() == files
+    expect files_in("clips") == files
   })
 }
 
@@ -725,7 +734,7 @@ test "a partial clip isn't lost when the robot overwrites its newest file" {
     if has_restarted { source.restart() }
     Peers.set_robot("r1", source)
     _ = run_tool()
-    expect saved_clips().has(source.expected_clip(120))
+    expect clips_of("a").values().has(source.expected_clip(120))
   })
 }
 
@@ -743,7 +752,7 @@ test "the stop itself is saved, though an earlier partial clip has records that 
     source.drop_oldest_file()
     Peers.set_robot("r1", source)
     expect run_tool().exit_code == 1
-    expect saved_clips().any(text => text.contains("left wheel stalled"))
+    expect clips_of("a").values().any(text => text.contains("left wheel stalled"))
   })
 }
 
@@ -774,7 +783,7 @@ test "the folder has every record that any run has found, and so does a complete
 
       lacks_nothing = found.all(line => fresh.contains(line))
       expect run_tool().exit_code == if lacks_nothing { fresh_exit_code } else { 1 }
-      saved = saved_clips().join("")
+      saved = clips_of("a").values().join("")
       expect found.all(line => saved.contains(line))
     }
   })
@@ -907,7 +916,8 @@ test "whatever fails during a correction, the next run has the listed stop, and 
     Peers.set_entries([entry("a", "r1", "{at(next_stop)}")])
     expect run_tool().exit_code == 0
     expect read_file("clips/a.log") == source.expected_clip(next_stop)
-    expect saved_clips().has(source.expected_clip(300)) and saved_clips().has(earlier)
+    expect clips_of("a").values().has(source.expected_clip(300))
+      and clips_of("a").values().has(earlier)
   })
 }
 
@@ -1030,7 +1040,7 @@ test "a clip stays partial until the earlier one that has the stop is deleted" {
       expect read_file("clips/A.log") is none and read_file("clips/A.log.earlier-2") is none
     }
 
-    main_host().edit_disk(disk => disk.files.retain((path, _) => path != "clips/A.log.earlier-1"))
+    remove_file("clips/A.log.earlier-1")
     expect run_tool() == CommandResult { stdout: "A: 41 records, complete\n" }
   })
 }
@@ -1083,7 +1093,8 @@ test "a clip is complete exactly if no saved record, and no line of one, has bee
       if is_whole {
         expect read_file("clips/a.log") == later.expected_clip(110)
       } else {
-        expect read_file("clips/a.log") is none and saved_clips().has(first.expected_clip(110))
+        expect read_file("clips/a.log") is none
+          and clips_of("a").values().has(first.expected_clip(110))
       }
     }
   })
@@ -1135,7 +1146,7 @@ test "entries that can't be read, or that share an id, fail alone" {
     outcome = run_tool()
     expect outcome.exit_code == 1 and outcome.stdout == "A: 61 records, complete\n"
     expect reported_in(outcome) == ["B", "entry 3 of the list", "C", "c"]
-    expect saved_clips().count(text => text.contains("] go")) == 1
+    expect files_in("clips").count((_, text) => text.contains("] go")) == 1
 
     expect run_tool("A") == CommandResult { stdout: "A: already complete\n" }
     for id in ["B", "C"] {
@@ -1201,7 +1212,9 @@ test "whatever else is listed, each entry that's asked for is clipped or else re
     expect outcome.exit_code == if reported.is_empty() { 0 } else { 1 }
     expect outcome.stdout == clipped.map(id => "{id}: 51 records, complete\n").join("")
     expect reported_in(outcome) == reported
-    expect saved_clips().size == 2 * clipped.size  // Each has a clip, and the record of its stop.
+
+    // Each has a clip, and the record of its stop.
+    expect files_in("clips").size == 2 * clipped.size
   })
 }
 
@@ -1211,11 +1224,11 @@ test "the files of an entry that can't be used are left alone, though it has cha
     Peers.set_robot("r1", busy_robot())
     Peers.add_stop("a", "r1", 300)
     expect run_tool().exit_code == 0
-    files = saved_clips()
+    files = files_in("clips")
 
     Peers.set_entries([each("{changed},{changed}", entry("a", "r2", "noon"))])
     expect run_tool().exit_code == 1
-    expect saved_clips() == files and read_file("clips/a.log") is not none
+    expect files_in("clips") == files and read_file("clips/a.log") is not none
   })
 }
 
@@ -1365,14 +1378,6 @@ test "clips with --max-disorder still probe the log, and share their downloads" 
 
 const unchecked = "kept its clip, which can't be checked with this --max-disorder"
 
-// The names of the folder's clips, in order.
-fn clip_names() -> List<Text> {
-  main_host()
-    .edit_disk(disk => disk.files.keys().filter(path => path.starts_with("clips/A.log")))
-    .map(path => "{path.trim_prefix("clips/")}")
-    .sorted()
-}
-
 // Uptime 1030 has a second record, which comes 50 ms late.
 fn log_with_late_record() -> Text {
   "{go_lines(0, 1030)}[1030.050] x\n[1030.000] late\n{go_lines(1031, 1099)}"
@@ -1400,11 +1405,11 @@ test "a greater --max-disorder cuts a clip again, but doesn't cost one whose log
     expect run_tool("--max-disorder 50ms") == CommandResult { stdout: "A: 62 records, complete\n" }
     expect clip_names() == ["A.log"]
     expect logged_in("clips/A.log") == go_lines(970, 1030) + "[1030.000] late\n"
-    files = saved_clips()
+    files = files_in("clips")
 
     serve_log(go_lines(2000, 2999), `"v2"`)
     expect run_tool("--max-disorder 1s") == partial_result(unchecked)
-    expect clip_names() == ["A.log"] and saved_clips() == files
+    expect clip_names() == ["A.log"] and files_in("clips") == files
 
     expect_already_complete("--max-disorder 50ms")
     expect run_tool() == CommandResult { stdout: "A: already complete\n" }
@@ -1444,12 +1449,12 @@ test "a clip's --max-disorder is remembered to the microsecond" {
 test "a search that fails leaves a clip and its --max-disorder as they were" {
   with_site(() => {
     cut_too_soon()
-    files = saved_clips()
+    files = files_in("clips")
 
     serve_log(log_with_late_record())
     expect run_tool("--max-disorder 20ms")
       == CommandResult { exit_code: 1, stderr: "{goes_backward("A", "f", 13_337, "0.050000")}\n" }
-    expect clip_names() == ["A.log"] and saved_clips() == files
+    expect clip_names() == ["A.log"] and files_in("clips") == files
     expect_already_complete("--max-disorder 10ms")
   })
 }
@@ -1463,11 +1468,11 @@ test "a clip stays if the log can't confirm it, and has nothing to add" {
 
   with_site(() => {
     cut_too_soon()
-    files = saved_clips()
+    files = files_in("clips")
 
     serve_log(log, `"v2"`)
     expect run_tool("--max-disorder 50ms") == partial_result(unchecked)
-    expect clip_names() == ["A.log"] and saved_clips() == files
+    expect clip_names() == ["A.log"] and files_in("clips") == files
   })
 }
 
@@ -1499,7 +1504,7 @@ test "a clip doesn't inherit the --max-disorder of one that was deleted" {
   with_site(() => {
     serve_log(go_lines(0, 1099))
     expect run_tool("--max-disorder 1s").exit_code == 0
-    main_host().edit_disk(disk => disk.files.retain((path, _) => path != "clips/A.log"))
+    remove_file("clips/A.log")
 
     cut_too_soon()
     expect run_tool("--max-disorder 1s") == partial_result(unchecked)
@@ -1524,7 +1529,7 @@ test "whatever fails while a clip is cut again, it isn't taken for the new one, 
     cut_too_soon()
     serve_log(log_with_late_record())
     outcome = simulate(() => run_tool("--max-disorder 50ms"))
-    expect saved_clips().any(text => text.count("] go") == 61)
+    expect clips_of("A").values().any(text => text.count("] go") == 61)
 
     rerun = run_tool("--max-disorder 50ms")
     expect rerun.exit_code == 0 and clip_names() == ["A.log"]
@@ -1549,7 +1554,7 @@ test "whatever fails, a clip that's cut with less isn't taken for one that was c
   with_site(() => {
     serve_log(go_lines(0, 1099))
     expect run_tool("--max-disorder 50ms").exit_code == 0
-    main_host().edit_disk(disk => disk.files.retain((path, _) => path != "clips/A.log"))
+    remove_file("clips/A.log")
 
     serve_log("{go_lines(0, 1030)}[1030.050] x\n", `"v2"`)
     _ = simulate(() => run_tool("--max-disorder 10ms"))
@@ -1616,7 +1621,7 @@ test "over any runs, a clip is only reused if it was cut with enough, and no rec
       }
 
       expect (read_file("clips/A.log") is none) == (cut_with is none)
-      saved = saved_clips().join("")
+      saved = clips_of("A").values().join("")
       expect found.all(line => saved.contains(line))
     }
   })
@@ -1754,14 +1759,14 @@ test "trying another window doesn't cost a clip whose log is gone, or can't be r
   with_site(() => {
     serve_log(go_lines(0, 1099))
     expect run_tool().exit_code == 0
-    files = saved_clips()
+    files = files_in("clips")
 
     serve_log(go_lines(2000, 2999), `"v2"`)
     expect run_tool(options) == partial_result(kept_other_window)
     Peers.set_robot("r", Robot { restarts: [] })
     expect reported_in(run_tool(options)) == ["A"]
 
-    expect clip_names() == ["A.log"] and saved_clips() == files
+    expect clip_names() == ["A.log"] and files_in("clips") == files
     expect_already_complete()
   })
 }
@@ -1835,12 +1840,12 @@ test "a partial clip of another window stays if the log only has some of it left
   with_site(() => {
     serve_log(go_lines(0, 1010))
     expect run_tool().exit_code == 1
-    files = saved_clips()
+    files = files_in("clips")
 
     serve_log(go_lines(990, 1099), `"v2"`)
     expect run_tool("--before 5m --after 0s")
       == partial_result("kept the earlier partial clip, as the log no longer has all of it")
-    expect clip_names() == ["A.log.partial"] and saved_clips() == files
+    expect clip_names() == ["A.log.partial"] and files_in("clips") == files
   })
 }
 
@@ -1860,10 +1865,7 @@ test "a clip that was set aside for its window shows what the log has lost, unti
       expect run_tool() == partial_result("60 records, {has_lost}")
     }
 
-    main_host().edit_disk(disk => {
-      disk.files.retain((path, _) => path != "clips/A.log.superseded-1")
-    })
-
+    remove_file("clips/A.log.superseded-1")
     expect run_tool() == complete_result(60)
   })
 }
@@ -1923,7 +1925,7 @@ test "whatever fails while the window changes, the next run has its own window, 
     _ = simulate(() => run_tool("--before 2m --after 5s"))
 
     expect run_tool(next).exit_code == 0 and logged_in("clips/A.log") == go_lines(first, last)
-    expect saved_clips().has(original)
+    expect clips_of("A").values().has(original)
   })
 }
 
@@ -1996,7 +1998,7 @@ test "over any windows, a complete clip is exactly the run's, and no record is l
       }
 
       expect (read_file("clips/A.log") is none) == (complete_for is none)
-      saved = saved_clips().join("")
+      saved = clips_of("A").values().join("")
       expect found.all(uptime => saved.contains(go_lines(uptime, uptime)))
     }
   })
@@ -2223,11 +2225,11 @@ test "a saved clip stays as it is once its log has been gzipped" {
   with_site(() => {
     serve(robot_with_files([f, g, h]))
     expect run_tool().exit_code == 0
-    files = saved_clips()
+    files = files_in("clips")
 
     serve(robot_with_files([f, g.gzipped(), h]))
     expect run_tool("--before 5m") == failure(is_gzipped("g.gz"))
-    expect clip_names() == ["A.log"] and saved_clips() == files
+    expect clip_names() == ["A.log"] and files_in("clips") == files
     expect_already_complete()
   })
 }
@@ -2291,11 +2293,11 @@ test "a clip that's put back doesn't cost the partial one" {
     expect run_tool("--before 5m --after 0s").exit_code == 0
     expect run_tool().exit_code == 1 and logged_in("clips/A.log.partial") == go_lines(970, 1009)
     rename_clip("A.log.superseded-1", "A.log")
-    files = saved_clips()
+    files = files_in("clips")
 
     for options in ["", "--before 5m --after 0s", "--max-disorder 1s"] {
       expect run_tool(options) == failure(lacks_partial)
-      expect clip_names() == ["A.log", "A.log.partial"] and saved_clips() == files
+      expect clip_names() == ["A.log", "A.log.partial"] and files_in("clips") == files
     }
 
     Peers.set_entries([entry("A", "r", "2027-01-01T00:15:00Z")])
@@ -2349,7 +2351,7 @@ test "however clips are renamed between runs, no run loses a saved record" (
         "--before {20 * run.before}s --after {20 * run.after}s --max-disorder {disorder}ms"
       )
 
-      kept = saved_clips().join("")
+      kept = clips_of("A").values().join("")
       expect saved.all(line => kept.contains(line))
     }
   })
@@ -2459,7 +2461,7 @@ test "a run that's waiting for a folder stays with it when it's moved" {
     move_folder()
     write_file("clips/note", "a new folder")
     for started in runs { expect started.wait_for_exit(1m) == 0 }
-    expect saved_clips() == ["a new folder"]
+    expect files_in("clips").values() == ["a new folder"]
     expect logged_in("clips.old/A.log") == go_lines(990, 1030)
   })
 }
@@ -2469,7 +2471,7 @@ test "an id can't put a clip in a subfolder" {
     serve_log(go_lines(0, 1099))
     Peers.set_entries([entry("old/A", "r", "2027-01-01T00:16:40Z")])
     write_file("clips/old/note", "a subfolder")
-    expect reported_in(run_tool()) == ["old/A"] and saved_clips() == ["a subfolder"]
+    expect reported_in(run_tool()) == ["old/A"] and files_in("clips").values() == ["a subfolder"]
   })
 }
 
@@ -2547,12 +2549,6 @@ fn reporting_log(place: Near, quoted: Near, line: Str, end: Int, lack: Lack) -> 
   log
 }
 
-fn files_in(folder: Str) -> Map<Text, Text> {
-  Map.of_pairs(main_host().edit_disk(disk => disk.files.filter_map((path, bytes) => {
-    ("{try path.strip_prefix("{folder}/A.log")}", bytes.utf8_lossy())
-  })))
-}
-
 test "over any runs, a line that quotes a clip's is treated as any other line would be" (
   place: Near,
   quoted: Near,
@@ -2575,7 +2571,10 @@ test "over any runs, a line that quotes a clip's is treated as any other line wo
         serve_log(reporting_log(place, quoted, line, end, one.lack), "\"v{index}\"")
         outcome =
           run_command("--out {folder} --before {20 * one.before}s --after {20 * one.after}s")
-        (CommandResult { ..outcome, stderr: outcome.stderr.replace(folder, "") }, files_in(folder))
+        (
+          CommandResult { ..outcome, stderr: outcome.stderr.replace(folder, "") },
+          clips_of("A", folder),
+        )
       })
 
       expect outcomes[1].0 == outcomes[0].0
