@@ -519,11 +519,11 @@ test "a file is read again if only a download shows that it has shrunk" {
   })
 }
 
-type Stop = Int where 250 <= it <= 350
+type StopSecond = Int where 250 <= it <= 350
 type Call = Int where 1 <= it <= 16
 
 test "each clip is cut from the files that were there when it was finished" (
-  stops: [Stop; 3],
+  stops: [StopSecond; 3],
   change_calls: [Call; 2],
 ) {
   states = [busy_robot(), robot_with_one_file_replaced(), rewritten_robot(3)]
@@ -845,7 +845,7 @@ test "a server that takes a minute over each call is waited for" {
 
 // ## Incidents that are corrected
 
-const set_aside = "; set aside its old clips, as the incident has changed"
+const incident_changed = "; set aside its old clips, as the incident has changed"
 
 test "a corrected incident is cut afresh, and its old clip is set aside" {
   source = plain_robot(3000)
@@ -860,21 +860,21 @@ test "a corrected incident is cut afresh, and its old clip is set aside" {
     expect Peers.calls == calls + 1  // That's the list of incidents.
 
     Peers.set_entries([entry("A", "r", "2027-01-01T00:33:20Z")])
-    expect run_tool() == CommandResult { stdout: "A: 61 records, complete{set_aside}\n" }
+    expect run_tool() == CommandResult { stdout: "A: 61 records, complete{incident_changed}\n" }
     expect read_file("clips/A.log") == source.expected_clip(new_year + 2000)
     expect read_file("clips/A.log.superseded-1") == source.expected_clip(new_year + 1000)
 
     Peers.set_entries([entry("A", "nobody", "2027-01-01T00:33:20Z")])
     outcome = run_tool()
-    expect outcome.exit_code == 1 and outcome.stderr.ends_with("{set_aside}\n")
+    expect outcome.exit_code == 1 and outcome.stderr.ends_with("{incident_changed}\n")
     expect read_file("clips/A.log") is none
     expect read_file("clips/A.log.superseded-2") == source.expected_clip(new_year + 2000)
   })
 }
 
-type Tens = Int where 0 <= it <= 2
+type TensOfSeconds = Int where 0 <= it <= 2
 
-data Correction { is_lifter: Bool, tens: Tens }
+data Correction { is_lifter: Bool, delay: TensOfSeconds }
 
 test "however an incident is corrected, its clip is of the listed stop, and no old one is lost" (
   corrections: [Correction; 4],
@@ -883,7 +883,7 @@ test "however an incident is corrected, its clip is of the listed stop, and no o
     var clips = List<Text>()
     for correction in corrections {
       name = if correction.is_lifter { "lifter" } else { "driver" }
-      stop = 300 + 10 * correction.tens
+      stop = 300 + 10 * correction.delay
       Peers.set_robot(name, busy_robot(name))
       Peers.set_entries([entry("a", name, "{at(stop)}")])
       expected = busy_robot(name).expected_clip(stop)
@@ -944,7 +944,7 @@ test "every kind of clip is set aside under the lowest free number, and plays no
     }
 
     Peers.set_entries([entry("A-1", "r1", "{at(300)}")])
-    expect run_tool() == CommandResult { stdout: "A-1: 51 records, complete{set_aside}\n" }
+    expect run_tool() == CommandResult { stdout: "A-1: 51 records, complete{incident_changed}\n" }
     expect read_file("clips/A-1.log.superseded-1") == busy_robot().expected_clip(690)
     for index, name in ["superseded-2", "earlier-2", "earlier-10"] {
       expect read_file("clips/A-1.log.superseded-{index + 2}") == name
@@ -974,7 +974,7 @@ test "a stop is remembered to the microsecond" {
     expect run_tool().exit_code == 0
 
     Peers.set_entries([entry("a", "r1", "2027-03-01T08:07:00.000001234Z")])
-    expect run_tool().stdout == "a: 60 records, complete{set_aside}\n"
+    expect run_tool().stdout == "a: 60 records, complete{incident_changed}\n"
     expect run_tool().stdout == "a: already complete\n"
   })
 }
@@ -992,7 +992,7 @@ test "a clip with no stop on record is of the incident as it's next listed, whic
     expect Peers.calls == 1
 
     Peers.set_entries([entry("a", "r1", "{at(400)}")])
-    expect run_tool().stdout == "a: 61 records, complete{set_aside}\n"
+    expect run_tool().stdout == "a: 61 records, complete{incident_changed}\n"
     expect read_file("clips/a.log.superseded-1") == "an old clip\n"
   })
 }
@@ -1048,7 +1048,7 @@ test "a clip stays partial until the earlier one that has the stop is deleted" {
 type Fate = stays | gains_first_line | gains_last_line | loses_line | is_lost | is_new
 
 // These have so few times and messages that many are twins, or share a line with another.
-data Fated { tens: Tens, has_trace: Bool, fate: Fate }
+data Fated { time: TensOfSeconds, has_trace: Bool, fate: Fate }
 
 type Fates = List<Fated> where it.size <= 5
 
@@ -1067,8 +1067,8 @@ fn Fated.message(self, is_later: Bool) -> Text? {
 fn fated_robot(fates: [Fated], is_later: Bool) -> Robot {
   var source = Robot {}
   source.run_until(2)
-  for fated in fates.sorted_by(each => each.tens) {
-    source.now = 100 + 10 * fated.tens
+  for fated in fates.sorted_by(each => each.time) {
+    source.now = 100 + 10 * fated.time
     if fated.message(is_later) is some(message) { source.log(message) }
   }
 
@@ -1101,7 +1101,7 @@ test "a clip is complete exactly if no saved record, and no line of one, has bee
 }
 
 test "a partial clip that has all of the new one is kept, though the log goes past the window" {
-  fates = [Fate.stays, :is_lost].map(fate => Fated { tens: 0, has_trace: false, fate })
+  fates = [Fate.stays, :is_lost].map(fate => Fated { time: 0, has_trace: false, fate })
   with_site(() => {
     Peers.set_robot("r1", fated_robot(fates, false))
     Peers.add_stop("a", "r1", 110)
@@ -1259,7 +1259,7 @@ test "the user is told in which file, and where in it, the timestamps go backwar
 type Carried = Int where 0 <= it <= 12
 
 test "wherever the log was restarted and rotated, the place that's given is the stray line's" (
-  stop: Stop,
+  stop: StopSecond,
   has_restarted: Bool,
   rotations: [Carried; 2],
 ) {
@@ -1518,7 +1518,7 @@ test "a corrected incident is set aside whatever its --max-disorder, which plays
 
     Peers.set_entries([entry("A", "r", "2027-01-01T00:16:00Z")])
     expect run_tool("--max-disorder 10ms")
-      == CommandResult { stdout: "A: 61 records, complete{set_aside}\n" }
+      == CommandResult { stdout: "A: 61 records, complete{incident_changed}\n" }
     expect run_tool("--max-disorder 1s") == CommandResult { stdout: "A: 61 records, complete\n" }
     expect clip_names() == ["A.log", "A.log.superseded-1"]
   })
@@ -1578,8 +1578,11 @@ test "two runs at once leave the clip that was cut with the greater --max-disord
   })
 }
 
-// A run with this many tens of milliseconds, and what the log has gained and lost by then.
-data Rerun { tens: Tens, gains: Tens, has_lost_start: Bool }
+type TensOfMilliseconds = Int where 0 <= it <= 2
+type Count = Int where 0 <= it <= 2
+
+// A run, and what the log has gained and lost by then.
+data Rerun { max_disorder: TensOfMilliseconds, gains: Count, has_lost_start: Bool }
 
 test "over any runs, a clip is only reused if it was cut with enough, and no record is lost" (
   reruns: [Rerun; 5],
@@ -1599,8 +1602,8 @@ test "over any runs, a clip is only reused if it was cut with enough, and no rec
       logged = min(logged + rerun.gains, coming.size)
       start = if rerun.has_lost_start { 1000 } else { 960 }
       serve_log(go_lines(start, 1030) + coming[..logged].join(""), "\"v{index}\"")
-      allowed = "{10 * rerun.tens}ms"
-      if cut_with is some(tens) and tens >= rerun.tens {
+      allowed = "{10 * rerun.max_disorder}ms"
+      if cut_with is some(recorded) and recorded >= rerun.max_disorder {
         expect_already_complete("--max-disorder {allowed}")
         continue
       }
@@ -1614,7 +1617,7 @@ test "over any runs, a clip is only reused if it was cut with enough, and no rec
       outcome = run_tool("--max-disorder {allowed}")
       expect outcome.exit_code == fresh_exit_code and not outcome.stdout.contains("already")
       if outcome.exit_code == 0 {
-        cut_with = rerun.tens
+        cut_with = rerun.max_disorder
         expect read_file("clips/A.log") == fresh
       } else if has_news {
         cut_with = none
@@ -1904,7 +1907,7 @@ test "a corrected incident's old windows play no further part" {
   with_site(() => {
     shorten_and_lose_record()
     Peers.set_entries([entry("A", "r", "2027-01-01T00:16:41Z")])
-    expect run_tool() == complete_result(60, set_aside)
+    expect run_tool() == complete_result(60, incident_changed)
   })
 }
 
@@ -1954,8 +1957,10 @@ test "two runs at once with different windows each save their own" {
   })
 }
 
-// A run with this many twenties of seconds each way, and what the log has gained and lost by then.
-data WindowRun { before: Tens, after: Tens, gains: Tens, loss: Loss }
+type TwentiesOfSeconds = Int where 0 <= it <= 2
+
+// A run, and what the log has gained and lost by then.
+data WindowRun { before: TwentiesOfSeconds, after: TwentiesOfSeconds, gains: Count, loss: Loss }
 
 type Loss = nothing | start | record
 
@@ -2016,11 +2021,11 @@ fn failure(message: Str) -> CommandResult {
   CommandResult { exit_code: 1, stderr: "logclips: A: {message}\n" }
 }
 
-fn is_gzipped(name: Str) -> Text {
+fn gzipped_message(name: Str) -> Text {
   "the file {name} is gzipped, and could hold part of the window"
 }
 
-fn has_no_record(restart: Str) -> Text {
+fn no_record_message(restart: Str) -> Text {
   "the stop's startup, from the restart at 2027-01-01T{restart}.000Z, has lines but no record"
 }
 
@@ -2031,7 +2036,7 @@ test "an incident fails while a gzipped file could hold part of its window" {
     serve(robot_with_files([f, g.gzipped(), h]))
     Peers.add_stop("B", "r", new_year + 2000)
     expect run_tool()
-      == CommandResult { ..failure(is_gzipped("g.gz")), stdout: "B: 61 records, complete\n" }
+      == CommandResult { ..failure(gzipped_message("g.gz")), stdout: "B: 61 records, complete\n" }
     expect clip_names().is_empty()
 
     serve(robot_with_files([f, g, h]))
@@ -2049,7 +2054,7 @@ test "an incident fails if its stop's startup has lines, but no record" {
       )
     )
 
-    expect run_tool() == failure(has_no_record("00:00:00"))
+    expect run_tool() == failure(no_record_message("00:00:00"))
     expect clip_names().is_empty()
   })
 }
@@ -2071,7 +2076,7 @@ test "a startup after the stop needn't have a record" {
 type Format = plain | gzipped | foreign
 
 // A file that has two records or more, ten seconds apart.
-data Stretch { more: Tens, format: Format, has_restarted: Bool }
+data Stretch { more: Count, format: Format, has_restarted: Bool }
 
 // `startup` counts from 0, and `seconds` has the times of the file's records.
 data Logged { file: File, format: Format, startup: Int, seconds: List<Int> }
@@ -2081,8 +2086,8 @@ type Place = Int where 0 <= it <= 15  // in tens of seconds
 test "whichever files can't be read, an incident fails exactly if its stop could be hidden in them" (
   stretches: [Stretch; 4],
   place: Place,
-  reach: Tens,
-  disorder: Tens,
+  reach: TensOfSeconds,
+  disorder: TensOfSeconds,
 ) {
   // The log's two ends are plain, and are beyond every window.
   edge = Stretch { more: 2, format: :plain, has_restarted: false }
@@ -2116,14 +2121,14 @@ test "whichever files can't be read, an incident fails exactly if its stop could
         and (source.restarts.get(one.startup + 1)?.at else at(last)) + 10s >= at(first)
         and not around.any(second => last + 10 * disorder < second < one.seconds[0])
         and not around.any(second => one.seconds[0] < second < first - 10 * disorder) {
-      reasons.push(is_gzipped(one.file.name))
+      reasons.push(gzipped_message(one.file.name))
     }
   }
 
   own = source.restarts.count(restart => restart.at <= at(stop)) - 1
   if not readable.any(one => one.startup == own)
       and logged.any(one => one.startup == own and one.file.served().has('\n')) {
-    reasons.push(has_no_record("{source.restarts[own].at}"[11..19]))
+    reasons.push(no_record_message("{source.restarts[own].at}"[11..19]))
   }
 
   with_site(() => {
@@ -2151,7 +2156,8 @@ test "the line after a gzipped file shows where that ends, unless it's out of or
   rest = File { name: "h", text: "{line}\n{go_lines(970, 2999)}" }
   with_site(() => {
     serve(robot_with_files([go_file("f", 0, 899), go_file("g", 900, 968).gzipped(), rest]))
-    expect run_tool() == if is_clear { complete_result(61) } else { failure(is_gzipped("g.gz")) }
+    expect run_tool()
+      == if is_clear { complete_result(61) } else { failure(gzipped_message("g.gz")) }
   })
 }
 
@@ -2165,7 +2171,7 @@ test "a gzipped file is found though the stop's startup begins partway into it" 
         [restart_at(-9000, "g.gz"), restart_at(0, "g.gz", offset)],
       )
     )
-    expect run_tool() == failure(is_gzipped("g.gz"))
+    expect run_tool() == failure(gzipped_message("g.gz"))
   })
 }
 
@@ -2176,7 +2182,7 @@ test "a file is gzipped if it begins with 1f 8b, whatever its name and its other
   with_site(() => {
     serve(robot_with_files([go_file("f", 0, 959), middle, go_file("h.gz", 1100, 2999)]))
     expect run_tool()
-      == if start == 0x1f8b { failure(is_gzipped("g")) } else { complete_result(61) }
+      == if start == 0x1f8b { failure(gzipped_message("g")) } else { complete_result(61) }
   })
 }
 
@@ -2228,7 +2234,7 @@ test "a saved clip stays as it is once its log has been gzipped" {
     files = files_in("clips")
 
     serve(robot_with_files([f, g.gzipped(), h]))
-    expect run_tool("--before 5m") == failure(is_gzipped("g.gz"))
+    expect run_tool("--before 5m") == failure(gzipped_message("g.gz"))
     expect clip_names() == ["A.log"] and files_in("clips") == files
     expect_already_complete()
   })
@@ -2241,7 +2247,7 @@ test "a partial clip stays as it is if a gzipped file could hold the records tha
 
     f = File { ..go_file("f", 0, 899), version: `"v2"` }
     serve(robot_with_files([f, go_file("g", 900, 1099).gzipped(), go_file("h", 1100, 2999)]))
-    expect run_tool() == failure(is_gzipped("g.gz"))
+    expect run_tool() == failure(gzipped_message("g.gz"))
     expect clip_names() == ["A.log.partial"]
     expect logged_in("clips/A.log.partial") == go_lines(970, 1009)
   })
@@ -2257,7 +2263,7 @@ test "a gzipped file that ends the startup before counts as far as --max-drift s
     )
 
     for options in ["", "--max-drift 370s"] {
-      expect run_tool(options) == failure(is_gzipped("g.gz")) and clip_names().is_empty()
+      expect run_tool(options) == failure(gzipped_message("g.gz")) and clip_names().is_empty()
     }
 
     expect run_tool("--max-drift 369s") == complete_result(61)
@@ -2301,7 +2307,7 @@ test "a clip that's put back doesn't cost the partial one" {
     }
 
     Peers.set_entries([entry("A", "r", "2027-01-01T00:15:00Z")])
-    expect run_tool() == complete_result(61, set_aside)
+    expect run_tool() == complete_result(61, incident_changed)
     expect logged_in("clips/A.log.superseded-1") == go_lines(700, 1000)
     expect logged_in("clips/A.log.superseded-2") == go_lines(970, 1009)
   })
@@ -2325,8 +2331,11 @@ table Slot   | file: Str {
   superseded | "A.log.superseded-1"
 }
 
+type ClipIndex = Int where 0 <= it <= 2
+type Milliseconds = Int where 0 <= it <= 2
+
 // The user gives one of the folder's clips this name, if it's free, and then makes a run.
-data Shuffle { clip: Tens, to: Slot, run: WindowRun, disorder: Tens }
+data Shuffle { clip: ClipIndex, to: Slot, run: WindowRun, disorder: Milliseconds }
 
 test "however clips are renamed between runs, no run loses a saved record" (
   shuffles: [Shuffle; 4],
@@ -2393,7 +2402,7 @@ test "a manifest that lags behind the downloads of a growing file doesn't show a
 type Excess = Int where 1 <= it <= 20
 
 test "whenever a live file's downloads show it shrinking, each clip has just what was logged" (
-  stops: [Stop; 3],
+  stops: [StopSecond; 3],
   edit_calls: [Call; 2],
   excesses: [Excess; 2],
   is_lagging: Bool,
@@ -2529,7 +2538,13 @@ test "a quoted line isn't taken for a record that the log has lost" {
 type Lack = nothing | quote | cause | quoted_record | report | start
 
 // The user may first put the oldest set-aside clip back.
-data QuoteRun { before: Tens, after: Tens, gains: Tens, lack: Lack, puts_back: Bool }
+data QuoteRun {
+  before: TwentiesOfSeconds,
+  after: TwentiesOfSeconds,
+  gains: Count,
+  lack: Lack,
+  puts_back: Bool,
+}
 
 type Near = Int where -4 <= it <= 4  // in tens of seconds from the stop
 
