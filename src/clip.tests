@@ -136,36 +136,11 @@ fn Robot.log_late(edit self, seconds: Int) {
   @now = now
 }
 
-test "a clip has the late records that the server has, and if it's complete, all that there are" (
-  events: LateEvents,
-  allowed: Tens,
-) {
-  var source = Robot {}
-  for LateEvent { event, lateness } in events {
-    source.undergo(event)
-    source.log_late(10 * min(lateness, allowed))
-  }
-
-  var later = copy source
-  for tens in 0..=allowed { later.log_late(10 * tens) }
-
-  for stop in stops_around(source) {
-    clip = cut_from(source, stop, max_disorder: 10s * allowed)
-    expect clip.contents().utf8_lossy() == clip_of(source.kept(), stop)
-    if clip.is_complete() {
-      expect clip.contents().utf8_lossy() == later.expected_clip(stop)
-    }
-  }
-}
-
 type Reach = Int where 0 <= it <= 12  // in tens of seconds
 
-test "a window of any length has what the server has, and if it's complete, all that there is" (
-  events: LateEvents,
-  allowed: Tens,
-  before: Reach,
-  after: Reach,
-) {
+// Around every stop, the clip has what the server has. If it's complete, it also lacks nothing
+// that was dropped, or that the robot logs next, however late.
+fn expect_late_records(events: [LateEvent], allowed: Tens, before: Reach, after: Reach) {
   var source = Robot {}
   for LateEvent { event, lateness } in events {
     source.undergo(event)
@@ -185,6 +160,22 @@ test "a window of any length has what the server has, and if it's complete, all 
       expect text == clip_of(later.written, stop, 10 * before, 10 * after)
     }
   }
+}
+
+test "a clip has the late records that the server has, and if it's complete, all that there are" (
+  events: LateEvents,
+  allowed: Tens,
+) {
+  expect_late_records(events, allowed, before: 3, after: 3)
+}
+
+test "a window of any length has what the server has, and if it's complete, all that there is" (
+  events: LateEvents,
+  allowed: Tens,
+  before: Reach,
+  after: Reach,
+) {
+  expect_late_records(events, allowed, before, after)
 }
 
 test "a restart that's just past the window covers its end, whatever the disorder" {
