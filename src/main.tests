@@ -4,93 +4,22 @@ import io
 import json
 import tasks
 import server/scenarios {
-  CommandResult, FakeResponse, PeerRequest, Peers, becomes_true, main_host, peer_address, read_file,
-  read_file_bytes, remove_file, run_command, set_peer, start_command, wait, write_file,
+  CommandResult, Peers, becomes_true, main_host, peer_address, read_file, read_file_bytes,
+  remove_file, run_command, set_peer, start_command, wait, write_file,
 }
-import ./manifest { Restart }
 import ./robot { File, Robot, at, clip_of }
+import ./runs/helpers/logs {
+  busy_robot, go_file, go_lines, log_with, new_year, plain_robot, restart_at, robot_with_files,
+  robot_with_log,
+}
+import ./runs/helpers/site { Site, entry, expect_no_repeated_download, serve, serve_log }
 
 with scenarios
+with Peers = Site()
 
-// ## The fake servers
-
-data Download { robot: Text, file: Text, version: Text, start: Int, end: Int }
-
-shared type Site {
-  stops: List<Text> = [],
-  answer: Text? = none,  // what's sent in place of the list of stops
-  robots: Map<Text, Robot> = Map(),
-  downloads: List<Download> = [],
-  calls: Int = 0,
-  // Which robot changes once there have been this many calls, and what it becomes.
-  changes: Map<Int, (Text, Robot)> = Map(),
-  lagging: Robot? = none,  // what every manifest lists, if not the files as they are
-}
-
-Site is Peers {
-  fn respond(edit self, request: PeerRequest) -> FakeResponse {
-    if @changes.get(@calls) is some((name, changed)) { @robots[name] = changed }
-    @calls += 1
-    if request.peer == "logs" and request.header("cache-control") != "no-cache" {
-      panic("a proxy's copy could hide a replacement")
-    }
-
-    match request.route {
-      ["GET", "incidents"] if request.peer == "incidents" => FakeResponse {
-        body: @answer else "\{\"incidents\":[{@stops.join(",")}]\}",
-      }
-      ["GET", "robots", name, "manifest"] if @robots.get(name) is some(source) => FakeResponse {
-        body: json.encode((@lagging else source).manifest()),
-      }
-      ["GET", "robots", name, "files", file] => @serve(name, file, request.header("range") else "")
-      else => FakeResponse { status: 404 }
-    }
-  }
-}
-
-fn Site.serve(edit self, name: Str, file_name: Str, range: Str) -> FakeResponse {
-  source = @robots.get(name) else return FakeResponse { status: 404 }
-  file = source.files.first_where(each => each.name == file_name)
-    else return FakeResponse { status: 404 }
-  [start, last] = range.trim_prefix("bytes=").split('-').filter_map(digits => digits.to_int())
-    else panic("a file is only ever asked for by range")
-  bytes = file.served()
-  if start >= bytes.size { return FakeResponse { status: 416 } }
-
-  end = min(last + 1, bytes.size)
-  @downloads.push(Download { robot: name, file: file.name, version: file.version, start, end })
-  FakeResponse {
-    status: 206,
-    headers: [("etag", file.version), ("content-range", "bytes {start}-{end - 1}/{bytes.size}")],
-    binary_body: copy bytes[start..end],
-  }
-}
-
-fn entry(id: Str, name: Str, stopped_at: Str) -> Text {
-  json.object().put("id", id).put("robot", name).put("stopped_at", stopped_at).finish()
-}
-
-fn Site.add_stop(edit self, id: Str, name: Str, second: Int) {
-  @stops.push(entry(id, name, "{at(second)}"))
-}
-
-fn Site.set_entries(edit self, entries: [Text]) { @stops = entries }
-
-fn Site.set_answer(edit self, answer: Str) { @answer = answer }
-
-fn Site.set_robot(edit self, name: Str, source: Robot) { @robots[name] = source }
-
-fn Site.change_after(edit self, calls: Int, name: Str, changed: Robot) {
-  @changes[calls] = (name, changed)
-}
-
-fn Site.keep_listing(edit self, listed: Robot) { @lagging = listed }
-
-with Peers = Site {}
-
-// ## Running the tool
-
-fn with_site(scene: fn()) {
+// Runs a scene in which the tool can be started against the fake servers. Only this file can name
+// main, so the tests in runs/ import this.
+pub fn with_site(scene: fn()) {
   variables: [Str] = [
     "INCIDENTS_URL={peer_address("incidents")}",
     "LOGS_URL={peer_address("logs")}",
@@ -107,49 +36,6 @@ fn expect_already_complete(options: Str = "") {
   expect Peers.calls == calls + 1  // That's the list of incidents.
 }
 
-// Its log is rotated inside a record at 290 s, and it loses power at 300 s and is back at 310 s.
-fn busy_robot(message: Str = "driving along aisle 12") -> Robot {
-  var source = Robot {}
-  source.run_until(290, message)
-  source.rotate(carried: 9)
-  source.run_until(300, message)
-  source.write("[300.000] power fai")
-  source.now = 310
-  source.restart()
-  source.run_until(320, message)
-  source.rotate()
-  source.run_until(700, message)
-  source
-}
-
-const new_year = -(59 * 24 + 8) * 3600  // 2027-01-01T00:00:00Z
-
-// It starts up at the new year, and logs "go" to its file f once a second.
-fn plain_robot(seconds: Int) -> Robot {
-  var source = Robot { files: [File { name: "f" }], restarts: [], now: new_year }
-  source.restart()
-  source.run_until(new_year + seconds, "go")
-  source
-}
-
-fn robot_with_files(files: [File], restarts: [Restart] = [restart_at(0, "f")]) -> Robot {
-  Robot { files, restarts }
-}
-
-// It starts up at the new year, and its whole log is the file f.
-fn robot_with_log(text: Str, version: Str = `"v1"`) -> Robot {
-  robot_with_files([File { name: "f", version, text }])
-}
-
-// Serves robot r and its one incident, A, which is 1000 s after the new year.
-fn serve(source: Robot) {
-  Peers.set_robot("r", source)
-  Peers.set_entries([entry("A", "r", "2027-01-01T00:16:40Z")])
-}
-
-// A's window is from uptime 970 to 1030 of this log.
-fn serve_log(text: Str, version: Str = `"v1"`) { serve(robot_with_log(text, version)) }
-
 // The text of every file in a folder, by name.
 fn files_in(folder: Str) -> Map<Text, Text> {
   Map.of_pairs(main_host().edit_disk(disk => disk.files.filter_map((path, bytes) => {
@@ -165,22 +51,6 @@ fn clips_of(id: Str, folder: Str = "clips") -> Map<Text, Text> {
 }
 
 fn clip_names() -> List<Text> { clips_of("A").keys().sorted() }
-
-fn expect_no_repeated_download() {
-  // The download that reveals a replacement is thrown away, so that one may be made again.
-  var downloads = copy Peers.downloads
-  if downloads.find_where(one => one.version != `"v1"`) is some(index) {
-    _ = downloads.remove(index)
-  }
-
-  for one in downloads {
-    same_file =
-      downloads.filter(other => Download { ..other, start: one.start, end: one.end } == one)
-    expect same_file.count(other => other.start < one.end and one.start < other.end) == 1
-  }
-}
-
-// ## Tests
 
 test "a clip crosses rotations and a restart" {
   with_site(() => {
@@ -1292,11 +1162,6 @@ test "wherever the log was restarted and rotated, the place that's given is the 
 
 // ## Late records
 
-// The lines that a plain robot logs from one uptime to another, both included.
-fn go_lines(first: Int, last: Int) -> Text {
-  List.filled_by(last - first + 1, index => "[{first + index}.000] go\n").join("")
-}
-
 fn partial_result(summary: Str) -> CommandResult {
   CommandResult { exit_code: 1, stdout: "A: {summary}\n" }
 }
@@ -2011,12 +1876,6 @@ test "over any windows, a complete clip is exactly the run's, and no record is l
 
 // ## Logs that can't be read
 
-fn go_file(name: Str, first: Int, last: Int) -> File { File { name, text: go_lines(first, last) } }
-
-fn restart_at(second: Int, file: Str, offset: Size = 0) -> Restart {
-  Restart { at: at(new_year + second), file, offset }
-}
-
 fn failure(message: Str) -> CommandResult {
   CommandResult { exit_code: 1, stderr: "logclips: A: {message}\n" }
 }
@@ -2500,11 +2359,6 @@ test "a folder that can only be read still has its complete clips" {
 }
 
 // ## Messages that quote a clip's line
-
-// A plain robot's log, with these lines after the record at this uptime.
-fn log_with(uptime: Int, lines: Str) -> Text {
-  go_lines(0, uptime) + lines + go_lines(uptime + 1, 2999)
-}
 
 test "a line that's lost from a message is noticed, though it came after a quoted one" {
   report = "[1000.500] report:\n2027-01-01T00:00:05{each(".000000", "")}Z [5.000] map loaded\n"
