@@ -4,15 +4,21 @@ import io
 import json
 import tasks
 import server/scenarios {
-  CommandResult, Peers, becomes_true, main_host, peer_address, read_file, read_file_bytes,
-  remove_file, run_command, set_peer, start_command, wait, write_file,
+  CommandResult, Peers, becomes_true, main_host, peer_address, read_file, remove_file, run_command,
+  set_peer, start_command, wait, write_file,
 }
 import ./robot { File, Robot, at, clip_of }
+import ./runs/helpers/drawn { Count, StopSecond, TensOfSeconds, TwentiesOfSeconds, WindowRun }
+import ./runs/helpers/folder { clip_names, clips_of, files_in, logged_in, rename_clip }
 import ./runs/helpers/logs {
   busy_robot, go_file, go_lines, log_with, new_year, plain_robot, restart_at, robot_with_files,
   robot_with_log,
 }
 import ./runs/helpers/site { Site, entry, expect_no_repeated_download, serve, serve_log }
+import ./runs/helpers/tool {
+  complete_result, expect_already_complete, failure, goes_backward, has_lost, incident_changed,
+  partial_result, reported_in, run_tool, window_changed,
+}
 
 with scenarios
 with Peers = Site()
@@ -26,31 +32,6 @@ pub fn with_site(scene: fn()) {
   ]
   scenarios.run(main, autostart: false, settings: variables, scene)
 }
-
-// Runs the tool on the folder "clips".
-fn run_tool(options: Str = "") -> CommandResult { run_command("--out clips {options}") }
-
-fn expect_already_complete(options: Str = "") {
-  calls = Peers.calls
-  expect run_tool(options) == CommandResult { stdout: "A: already complete\n" }
-  expect Peers.calls == calls + 1  // That's the list of incidents.
-}
-
-// The text of every file in a folder, by name.
-fn files_in(folder: Str) -> Map<Text, Text> {
-  Map.of_pairs(main_host().edit_disk(disk => disk.files.filter_map((path, bytes) => {
-    ("{try path.strip_prefix("{folder}/")}", bytes.utf8_lossy())
-  })))
-}
-
-// The same, for just an incident's clips.
-fn clips_of(id: Str, folder: Str = "clips") -> Map<Text, Text> {
-  var files = files_in(folder)
-  files.retain((name, _) => name.starts_with("{id}.log"))
-  files
-}
-
-fn clip_names() -> List<Text> { clips_of("A").keys().sorted() }
 
 test "a clip crosses rotations and a restart" {
   with_site(() => {
@@ -389,7 +370,6 @@ test "a file is read again if only a download shows that it has shrunk" {
   })
 }
 
-type StopSecond = Int where 250 <= it <= 350
 type Call = Int where 1 <= it <= 16
 
 test "each clip is cut from the files that were there when it was finished" (
@@ -715,8 +695,6 @@ test "a server that takes a minute over each call is waited for" {
 
 // ## Incidents that are corrected
 
-const incident_changed = "; set aside its old clips, as the incident has changed"
-
 test "a corrected incident is cut afresh, and its old clip is set aside" {
   source = plain_robot(3000)
   with_site(() => {
@@ -741,8 +719,6 @@ test "a corrected incident is cut afresh, and its old clip is set aside" {
     expect read_file("clips/A.log.superseded-2") == source.expected_clip(new_year + 2000)
   })
 }
-
-type TensOfSeconds = Int where 0 <= it <= 2
 
 data Correction { is_lifter: Bool, delay: TensOfSeconds }
 
@@ -882,8 +858,6 @@ test "a clip isn't called complete if the record of its stop is damaged" {
 }
 
 // ## Records that the log has lost
-
-const has_lost = "partial, as the log has lost records that an earlier clip has"
 
 test "a clip stays partial until the earlier one that has the stop is deleted" {
   var source = plain_robot(990)
@@ -1028,11 +1002,6 @@ test "entries that can't be read, or that share an id, fail alone" {
   })
 }
 
-// What each line of standard error is about.
-fn reported_in(outcome: CommandResult) -> List<Text> {
-  outcome.stderr.lines().map(line => "{line.trim_prefix("logclips: ").cut(':').0}")
-}
-
 table Form      | json: Str {
   readable      | `{"id": ID, "robot": "r1", "stopped_at": TIME, "note": [null]}`
   bad_time      | `{"id": ID, "robot": "r1", "stopped_at": "noon"}`
@@ -1104,10 +1073,6 @@ test "the files of an entry that can't be used are left alone, though it has cha
 
 // ## Timestamps that go backward
 
-fn goes_backward(id: Str, file: Str, offset: Int, seconds: Str) -> Text {
-  "logclips: {id}: the log's timestamps go backward where no restart is listed, in {file} at byte offset {offset}, by {seconds} s (see --max-disorder)"
-}
-
 test "the user is told in which file, and where in it, the timestamps go backward" {
   (file, offset) = each(("f", 12_905), ("g", 15))
   var source = plain_robot(1000)
@@ -1161,23 +1126,6 @@ test "wherever the log was restarted and rotated, the place that's given is the 
 }
 
 // ## Late records
-
-fn partial_result(summary: Str) -> CommandResult {
-  CommandResult { exit_code: 1, stdout: "A: {summary}\n" }
-}
-
-// A clip's lines as the log had them.
-fn logged_in(path: Str) -> Text? {
-  lines = (try read_file(path)).lines().map(line => {
-    if line.starts_with("2027-") and line.cut(' ').1 is some(rest) {
-      "{rest}\n"
-    } else {
-      "{line}\n"
-    }
-  })
-
-  lines.join("")
-}
 
 test "a clip has the late records that are in its window, and none of those between them" {
   (early, late) = ("[970.000] early\n", "[1030.000] late\n  at b()\n")
@@ -1444,7 +1392,6 @@ test "two runs at once leave the clip that was cut with the greater --max-disord
 }
 
 type TensOfMilliseconds = Int where 0 <= it <= 2
-type Count = Int where 0 <= it <= 2
 
 // A run, and what the log has gained and lost by then.
 data Rerun { max_disorder: TensOfMilliseconds, gains: Count, has_lost_start: Bool }
@@ -1586,10 +1533,6 @@ test "longer windows download little more than the records that they add, and sh
 
 const kept_other_window = "kept its clip of another window, as the log doesn't cover this one"
 
-fn complete_result(count: Int, ending: Str = "") -> CommandResult {
-  CommandResult { stdout: "A: {count} records, complete{ending}\n" }
-}
-
 test "a longer window replaces a complete clip, and is remembered to the microsecond" {
   with_site(() => {
     serve_log(go_lines(0, 1099))
@@ -1669,8 +1612,6 @@ test "a clip of a new window doesn't inherit the old one's --max-disorder" {
     expect_already_complete("--before 1m")
   })
 }
-
-const window_changed = "; set aside its old clips, as the window has changed"
 
 test "a clip with records outside a new window is set aside, and doesn't hold the new one back" {
   with_site(() => {
@@ -1822,13 +1763,6 @@ test "two runs at once with different windows each save their own" {
   })
 }
 
-type TwentiesOfSeconds = Int where 0 <= it <= 2
-
-// A run, and what the log has gained and lost by then.
-data WindowRun { before: TwentiesOfSeconds, after: TwentiesOfSeconds, gains: Count, loss: Loss }
-
-type Loss = nothing | start | record
-
 test "over any windows, a complete clip is exactly the run's, and no record is lost" (
   runs: [WindowRun; 5],
 ) {
@@ -1875,10 +1809,6 @@ test "over any windows, a complete clip is exactly the run's, and no record is l
 }
 
 // ## Logs that can't be read
-
-fn failure(message: Str) -> CommandResult {
-  CommandResult { exit_code: 1, stderr: "logclips: A: {message}\n" }
-}
 
 fn gzipped_message(name: Str) -> Text {
   "the file {name} is gzipped, and could hold part of the window"
@@ -2146,11 +2076,6 @@ test "whenever a gzipped file is unzipped during a search, the plain one is clip
 
 const lacks_partial =
   "kept both clips, as clips/A.log lacks a record or a line that clips/A.log.partial has"
-
-fn rename_clip(from: Str, to: Str) {
-  write_file("clips/{to}", read_file_bytes("clips/{from}") else panic("the clip is there"))
-  remove_file("clips/{from}")
-}
 
 test "a clip that's put back doesn't cost the partial one" {
   with_site(() => {
