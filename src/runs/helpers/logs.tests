@@ -19,6 +19,13 @@ pub fn busy_robot(message: Str = "driving along aisle 12") -> Robot {
   source
 }
 
+// Every file has other contents and another version, and the restart is at another offset.
+pub fn rewritten_robot(version: Int = 2) -> Robot {
+  var source = busy_robot("redacted")
+  for edit file in source.files { file.version = "\"v{version}\"" }
+  source
+}
+
 // ## Plain robots
 
 pub const new_year = -(59 * 24 + 8) * 3600  // 2027-01-01T00:00:00Z
