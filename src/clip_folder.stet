@@ -1,42 +1,20 @@
 // The folder of clips. A complete clip is ID.log, and any other is ID.log.partial. Partial clips
-// that had to make way for a later clip are ID.log.earlier-1 and so on. ID.stop.json says which
+// that had to make way for a later clip are ID.log.earlier-1 and so on. ID.stop.json notes which
 // stop and window all of those were cut for, and with which --max-disorder ID.log was. Clips of any
-// other stop, or with records outside that window, are ID.log.superseded-1 and so on.
+// other stop, or with records outside that window, are ID.log.superseded-1 and so on. ID.stop.json
+// also notes which of those are of the same stop, and which lines of every clip are quotes.
 import error
 import io
-import json { Json }
-import xxh
 import ./clip { Clip, Margins, Window }
 import ./clip_text { ClipText }
 import ./incidents { Incident, id_key }
 import ./search { Disorder }
+import ./stop_file { StopFile }
 
 // `files` stays with the folder if that's moved, as the lock does, and paths are relative to it.
 // `earlier_numbers` has the earlier clips that were there when the run began, by `id_key`. They
 // can't be found by counting up from 1, since the user may have deleted some.
 pub type ClipFolder { files: io.Folder, lock: io.Lock, earlier_numbers: Map<Text, Set<Int>> }
-
-data Stop {
-  robot: Text,
-  stopped_at: Moment,
-  max_disorder_micros: Int = 0,  // This means nothing while there's no complete clip.
-  before_micros: Int = 30_000_000,
-  after_micros: Int = 30_000_000,
-  other_windows: List<Int> = [],  // the numbers of the superseded clips that are of this stop
-  // `ClipText.quotes` for each text that was ever saved under this id, by `fingerprint`. So it
-  // holds for a clip whoever renames it, and whenever a run is killed.
-  quotes: Map<Text, List<Int>> = Map(),
-}
-
-Stop is Json { is_saved = true }
-
-fn Stop.new(incident: Incident) -> Stop {
-  Stop { robot: incident.robot, stopped_at: incident.stopped_at }
-}
-
-fn Stop.has_margins(self, margins: Margins) -> Bool {
-  @before_micros == margins.before.micros() and @after_micros == margins.after.micros()
-}
 
 pub type Action =
   | written
@@ -56,7 +34,10 @@ fn ClipFolder.path_of(self, id: Str, extension: Str) -> Text {
 
 fn ClipFolder.complete_path(self, id: Str) -> Text { @path_of(id, "log") }
 fn ClipFolder.partial_path(self, id: Str) -> Text { @path_of(id, "log.partial") }
-fn ClipFolder.stop_path(self, id: Str) -> Text { @path_of(id, "stop.json") }
+
+fn ClipFolder.stop_file(self, id: Str) -> StopFile {
+  StopFile { folder: @files, path: @path_of(id, "stop.json") }
+}
 
 type Series = earlier | superseded
 
@@ -80,43 +61,30 @@ pub fn ClipFolder.open(path: Path) -> ClipFolder {
   ClipFolder { files, lock, earlier_numbers }
 }
 
-// Clips that have no stop on record count as cut for the incident as it's listed now.
+// Clips that have no ID.stop.json count as cut for the incident as it's listed now.
 pub fn ClipFolder.adopt_clips(self, incident: Incident) {
-  if not @files.exists(@stop_path(incident.id)) and not @clip_paths(incident.id).is_empty() {
-    _ = @record_stop(incident)
+  if not @stop_file(incident.id).exists() and not @clip_paths(incident.id).is_empty() {
+    _ = @switch_to_stop(incident)
   }
 }
 
 // Sets aside any of the incident's clips that were cut for another stop, and returns whether there
 // were any.
-pub fn ClipFolder.record_stop(self, incident: Incident) -> Bool {
-  // The record changes last, so that a run that's killed leaves no clip under the wrong stop.
+pub fn ClipFolder.switch_to_stop(self, incident: Incident) -> Bool {
+  // ID.stop.json changes last, so that a run that's killed leaves no clip under the wrong stop.
   claim before io.Folder.rename_new(_, _, _, _, _) { io.Folder.save never called }
   claim before io.Folder.save(_, _, _, _, _) { io.Folder.rename_new never failed }
 
-  recorded = @recorded_stop(incident.id)
-  stop = Stop { ..Stop(incident), quotes: recorded?.quotes else Map() }
-  if recorded is some(known) and known.robot == stop.robot and known.stopped_at == stop.stopped_at {
-    return false
-  }
+  noted = @stop_file(incident.id).compare_stop(incident)
+  if noted is :same { return false }
 
-  stale = if recorded is none { List<Text>() } else { @clip_paths(incident.id) }
+  stale = if noted is :other { @clip_paths(incident.id) } else { List<Text>() }
   for path in stale {
     @files.rename_new(path, @unused_path(incident.id, :superseded))
   }
 
-  @files.save(@stop_path(incident.id), json.encode(stop))
+  @stop_file(incident.id).note_stop(incident)
   not stale.is_empty()
-}
-
-fn ClipFolder.recorded_stop(self, id: Str) -> Stop? {
-  path = @stop_path(id)
-  saved = @files.read(path) catch io.Error { reason: :missing, .. } { return none }
-  json.decode<Stop>(saved) catch e { fail error.other("{@files.name_of(path)} is damaged: {e}") }
-}
-
-fn ClipFolder.stop_of(self, incident: Incident) -> Stop {
-  @recorded_stop(incident.id) else Stop(incident)
 }
 
 // The incident's clips, other than the superseded ones.
@@ -136,9 +104,7 @@ pub fn ClipFolder.has_complete(self, id: Str) -> Bool { @files.exists(@complete_
 
 // Whether the complete clip was cut with just these margins, and this `max_disorder` or more.
 pub fn ClipFolder.was_cut_with(self, id: Str, margins: Margins, max_disorder: Disorder) -> Bool {
-  @recorded_stop(id) is some(stop)
-    and stop.has_margins(margins)
-    and stop.max_disorder_micros >= max_disorder.micros()
+  @stop_file(id).was_cut_with(margins, max_disorder)
 }
 
 // A run that's killed may leave a partial clip beside the complete one. But so may a user who puts
@@ -167,19 +133,17 @@ pub fn ClipFolder.offer(
   margins: Margins,
   max_disorder: Disorder,
 ) -> Saved {
-  // The record changes after the old clip goes and before the new one comes, so that a run that's
+  // ID.stop.json changes after the old clip goes and before the new one comes, so that a run that's
   // killed leaves neither of them under the other's window or `max_disorder`.
-  claim before ClipFolder.record_cut(_, _, _, _) { ClipFolder.make_way returned true }
+  claim before StopFile.note_cut(_, _, _, _) { ClipFolder.make_way returned true }
   claim before ClipFolder.save(_, _, _, _) {
     ClipFolder.make_way returned true
-      and if found.is_complete() {
-        ClipFolder.record_cut(_, _, margins, max_disorder) returned _
-      }
+      and if found.is_complete() { StopFile.note_cut(_, _, margins, max_disorder) returned _ }
   }
 
-  // A window is only recorded once the clips that go beyond it are set aside.
-  claim before ClipFolder.record_cut(_, _, _, _) {
-    Stop.has_margins(_, margins) returned true
+  // A window is only noted once the clips that go beyond it are set aside.
+  claim before StopFile.note_cut(_, _, _, _) {
+    StopFile.has_margins(_, _, margins) returned true
       or ClipFolder.set_aside_beyond(_, _, Window.around(incident.stopped_at, margins)) returned _
   }
 
@@ -195,13 +159,13 @@ pub fn ClipFolder.offer(
     }
   }
 
-  stop = @stop_of(incident)
+  stop_file = @stop_file(incident.id)
   window = Window.around(incident.stopped_at, margins)
-  is_new_window = not stop.has_margins(margins)
+  is_new_window = not stop_file.has_margins(incident, margins)
 
   // Until they're set aside, the clips of an old window may have records outside the new one.
   compared = if is_new_window { window } else { none }
-  has_all_aside = @has_all_aside(incident.id, stop.other_windows, window, found)
+  has_all_aside = @has_all_aside(incident.id, stop_file.other_windows(), window, found)
   if not @make_way(incident.id, found, has_all_aside, compared) {
     action: Action = if is_new_window { :kept_other_window } else { :kept_unchecked }
     return Saved { action, is_complete: false }
@@ -212,7 +176,7 @@ pub fn ClipFolder.offer(
   }
 
   moved = if is_new_window { @set_aside_beyond(incident, window) } else { List<Int>() }
-  if found.is_complete() or is_new_window { @record_cut(incident, margins, max_disorder) }
+  if found.is_complete() or is_new_window { stop_file.note_cut(incident, margins, max_disorder) }
   saved =
     @save(incident, found, has_all_aside and @has_all_aside(incident.id, moved, window, found))
   Saved { ..saved, has_set_aside: not moved.is_empty() }
@@ -243,32 +207,19 @@ fn ClipFolder.is_remnant_of_partial(self, id: Str, found: Clip, window: Window) 
 
 // Sets aside each clip that has a record outside the window, and returns their new numbers.
 fn ClipFolder.set_aside_beyond(self, incident: Incident, window: Window) -> List<Int> {
-  var stop = @stop_of(incident), numbers = List<Int>()
+  var numbers = List<Int>()
   for path in @clip_paths(incident.id) {
     saved = @read_clip(incident.id, path)
     if saved.part_in(window).bytes.size == saved.bytes.size { continue }
 
-    // The number is recorded first, so that a run that's killed leaves no clip out of comparisons.
+    // The number is noted first, so that a run that's killed leaves no clip out of comparisons.
     number = @unused_number(incident.id, :superseded)
-    stop.other_windows.push_unique(number)
-    @files.save(@stop_path(incident.id), json.encode(stop))
+    @stop_file(incident.id).note_other_window(incident, number)
     @files.rename_new(path, @numbered_path(incident.id, :superseded, number))
     numbers.push(number)
   }
 
   numbers
-}
-
-fn ClipFolder.record_cut(self, incident: Incident, margins: Margins, max_disorder: Disorder) {
-  recorded = @stop_of(incident)
-  stop = Stop {
-    ..recorded,
-    max_disorder_micros: max_disorder.micros(),
-    before_micros: margins.before.micros(),
-    after_micros: margins.after.micros(),
-  }
-
-  if stop != recorded { @files.save(@stop_path(incident.id), json.encode(stop)) }
 }
 
 fn ClipFolder.save(self, incident: Incident, found: Clip, has_all_aside: Bool) -> Saved {
@@ -335,40 +286,26 @@ fn ClipFolder.save(self, incident: Incident, found: Clip, has_all_aside: Bool) -
 }
 
 fn ClipFolder.write_clip(self, incident: Incident, path: Str, text: ClipText) {
-  // The quotes are recorded first, so that a run that's killed leaves no clip without them.
+  // The quotes are noted first, so that a run that's killed leaves no clip without them.
   claim if succeeds {
     last io.Folder.save(_, saved_path, bytes, _, _) returned _
       and saved_path == path
       and bytes == text.bytes
   }
 
-  var stop = @stop_of(incident)
-  key = fingerprint(text.bytes)
-  if text.quotes is some(quotes) and stop.quotes.get(key) != quotes {
-    stop.quotes[key] = quotes
-    @files.save(@stop_path(incident.id), json.encode(stop))
-  }
-
+  @stop_file(incident.id).note_quotes(incident, text)
   @files.save(path, text.bytes)
 }
 
-// A clip has no quotes on record if it was edited, or is from before they were kept.
 fn ClipFolder.read_clip(self, id: Str, path: Str) -> ClipText {
   claim if succeeds {
     any io.Folder.read(_, given, _) returned bytes { given == path and result.bytes == bytes }
   }
 
   bytes = @files.read(path)
-  quotes = if @recorded_stop(id) is some(stop) {
-    copy stop.quotes.get(fingerprint(bytes))
-  } else {
-    none
-  }
-
+  quotes = @stop_file(id).quotes_of(bytes)
   ClipText { bytes, quotes }
 }
-
-fn fingerprint(bytes: [u8]) -> Text { xxh.xxh64(bytes).hex(16) }
 
 // This is empty if there's no partial clip.
 fn ClipFolder.read_partial(self, id: Str) -> ClipText {

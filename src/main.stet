@@ -62,11 +62,13 @@ fn clip_incident(
   folder: ClipFolder,
 ) -> Bool {
   // No clip is looked at or saved until those of any other stop have been set aside.
-  claim before cut_and_save(clipped, _, _, _, _) { ClipFolder.record_stop(_, clipped) returned _ }
+  claim before cut_and_save(clipped, _, _, _, _) {
+    ClipFolder.switch_to_stop(_, clipped) returned _
+  }
 
   var ending: LogLine = ""
   outcome = {
-    if folder.record_stop(incident) {
+    if folder.switch_to_stop(incident) {
       ending = "; set aside its old clips, as the incident has changed"
     }
 

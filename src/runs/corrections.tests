@@ -159,7 +159,7 @@ test "a clip with no stop on record is of the incident as it's next listed, whic
   })
 }
 
-test "a clip isn't called complete if the record of its stop is damaged" {
+test "a clip isn't called complete if its ID.stop.json is damaged" {
   with_site(() => {
     Peers.add_stop("a", "r1", 300)
     write_file("clips/a.log", "an old clip\n")

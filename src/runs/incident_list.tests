@@ -154,7 +154,7 @@ test "whatever else is listed, each entry that's asked for is clipped or else re
     expect outcome.stdout == clipped.map(id => "{id}: 51 records, complete\n").join("")
     expect reported_in(outcome) == reported
 
-    // Each has a clip, and the record of its stop.
+    // Each has a clip, and an ID.stop.json.
     expect files_in("clips").size == 2 * clipped.size
   })
 }
