@@ -23,6 +23,31 @@ pub fn ClipText.of(found: Clip) -> ClipText {
   ClipText { bytes: found.contents(), quotes }
 }
 
+// `text` has no newline, and begins at `start` in the clip. `time` is none unless the line begins a
+// record.
+data Line { text: [u8], start: Size, is_quote: Bool, time: Moment? }
+
+type Lines { bytes: [u8], quotes: Set<Int>, start: Size = 0, number: Int = 0 }
+
+fn lines_of(bytes: [u8], take quotes: Set<Int>) -> Lines {
+  Lines { bytes: without_last_newline(bytes), quotes }
+}
+
+fn ClipText.lines(self) -> Lines { lines_of(@bytes, Set.of(@quotes else [])) }
+
+Lines is Iterator {
+  fn next(edit self) -> Line? {
+    if @start > @bytes.size { return none }
+
+    text = @bytes[@start..].cut('\n').0
+    is_quote = @quotes.has(@number)
+    line = Line { text, start: @start, is_quote, time: if is_quote { none } else { time_of(text) } }
+    @start += text.size + 1
+    @number += 1
+    line
+  }
+}
+
 // A record's first line, with its time on the wall clock, and the lines after it.
 data SavedRecord { first_line: [u8], other_lines: List<[u8]> }
 
@@ -56,13 +81,15 @@ pub fn ClipText.has_all(self, earlier: ClipText) -> Bool {
 pub fn ClipText.contains(self, part: ClipText) -> Bool {
   claim if result { @bytes.contains(part.bytes) }
 
-  var from = 0, line = 0
+  // `line` is the number of the line that has the byte at `counted`.
+  var from = 0, counted = 0, line = 0
   while from <= @bytes.size and @bytes[from..].find_bytes(part.bytes) is some(offset) {
-    line += newlines_in(@bytes[from..from + offset])
+    start = from + offset
+    line += newlines_in(@bytes[counted..start])
     if @has_quotes_of(part, line) { return true }
 
-    line += newlines_in(@bytes[from + offset..].first_items(1))
-    from += offset + 1
+    counted = start
+    from = start + 1
   }
 
   false
@@ -80,21 +107,14 @@ fn newlines_in(bytes: [u8]) -> Int { bytes.count(byte => byte == '\n') }
 
 // Leaves out the records that are outside the window, with their lines.
 pub fn ClipText.part_in(self, window: Window) -> ClipText {
-  quotes = Set.of(@quotes else [])
-  var kept = List<u8>(), kept_quotes = List<Int>(), kept_lines = 0
-  var is_inside = true, start = 0, number = 0
-  while start < @bytes.size {
-    line = @bytes[start..min(start + @bytes[start..].find_or_end('\n') + 1, @bytes.size)]
-    is_quote = quotes.has(number)
-    if not is_quote and time_of(line) is some(at) { is_inside = window.first <= at <= window.last }
-    if is_inside {
-      if is_quote { kept_quotes.push(kept_lines) }
-      kept.extend(line)
-      kept_lines += 1
-    }
+  var kept = List<u8>(), kept_quotes = List<Int>(), kept_lines = 0, is_inside = true
+  for line in @lines() {
+    if line.time is some(at) { is_inside = window.first <= at <= window.last }
+    if not is_inside { continue }
 
-    start += line.size
-    number += 1
+    if line.is_quote { kept_quotes.push(kept_lines) }
+    kept.extend(@bytes[line.start..].first_items(line.text.size + 1))  // with any newline
+    kept_lines += 1
   }
 
   ClipText { bytes: kept, quotes: if @quotes is none { none } else { kept_quotes } }
@@ -115,16 +135,14 @@ fn has_in_order<T>(items: [T], wanted: [T], matches: fn(T, T) -> Bool) -> Bool {
 }
 
 // If someone has put other text at the top of a clip, that counts as a record too.
-fn records_in(text: [u8], quotes: Set<Int>) -> List<SavedRecord> {
-  var found = List<SavedRecord>(), number = 0
-  for line in without_last_newline(text).split('\n') {
-    if found.is_empty() or (not quotes.has(number) and time_of(line) is not none) {
-      found.push(SavedRecord { first_line: line, other_lines: [] })
+fn records_in(bytes: [u8], take quotes: Set<Int>) -> List<SavedRecord> {
+  var found = List<SavedRecord>()
+  for line in lines_of(bytes, quotes) {
+    if found.is_empty() or line.time is not none {
+      found.push(SavedRecord { first_line: line.text, other_lines: [] })
     } else {
-      found[found.size - 1].other_lines.push(line)
+      found[found.size - 1].other_lines.push(line.text)
     }
-
-    number += 1
   }
 
   found
