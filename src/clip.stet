@@ -21,6 +21,8 @@ pub fn Window.around(stop: Moment, margins: Margins) -> Window {
   Window { first: stop - margins.before, last: stop + margins.after }
 }
 
+pub fn Window.has(self, at: Moment) -> Bool { @first <= at <= @last }
+
 // A robot's uptime drifts from the wall clock, so a startup's last records can have times after the
 // next restart. `max_drift` is how far after it they're looked for.
 pub data Tolerance { max_drift: Duration, max_disorder: Disorder, max_probe_bytes: ProbeBytes }

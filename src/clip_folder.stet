@@ -121,8 +121,7 @@ pub fn ClipFolder.remove_spare_partial(self, id: Str) {
 fn ClipFolder.set_aside_beyond(self, incident: Incident, window: Window) -> List<Int> {
   var numbers = List<Int>()
   for path in @clip_paths(incident.id) {
-    saved = @read_clip(incident.id, path)
-    if saved.part_in(window).bytes.size == saved.bytes.size { continue }
+    if @read_clip(incident.id, path).is_inside(window) { continue }
 
     // The number is noted first, so that a run that's killed leaves no clip out of comparisons.
     number = @unused_number(incident.id, :superseded)

@@ -105,11 +105,15 @@ fn ClipText.has_quotes_of(self, part: ClipText, first: Int) -> Bool {
 
 fn newlines_in(bytes: [u8]) -> Int { bytes.count(byte => byte == '\n') }
 
+pub fn ClipText.is_inside(self, window: Window) -> Bool {
+  @lines().all(line => if line.time is some(at) { window.has(at) } else { true })
+}
+
 // Leaves out the records that are outside the window, with their lines.
 pub fn ClipText.part_in(self, window: Window) -> ClipText {
   var kept = List<u8>(), kept_quotes = List<Int>(), kept_lines = 0, is_inside = true
   for line in @lines() {
-    if line.time is some(at) { is_inside = window.first <= at <= window.last }
+    if line.time is some(at) { is_inside = window.has(at) }
     if not is_inside { continue }
 
     if line.is_quote { kept_quotes.push(kept_lines) }
