@@ -128,8 +128,7 @@ fn ClipFolder.plan_for(self, id: Str, candidate: Candidate) -> Plan {
 // ## Moving the files
 
 pub type Action =
-  | written
-  | written_beside_earlier
+  | written(has_kept_earlier: Bool)
   | kept_earlier
   | kept_unchecked
   | kept_other_window
@@ -253,13 +252,10 @@ fn ClipFolder.carry_out(self, incident: Incident, text: ClipText, plan: Plan) ->
   claim if succeeds and result.action is :kept_earlier { plan.partial is :stays }
 
   id = incident.id
-  action: Action = match plan.partial {
+  match plan.partial {
     :stays => return unsaved(:kept_earlier)
-    :is_replaced => :written
-    :becomes_earlier => {
-      @files.rename_new(@partial_path(id), @unused_path(id, :earlier))
-      :written_beside_earlier
-    }
+    :becomes_earlier => @files.rename_new(@partial_path(id), @unused_path(id, :earlier))
+    :is_replaced => {}
   }
 
   if plan.is_complete {
@@ -269,5 +265,5 @@ fn ClipFolder.carry_out(self, incident: Incident, text: ClipText, plan: Plan) ->
     @write_clip(incident, @partial_path(id), text)
   }
 
-  Saved { action, is_complete: plan.is_complete }
+  Saved { action: :written(plan.partial is :becomes_earlier), is_complete: plan.is_complete }
 }

@@ -5,14 +5,14 @@
 import cli
 import error
 import io
-import printf
 import settings
 import web
-import ./clip { Margin, Margins, Tolerance }
+import ./clip { Clip, Margin, Margins, Tolerance }
 import ./clip_folder { ClipFolder }
 import ./incidents { Incident }
 import ./log_server { LogServer }
 import ./manifest
+import ./report { Outcome }
 import ./robot_log { RobotLog }
 import ./search
 
@@ -46,13 +46,6 @@ fn connect() -> (web.Client, LogServer) {
   (client_for(incidents_url), LogServer { api: client_for(logs_url) })
 }
 
-table coverage(covers_start: Bool, covers_end: Bool) -> Str {
-  true  | true  => "complete"
-  false | true  => "partial, as the log doesn't go back far enough"
-  true  | false => "partial, as the log doesn't go past the window yet"
-  false | false => "partial, as the log goes past neither end of the window"
-}
-
 // Saves one incident's clip, tells the user how it went, and returns whether it's complete.
 fn clip_incident(
   incident: Incident,
@@ -66,23 +59,18 @@ fn clip_incident(
     ClipFolder.switch_to_stop(_, clipped) returned _
   }
 
-  var ending: LogLine = ""
+  var was_corrected = false
   outcome = {
-    if folder.switch_to_stop(incident) {
-      ending = "; set aside its old clips, as the incident has changed"
-    }
-
+    was_corrected = folder.switch_to_stop(incident)
     cut_and_save(incident, edit log, margins, tolerance, folder)
   } catch e {
-    Log.line("logclips: {incident.id}: {e}{ending}")
+    Log.line(report.failure_line(incident, "{e}", was_corrected))
     return false
   }
 
-  Console.print("{printf.replace_control_chars(incident.id)}: {outcome.summary}{ending}")
-  outcome.is_complete
+  Console.print(report.line(incident, outcome, was_corrected))
+  outcome.is_complete()
 }
-
-data Outcome { summary: Text, is_complete: Bool }
 
 fn cut_and_save(
   incident: Incident,
@@ -93,7 +81,7 @@ fn cut_and_save(
 ) -> Outcome {
   // A clip is only called complete if it passed the check of its window and `max_disorder`, or was
   // just cut.
-  claim if succeeds and result.is_complete {
+  claim if succeeds and result.is_complete() {
     ClipFolder.was_cut_with(_, incident.id, margins, tolerance.max_disorder) returned true
       or (last ClipFolder.offer returned saved and saved.is_complete)
   }
@@ -107,11 +95,23 @@ fn cut_and_save(
   if folder.has_complete(incident.id) {
     folder.remove_spare_partial(incident.id)
     if folder.was_cut_with(incident.id, margins, tolerance.max_disorder) {
-      return Outcome { summary: "already complete", is_complete: true }
+      return :already_complete
     }
   }
 
-  found = log.cut(incident.stopped_at, margins, tolerance) catch e {
+  found = search_log(incident, edit log, margins, tolerance)
+  saved = folder.offer(incident, found, margins, tolerance.max_disorder)
+  :offered(found, saved)
+}
+
+// Searches the robot's log, and puts any failure in the user's terms.
+fn search_log(
+  incident: Incident,
+  edit log: RobotLog,
+  margins: Margins,
+  tolerance: Tolerance,
+) -> Clip {
+  log.cut(incident.stopped_at, margins, tolerance) catch e {
     fail error.other(match e {
       error.Error(cause) => "can't read the log of {incident.robot}: {cause}"
       manifest.Flaw(flaw) => "the manifest of {incident.robot} is wrong: {flaw.message}"
@@ -119,27 +119,6 @@ fn cut_and_save(
       manifest.Replaced(_) => "the files of {incident.robot} don't match its manifest"
     })
   }
-
-  saved = folder.offer(incident, found, margins, tolerance.max_disorder)
-  count = found.entries.size.with_noun("record", "records")
-  extent = "{count}, {coverage(found.covers_start, found.covers_end)}"
-  summary = match saved.action {
-    :kept_unchecked => "kept its clip, which can't be checked with this --max-disorder"
-    :kept_other_window => "kept its clip of another window, as the log doesn't cover this one"
-    :kept_earlier => "kept the earlier partial clip, as the log no longer has all of it"
-    _ if found.is_complete() and not saved.is_complete =>
-      "{count}, partial, as the log has lost records that an earlier clip has"
-    :written => extent
-    :written_beside_earlier => "{extent}; also kept the earlier clip, which has other records"
-  }
-
-  ending = if saved.has_set_aside {
-    "; set aside its old clips, as the window has changed"
-  } else {
-    ""
-  }
-
-  Outcome { summary: summary + ending, is_complete: saved.is_complete }
 }
 
 // Returns whether every clip is complete. One incident's failure doesn't stop the others.
