@@ -67,7 +67,7 @@ fn describe(damage: search.Damage, listed: Manifest) -> LogLine {
       amount: LogLine = "by {seconds} s (see --max-disorder)"
       "the log's timestamps go backward where no restart is listed, {place}, {amount}"
     }
-    :no_record => "a probe read as much as --max-probe allows, and found no timestamp"
+    :probe_limit_reached => "a probe read as much as --max-probe allows, and found no timestamp"
   }
 }
 
@@ -98,7 +98,7 @@ fn RobotLog.cut_listed(
   if not found.is_complete() { return found }
 
   begun = Set.of(listed.files.filter(file => @cache.has_start(file)).map(file => file.name))
-  context = unreadable.Context { listed, begun, window, max_disorder: tolerance.max_disorder }
+  context = unreadable.Context { listed, begun }
   reasons = unreadable.find(found, stop, context, span => @read(listed, span))
   if not reasons.is_empty() { fail Damaged { message: unreadable.describe(reasons) } }
   found

@@ -27,6 +27,10 @@ pub data Query {
   max_probe_bytes: ProbeBytes,
 } where first <= last
 
+// Nothing that's wanted comes before a record below `low`, or after one above `high`.
+fn Query.low(self) -> Duration { @first - @max_disorder }
+fn Query.high(self) -> Duration { @last + @max_disorder }
+
 // The records that were asked for, and whether the log has any that are more than `max_disorder` to
 // either side of them. If an older file is gone, the whole log's first line may be the tail of a
 // message that quotes a timestamp. So it's never among the records, and no startup's first line
@@ -38,12 +42,19 @@ pub data Excerpt { records: List<Record>, has_earlier: Bool, has_later: Bool, st
 // that's more than that after it, or else to the startup's ends.
 pub data Stretch {
   span: Span,
-  earlier: Duration?,   // the timestamp of the record that it begins with, if it's such a one
-  first_record: Size?,  // where the first record is that begins in it or at its end
+  first_record: Size?,        // where the first record is that begins in it or at its end
+  lowest_in_order: Duration,  // A timestamp below this is later than is allowed, anywhere in it.
+  low: Duration,              // `Query.low`
+}
+
+// Whether a line in the stretch that has this timestamp shows that nothing before it is in the
+// window. One that's out of order doesn't, as it may be the tail of a message that quotes one.
+pub fn Stretch.is_before_window(self, uptime: Duration) -> Bool {
+  @lowest_in_order <= uptime < @low
 }
 
 // `position` is where in the whole log a record begins that's later than is allowed.
-pub type Damage = out_of_order(position: Size, lateness: Duration) | no_record
+pub type Damage = out_of_order(position: Size, lateness: Duration) | probe_limit_reached
 
 // A probe begins with enough for a few ordinary lines, and doubles that until it finds a record.
 const first_probe_bytes = 256
@@ -144,13 +155,9 @@ pub fn excerpt<E>(query: Query, read: fn(Span) -> List<u8> fails E) -> Excerpt {
     query.origin <= span.start and span.end <= query.origin + query.log_size
   }
 
-  // Nothing that's wanted comes before a record below `low`, or after one above `high`.
-  low = query.first - query.max_disorder
-  high = query.last + query.max_disorder
-
   var seen = List<Mark>()
-  opening = narrow(query, low - 1us, edit seen, read)
-  closing = narrow(query, high, edit seen, read)
+  opening = narrow(query, query.low() - 1us, edit seen, read)
+  closing = narrow(query, query.high(), edit seen, read)
 
   // The last record that's wanted may go on past `closing`, so read up to the next one.
   beyond = probe(query, closing.end, read)
@@ -182,8 +189,8 @@ pub fn excerpt<E>(query: Query, read: fn(Span) -> List<u8> fails E) -> Excerpt {
 
   Excerpt {
     has_earlier: opening.start > 0
-      or nearby.any(record => record.mark.at > 0 and record.mark.uptime < low),
-    has_later: beyond is not none or nearby.any(record => record.mark.uptime > high),
+      or nearby.any(record => record.mark.at > 0 and record.mark.uptime < query.low()),
+    has_later: beyond is not none or nearby.any(record => record.mark.uptime > query.high()),
     records: nearby.filter(record => query.first <= record.mark.uptime <= query.last),
     stretch: stretch_among(query, nearby, beyond),
   }
@@ -191,15 +198,15 @@ pub fn excerpt<E>(query: Query, read: fn(Span) -> List<u8> fails E) -> Excerpt {
 
 // `beyond` is the record after those that are `nearby`.
 fn stretch_among(query: Query, nearby: [Record], beyond: Mark?) -> Stretch {
-  opening = nearby.find_last_where(record => record.mark.uptime < query.first - query.max_disorder)
+  opening = nearby.find_last_where(record => record.mark.uptime < query.low())
   earlier = opening.map(index => nearby[index].mark)
   rest = nearby[(opening else 0)..]
-  later = rest.first_where(record => record.mark.uptime > query.last + query.max_disorder)?.mark
-    else beyond
+  later = rest.first_where(record => record.mark.uptime > query.high())?.mark else beyond
   Stretch {
     span: query.in_whole_log(earlier?.at else 0, later?.at else query.log_size),
-    earlier: earlier?.uptime,
     first_record: (rest.first()?.mark else beyond).map(mark => query.origin + mark.at),
+    lowest_in_order: (earlier?.uptime else 0s) - query.max_disorder,
+    low: query.low(),
   }
 }
 
@@ -273,7 +280,7 @@ fn probe<E>(query: Query, from: Size, read: fn(Span) -> List<u8> fails E) -> Mar
 
     if found is some(mark) { return Mark { ..mark, at: start + mark.at } }
     if end == query.log_size { return none }
-    if length == query.max_probe_bytes { fail Damage.no_record }
+    if length == query.max_probe_bytes { fail Damage.probe_limit_reached }
     length = min(length * 2, query.max_probe_bytes)
   }
 }

@@ -115,7 +115,7 @@ test "wherever one timestamp is out of place, the search misses no other record,
 
 test "a log in some other format isn't read to its end" {
   log = "Mar 1 09:00:00 robot: hello\n".repeat(2000)
-  expect search_text(log, 0s, 30s, max_probe_bytes: 10_000) fails Damage.no_record
+  expect search_text(log, 0s, 30s, max_probe_bytes: 10_000) fails Damage.probe_limit_reached
 }
 
 test "a search makes the same probes after the log has grown a little" {

@@ -1,11 +1,11 @@
 // A search takes bytes with no timestamp for a time when the robot logged nothing. This finds the
 // cases where they may hide the stop, nearly always from what the search has already downloaded.
-import ./clip { Clip, Searched, Window }
+import ./clip { Clip, Searched }
 import ./manifest { LogFile, Manifest }
 import ./records
-import ./search { Disorder, Span }
+import ./search { Span }
 
-pub type Unreadable = gzipped(file: Text) | no_record(restart: Moment)
+pub type Unreadable = gzipped(file: Text) | startup_without_records(restart: Moment)
 
 pub fn describe(reasons: [Unreadable]) -> LogLine {
   var line: LogLine = ""
@@ -19,13 +19,13 @@ pub fn describe(reasons: [Unreadable]) -> LogLine {
 fn Unreadable.message(self) -> LogLine {
   match self {
     :gzipped(file) => "the file {file} is gzipped, and could hold part of the window"
-    :no_record(restart) =>
+    :startup_without_records(restart) =>
       "the stop's startup, from the restart at {restart}, has lines but no record"
   }
 }
 
 // `begun` has the files whose first bytes have been downloaded.
-pub data Context { listed: read Manifest, begun: Set<Text>, window: Window, max_disorder: Disorder }
+pub data Context { listed: read Manifest, begun: Set<Text> }
 
 const gzip_signature: [u8] = [0x1f, 0x8b]
 
@@ -48,7 +48,7 @@ pub fn find<E>(
   if found.searched.last_where(searched => searched.startup.at <= stop) is some(own)
       and own.stretch.first_record is none
       and read(own.startup.span).has('\n') {
-    reasons.push(:no_record(own.startup.at))
+    reasons.push(:startup_without_records(own.startup.at))
   }
 
   reasons
@@ -74,7 +74,9 @@ fn gzipped_files<E>(
     } else if not names.is_empty() {
       // A gzipped file doesn't end in a newline, so the search didn't see the line after it.
       line = read(Span { ..span, end: min(span.end, span.start + stamp_bytes) }).cut('\n').0
-      if is_before_window(line, searched, context) { names.clear() }
+      if records.parse_uptime(line) is some(uptime) and searched.stretch.is_before_window(uptime) {
+        names.clear()
+      }
     }
   }
 
@@ -88,11 +90,3 @@ fn is_gzipped<E>(file: LogFile, origin: Size, read: fn(Span) -> List<u8> fails E
 }
 
 fn is_text(bytes: [u8]) -> Bool { not bytes.has(0) and bytes.utf8() is not none }
-
-// Whether nothing before this line can be in the window. If it's out of order, it may be the tail
-// of a message that quotes a timestamp.
-fn is_before_window(line: [u8], searched: Searched, context: Context) -> Bool {
-  uptime = records.parse_uptime(line) else return false
-  (searched.stretch.earlier else 0s) - context.max_disorder <= uptime
-    and uptime < context.window.first - searched.startup.at - context.max_disorder
-}
