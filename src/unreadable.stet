@@ -1,9 +1,9 @@
 // A search takes bytes with no timestamp for a time when the robot logged nothing. This finds the
 // cases where they may hide the stop, nearly always from what the search has already downloaded.
-import ./clip { Clip, Searched }
+import ./clip { Clip }
 import ./manifest { LogFile, Manifest }
 import ./records
-import ./search { Span }
+import ./search { Span, Stretch }
 
 pub type Unreadable = gzipped(file: Text) | startup_without_records(restart: Moment)
 
@@ -41,7 +41,9 @@ pub fn find<E>(
 ) -> List<Unreadable> {
   var reasons = List<Unreadable>()
   for searched in found.searched {
-    for name in gzipped_files(searched, context, read) { reasons.push_unique(:gzipped(name)) }
+    for name in gzipped_files(searched.stretch, context, read) {
+      reasons.push_unique(:gzipped(name))
+    }
   }
 
   // The search has read all of a startup that has no record.
@@ -54,39 +56,65 @@ pub fn find<E>(
   reasons
 }
 
+// What one file has of a stretch. All positions are in the whole log.
+data Part { file: LogFile, file_start: Size, span: Span }
+
+fn parts_of(stretch: Stretch, listed: Manifest) -> List<Part> {
+  var parts = List<Part>()
+  for piece in listed.pieces(stretch.span) {
+    start = parts.last()?.span.end else stretch.span.start
+    span = Span { start, end: start + piece.span.size() }
+    parts.push(Part { file: piece.file, file_start: start - piece.span.start, span })
+  }
+
+  parts
+}
+
 // The names of the gzipped files that could hold some of this startup's records in the window.
+// That's each one in the stretch, unless a later file there begins before the window. The search
+// couldn't see that file's first line, since a gzipped file doesn't end in a newline.
 fn gzipped_files<E>(
-  searched: Searched,
+  stretch: Stretch,
   context: Context,
   read: fn(Span) -> List<u8> fails E,
 ) -> List<Text> {
-  var names = List<Text>(), start = searched.stretch.span.start
-  for piece in context.listed.pieces(searched.stretch.span) {
-    span = Span { start, end: start + piece.span.size() }
-    start = span.end
-
-    // The search began partway into the first file. If that part is a log, so is the rest.
-    is_worth_reading = context.begun.has(piece.file.name)
-      or (not (searched.stretch.first_record is some(at) and at < span.end)
-        and not is_text(read(span)))
-    if is_worth_reading and is_gzipped(piece.file, span.start - piece.span.start, read) {
-      names.push(piece.file.name)
-    } else if not names.is_empty() {
-      // A gzipped file doesn't end in a newline, so the search didn't see the line after it.
-      line = read(Span { ..span, end: min(span.end, span.start + stamp_bytes) }).cut('\n').0
-      if records.parse_uptime(line) is some(uptime) and searched.stretch.is_before_window(uptime) {
-        names.clear()
-      }
-    }
+  var gzipped = List<Part>(), plain = List<Part>()
+  for part in take parts_of(stretch, context.listed) {
+    if is_gzipped(part, stretch, context, read) { gzipped.push(part) } else { plain.push(part) }
   }
 
-  names
+  first = gzipped.first() else return []
+  last_before_window = plain.last_where(part => {
+    part.span.start > first.span.start and begins_before_window(part, stretch, read)
+  })
+
+  earliest = last_before_window?.span.start else stretch.span.start
+  gzipped.filter(part => part.span.start >= earliest).map(part => part.file.name)
 }
 
-// The file begins at `origin` in the whole log.
-fn is_gzipped<E>(file: LogFile, origin: Size, read: fn(Span) -> List<u8> fails E) -> Bool {
-  file.size >= gzip_signature.size
-    and read(Span { start: origin, end: origin + gzip_signature.size }) == gzip_signature
+fn is_gzipped<E>(
+  part: Part,
+  stretch: Stretch,
+  context: Context,
+  read: fn(Span) -> List<u8> fails E,
+) -> Bool {
+  // The search may have begun partway into the first file. If that part is a log, so is the rest,
+  // and its first bytes aren't worth a download.
+  has_record = stretch.first_record is some(at) and at < part.span.end
+  needs_download = not context.begun.has(part.file.name)
+  if needs_download and (has_record or is_text(read(part.span))) { return false }
+
+  signature = Span { start: part.file_start, end: part.file_start + gzip_signature.size }
+  part.file.size >= gzip_signature.size and read(signature) == gzip_signature
 }
 
 fn is_text(bytes: [u8]) -> Bool { not bytes.has(0) and bytes.utf8() is not none }
+
+fn begins_before_window<E>(
+  part: Part,
+  stretch: Stretch,
+  read: fn(Span) -> List<u8> fails E,
+) -> Bool {
+  opening = read(Span { ..part.span, end: min(part.span.end, part.span.start + stamp_bytes) })
+  records.parse_uptime(opening.cut('\n').0) is some(uptime) and stretch.is_before_window(uptime)
+}
