@@ -45,12 +45,11 @@ fn StopFile.read(self) -> Notes? {
   json.decode<Notes>(saved) catch e { fail error.other("{@folder.name_of(@path)} is damaged: {e}") }
 }
 
-// Every change goes through here. A missing file is begun for the incident as it's listed.
-fn StopFile.update(self, incident: Incident, change: fn(edit Notes)) {
-  saved = @read()
-  var notes = copy saved else Notes(incident)
-  change(edit notes)
-  if saved != notes { @folder.save(@path, json.encode(notes)) }
+// Every change goes through here. A missing file is begun for the incident as it's listed. `change`
+// returns whether there's anything to save, since the quotes can be too large to copy and compare.
+fn StopFile.update(self, incident: Incident, change: fn(edit Notes) -> Bool) {
+  var notes = @read() else Notes(incident)
+  if change(edit notes) { @folder.save(@path, json.encode(notes)) }
 }
 
 // ## Which stop it is
@@ -67,7 +66,10 @@ pub fn StopFile.compare_stop(self, incident: Incident) -> NotedStop {
 
 // Only the quotes are kept from an old stop, as its clips may be put back.
 pub fn StopFile.note_stop(self, incident: Incident) {
-  @update(incident, notes => notes = Notes { ..Notes(incident), quotes: notes.quotes })
+  @update(incident, notes => {
+    notes = Notes { ..Notes(incident), quotes: notes.quotes }
+    true
+  })
 }
 
 // ## How its clips were cut
@@ -86,9 +88,14 @@ pub fn StopFile.was_cut_with(self, margins: Margins, max_disorder: Disorder) -> 
 
 pub fn StopFile.note_cut(self, incident: Incident, margins: Margins, max_disorder: Disorder) {
   @update(incident, notes => {
+    if notes.has_margins(margins) and notes.max_disorder_micros == max_disorder.micros() {
+      return false
+    }
+
     notes.max_disorder_micros = max_disorder.micros()
     notes.before_micros = margins.before.micros()
     notes.after_micros = margins.after.micros()
+    true
   })
 }
 
@@ -97,7 +104,10 @@ pub fn StopFile.note_cut(self, incident: Incident, margins: Margins, max_disorde
 pub fn StopFile.other_windows(self) -> List<Int> { @read()?.other_windows else [] }
 
 pub fn StopFile.note_other_window(self, incident: Incident, number: Int) {
-  @update(incident, notes => notes.other_windows.push_unique(number))
+  @update(incident, notes => {
+    notes.other_windows.push_unique(number)
+    true
+  })
 }
 
 // ## Quotes
@@ -110,7 +120,13 @@ pub fn StopFile.quotes_of(self, bytes: [u8]) -> List<Int>? {
 
 pub fn StopFile.note_quotes(self, incident: Incident, text: ClipText) {
   quotes = text.quotes else return
-  @update(incident, notes => notes.quotes[fingerprint(text.bytes)] = quotes)
+  key = fingerprint(text.bytes)
+  @update(incident, notes => {
+    if notes.quotes.get(key) == quotes { return false }
+
+    notes.quotes[key] = quotes
+    true
+  })
 }
 
 fn fingerprint(bytes: [u8]) -> Text { xxh.xxh64(bytes).hex(16) }
