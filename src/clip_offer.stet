@@ -8,7 +8,8 @@ data Candidate {
   window: Window,
   is_covered: Bool,  // The log goes past both ends of the window.
   scope: Scope,
-  has_lost_set_aside: Bool = false,  // A clip that was set aside for its window has more in it.
+  // A clip that was set aside for its window has something in this one that the candidate lacks.
+  lacks_set_aside: Bool = false,
 }
 
 // How much of each of the incident's clips a candidate is compared with. Until they're set aside,
@@ -26,7 +27,8 @@ fn Candidate.has_all(self, saved: ClipText) -> Bool {
 
 // A saved clip may be the only copy of records that the server has lost since, and the only sign
 // that it has. `has_all_replaced` compares the candidate with the clip whose place it would take.
-// That's slow, so it's only asked if it matters.
+// That's slow, so it's only asked if it matters. This is asked beside any old ID.log, to see
+// whether that stays, and then beside the partial clip, for the name to save under.
 fn ClipFolder.is_complete(
   self,
   id: Str,
@@ -34,7 +36,7 @@ fn ClipFolder.is_complete(
   has_all_replaced: fn() -> Bool,
 ) -> Bool {
   candidate.is_covered
-    and not candidate.has_lost_set_aside
+    and not candidate.lacks_set_aside
     and has_all_replaced()
     and @has_all_earlier(id, candidate)
 }
@@ -92,7 +94,7 @@ fn ClipFolder.plan_for(self, id: Str, candidate: Candidate) -> Plan {
   // complete.
   claim if succeeds and result.is_complete {
     candidate.is_covered
-      and not candidate.has_lost_set_aside
+      and not candidate.lacks_set_aside
       and ClipFolder.has_all_earlier returned true
       and every ClipFolder.read_clip returned saved {
         if candidate.scope is :whole_clip { candidate.text.has_all(saved) }
@@ -202,7 +204,7 @@ pub fn ClipFolder.offer(
     scope: if is_new_window { :part_in_window } else { :whole_clip },
   }
 
-  candidate.has_lost_set_aside = not @has_all_set_aside(id, stop_file.other_windows(), candidate)
+  candidate.lacks_set_aside = not @has_all_set_aside(id, stop_file.other_windows(), candidate)
   match @fate_of_complete(id, candidate) {
     :stays => return unsaved(if is_new_window { :kept_other_window } else { :kept_unchecked })
     :becomes_partial => @files.rename_new(@complete_path(id), @partial_path(id))
@@ -227,8 +229,8 @@ fn unsaved(action: Action) -> Saved { Saved { action, is_complete: false } }
 fn ClipFolder.change_window(self, incident: Incident, edit candidate: Candidate) -> Bool {
   moved = @set_aside_beyond(incident, candidate.window)
   candidate.scope = :whole_clip
-  candidate.has_lost_set_aside =
-    candidate.has_lost_set_aside or not @has_all_set_aside(incident.id, moved, candidate)
+  candidate.lacks_set_aside =
+    candidate.lacks_set_aside or not @has_all_set_aside(incident.id, moved, candidate)
   not moved.is_empty()
 }
 
