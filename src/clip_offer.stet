@@ -189,7 +189,9 @@ pub fn ClipFolder.offer(
 
   // No clip is complete if it failed a comparison with those that were set aside for their window.
   claim before ClipFolder.carry_out(_, _, _, plan) {
-    if plan.is_complete { found.is_complete() and has_passed_set_aside() }
+    if plan.is_complete {
+      found.covers_start and found.covers_end and has_passed_set_aside()
+    }
   }
 
   claim if succeeds and result.is_complete { has_passed_set_aside() }
